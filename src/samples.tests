@@ -1,5 +1,7 @@
 // Short ways to build values in tests.
+import ./bands { Band, Calibration }
 import ./curves { CalibrationCurve, LimitLine, Point }
+import ./names { Equipment, Name }
 import ./units { Hertz, Level }
 
 pub fn points(rows: [(Hertz, Level)]) -> List<Point> {
@@ -12,4 +14,15 @@ pub fn curve(rows: [(Hertz, Level)]) -> CalibrationCurve {
 
 pub fn limit_line(rows: [(Hertz, Level)]) -> LimitLine {
   LimitLine.of(points(rows)) else panic("a test's limit line is out of order")
+}
+
+pub fn calibration(name: Name, equipment: Equipment, rows: [(Hertz, Level)]) -> Calibration {
+  Calibration { name, equipment, curve: curve(rows) }
+}
+
+// Returns a band whose chain is the calibrations' equipment, and which includes them all.
+pub fn corrected(name: Name, rows: [(Hertz, Level)], calibrations: [Calibration]) -> Band {
+  var band = Band(name, calibrations.map(each_one => each_one.equipment), points(rows))
+  for each_one in calibrations { _ = band.apply(each_one) }
+  band
 }

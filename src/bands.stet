@@ -1,0 +1,188 @@
+// A band's stored levels, and the ledger of the corrections that they include. Only this module can
+// change either, and it always changes both together.
+import ./curves { CalibrationCurve, Point }
+import ./names { Equipment, Name }
+import ./units { Hertz, Level }
+
+pub data Calibration { name: Name, equipment: Equipment, curve: CalibrationCurve }
+
+// What a calibration added to each of a band's levels. The amounts are kept so that undoing it
+// needs neither the old table nor the old arithmetic. An amount is none outside the calibrated
+// range.
+pub data Correction { calibration: Name, amounts: List<Level?> }
+
+// One cable or antenna in a band's chain. It has room for only one correction.
+pub data Stage {
+  equipment: Equipment,
+  correction: Correction? = none,
+  undone: List<Name> = [],  // The calibrations that were once included, oldest first.
+}
+
+pub type Band {
+  pub readonly name: Name,
+  pub readonly frequencies: List<Hertz>,
+  pub readonly levels: List<Level>,
+  pub readonly chain: List<Stage>,
+}
+  claim @frequencies.size > 0 and @levels.size == @frequencies.size and @chain.size > 0
+  claim every i in 1..@frequencies.size { @frequencies[i - 1] < @frequencies[i] }
+  claim every i in 0..@chain.size {
+    every j in 0..i { @chain[i].equipment != @chain[j].equipment }
+  }
+  claim every stage in @chain {
+    if stage.correction is some(correction) { correction.amounts.size == @levels.size }
+  }
+
+pub table Refusal    | message: Str {
+  no_readings        | "it has no readings"
+  out_of_order       | "its frequencies don't rise"
+  no_equipment       | "it has no cable or antenna"
+  repeated_equipment | "its chain names a cable or antenna twice"
+  other_calibration  | "it already includes another calibration of that equipment"
+  other_amounts      | "it already includes a calibration of that name, with other amounts"
+  level_too_large    | "a level would be too large to store"
+}
+
+// Returns a band of the receiver's own readings, with no correction in them.
+pub fn Band.new(name: Name, chain: [Equipment], readings: [Point]) -> Band {
+  claim if succeeds {
+    every i in 0..readings.size { result.reading(i) == readings[i].level }
+  }
+
+  if readings.is_empty() { fail Refusal.no_readings }
+  rises = every i in 1..readings.size { readings[i - 1].frequency < readings[i].frequency }
+  if not rises { fail Refusal.out_of_order }
+  if chain.is_empty() { fail Refusal.no_equipment }
+  are_different = every i in 0..chain.size {
+    every j in 0..i { chain[i] != chain[j] }
+  }
+
+  if not are_different { fail Refusal.repeated_equipment }
+
+  Band {
+    name,
+    frequencies: readings.map(point => point.frequency),
+    levels: readings.map(point => point.level),
+    chain: chain.map(equipment => Stage { equipment }),
+  }
+}
+
+pub spec fn Band.uses(self, equipment: Str) -> Bool {
+  any stage in @chain { stage.equipment == equipment }
+}
+
+pub spec fn Stage.added(self, i: Int) -> Int {
+  correction = @correction else return 0
+  if 0 <= i < correction.amounts.size and correction.amounts[i] is some(amount) {
+    amount
+  } else {
+    0
+  }
+}
+
+// What the receiver read: the stored level, less each correction in the ledger, counted once.
+pub spec fn Band.reading(self, i: Int) -> Int {
+  (@levels.get(i) else 0) - @chain.sum(stage => stage.added(i))
+}
+
+// Whether `now` is the same measurement as `was`, and differs at most in how `equipment` is
+// corrected.
+pub spec fn differs_only_in(equipment: Str, was: Band, now: Band) -> Bool {
+  now.name == was.name
+    and now.frequencies == was.frequencies
+    and (every i in 0..was.levels.size { now.reading(i) == was.reading(i) })
+    and now.chain.size == was.chain.size
+    and every at in 0..was.chain.size {
+      now.chain[at].equipment == was.chain[at].equipment
+        and (was.chain[at].equipment == equipment or now.chain[at] == was.chain[at])
+    }
+}
+
+// Whether the ledger has this calibration's name, and its amount at every frequency.
+pub spec fn Band.includes(self, calibration: Calibration) -> Bool {
+  any stage in @chain {
+    stage.equipment == calibration.equipment
+      and stage.correction is some(correction)
+      and correction.calibration == calibration.name
+      and correction.amounts == @frequencies.map(frequency => calibration.curve.at(frequency))
+  }
+}
+
+// Returns the equipment's stage, or none if the band wasn't measured through it.
+pub fn Band.stage(self, equipment: Str) -> read Stage? {
+  @chain.first_where(stage => stage.equipment == equipment)
+}
+
+pub type Applied = added | already_included | not_in_chain
+
+// Adds the calibration's amounts to the levels, unless they include it already.
+pub fn Band.apply(edit self, calibration: Calibration) -> Applied {
+  claim differs_only_in(calibration.equipment, old self, self)
+  claim if succeeds and (old self).uses(calibration.equipment) { @includes(calibration) }
+  claim if fails or result is not :added { self == old self }
+  claim if (old self).includes(calibration) { succeeds and result is :already_included }
+  claim if not (old self).uses(calibration.equipment) { succeeds and result is :not_in_chain }
+
+  at = @chain.find_where(stage => stage.equipment == calibration.equipment)
+    else return :not_in_chain
+  amounts = @frequencies.map(frequency => calibration.curve.at(frequency))
+  if @chain[at].correction is some(included) {
+    if included.calibration != calibration.name { fail Refusal.other_calibration }
+    if included.amounts != amounts { fail Refusal.other_amounts }
+    return :already_included
+  }
+
+  @levels = shifted(@levels, amounts, 1)
+  @chain[at].correction = Correction { calibration: calibration.name, amounts }
+  :added
+}
+
+// Takes the equipment's correction out of the levels. Returns false if they don't include one.
+pub fn Band.undo(edit self, equipment: Str) -> Bool {
+  claim differs_only_in(equipment, old self, self)
+  claim if succeeds {
+    every stage in @chain {
+      if stage.equipment == equipment { stage.correction is none }
+    }
+  }
+
+  claim if fails or not result { self == old self }
+
+  at = @chain.find_where(stage => stage.equipment == equipment) else return false
+  correction = @chain[at].correction else return false
+  @levels = shifted(@levels, correction.amounts, -1)
+  @chain[at].undone.push(correction.calibration)
+  @chain[at].correction = none
+  true
+}
+
+type Sign = Int where it == 1 or it == -1
+
+// A level whose amount is unknown stays as it is, so that a wider calibration can correct it later.
+fn shifted(levels: [Level], amounts: [Level?], sign: Sign) -> List<Level> {
+  require amounts.size == levels.size
+  claim succeeds == every i in 0..levels.size {
+    i32.min_value() <= levels[i] + sign * (amounts[i] else 0) <= i32.max_value()
+  }
+
+  claim if succeeds {
+    result.size == levels.size
+      and every i in 0..levels.size { result[i] == levels[i] + sign * (amounts[i] else 0) }
+  }
+
+  var sums = List<Level>()
+  for i, level in levels {
+    sums.push(Level.of(level + sign * (amounts[i] else 0)) else fail Refusal.level_too_large)
+  }
+
+  sums
+}
+
+// Whenever a correction has been added, undoing it succeeds and restores the earlier integers.
+pub fn undo_restores_levels(band: Band, calibration: Calibration) -> Bool {
+  claim succeeds and result
+
+  var revised = copy band
+  applied = revised.apply(calibration) catch _ { return true }
+  applied is not :added or (revised.undo(calibration.equipment) and revised.levels == band.levels)
+}

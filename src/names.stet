@@ -1,0 +1,24 @@
+// Names are compared exactly as they're spelled, and are safe to print.
+
+// The name of a product, a band or a calibration.
+pub type Name = Text where is_name(it), "must be printable, with single spaces between its words"
+
+// One physical cable or antenna.
+pub type Equipment = Text where is_equipment(it), "must look like cable:C17 or antenna:BC1"
+
+fn is_name(text: Str) -> Bool {
+  not text.is_empty()
+    and text.trim() == text
+    and not text.contains("  ")
+    and not text.char_list().any(character => character.is_unsafe_to_print())
+}
+
+fn is_equipment(text: Str) -> Bool {
+  (kind, some(serial)) = text.cut(':') else return false
+  (kind == "cable" or kind == "antenna") and is_name(serial) and not serial.has(' ')
+}
+
+expect is_name("Kettle K2") and is_name("Fön")
+expect not is_name(each("", " a", "a ", "a  b", "a\nb", "a\u{1b}[2J"))
+expect is_equipment(each("cable:C17", "antenna:BC1"))
+expect not is_equipment(each("C17", "cable:", "cable:C 17", "Cable:C17"))
