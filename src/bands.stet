@@ -1,5 +1,6 @@
 // A band's stored levels, and the ledger of the corrections that they include. Only this module can
 // change either, and it always changes both together.
+import bytes { Bytes }
 import ./curves { CalibrationCurve, Point }
 import ./names { Equipment, Name }
 import ./units { Hertz, Level }
@@ -26,12 +27,16 @@ pub type Band {
 }
   claim @frequencies.size > 0 and @levels.size == @frequencies.size and @chain.size > 0
   claim every i in 1..@frequencies.size { @frequencies[i - 1] < @frequencies[i] }
+  // allow(slow-guard): a chain is the few things between one antenna and the receiver
   claim every i in 0..@chain.size {
     every j in 0..i { @chain[i].equipment != @chain[j].equipment }
   }
   claim every stage in @chain {
     if stage.correction is some(correction) { correction.amounts.size == @levels.size }
   }
+
+// A band that's read from a file is tested against the claims above.
+pub Band is Bytes
 
 pub table Refusal    | message: Str {
   no_readings        | "it has no readings"

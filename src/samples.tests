@@ -1,7 +1,9 @@
 // Short ways to build values in tests.
+import time
 import ./bands { Band, Calibration }
 import ./curves { CalibrationCurve, LimitLine, Point }
 import ./names { Equipment, Name }
+import ./sweeps { Sweep }
 import ./units { Hertz, Level }
 
 pub fn points(rows: [(Hertz, Level)]) -> List<Point> {
@@ -26,3 +28,7 @@ pub fn corrected(name: Name, rows: [(Hertz, Level)], calibrations: [Calibration]
   for each_one in calibrations { _ = band.apply(each_one) }
   band
 }
+
+pub fn october(day: Int) -> time.Date { time.Date.of(2026, 10, day) else panic("no such day") }
+
+pub fn sweep_of(bands: [Band]) -> Sweep { Sweep { product: "Kettle", date: october(5), bands } }

@@ -1,0 +1,54 @@
+// A sweep, and its binary file:
+//
+//   8 bytes   the signature
+//   the rest  the Sweep, in std's bytes format
+//   4 bytes   the CRC-32 of all that comes before, lowest byte first
+import bytes { Bytes }
+import crc
+import time
+import ./bands { Band }
+import ./names { Name }
+
+// One measurement of a product. A product may have several, as for each way that it faces.
+pub data Sweep { product: Name, date: time.Date, bands: Bands }
+
+pub type Bands = List<Band> where it.size > 0
+
+Sweep is Bytes { is_saved = true }
+
+const signature: [u8; 8] = [0x89, 'S', 'W', 'E', 'E', 'P', '\r', '\n']
+const checksum_size = 4
+
+pub table Damage | message: Str {
+  not_a_sweep    | "it isn't a sweep file"
+  bad_checksum   | "it's damaged or cut short"
+  inconsistent   | "its contents aren't a consistent sweep"
+}
+
+pub fn encode(sweep: Sweep) -> List<u8> { framed(bytes.encode(sweep)) }
+
+pub fn decode(file: [u8]) -> Sweep {
+  bytes.try_decode<Sweep>(unframed(file)) else fail Damage.inconsistent
+}
+
+pub proof fn reads_back(sweep: Sweep) { claim decode(encode(sweep)) == sweep }
+
+fn framed(body: [u8]) -> List<u8> {
+  claim unframed(result) == body
+
+  var file = List<u8>()
+  file.extend(signature)
+  file.extend(body)
+  file.put_le32(crc.crc32(0, file))
+  file
+}
+
+fn unframed(file: [u8]) -> [u8] {
+  if not file.starts_with(signature) { fail Damage.not_a_sweep }
+  end = file.size - checksum_size
+  if end < signature.size or file.le32(end) != crc.crc32(0, file[..end]) {
+    fail Damage.bad_checksum
+  }
+
+  file[signature.size..end]
+}

@@ -1,0 +1,62 @@
+import ./bands { Correction, Stage }
+import ./samples { calibration, corrected, october, sweep_of }
+
+fn sample() -> Sweep {
+  cable = calibration("OCT", "cable:C17", [(100, 10), (300, 30)])
+  sweep_of([corrected("low", [(100, 2000), (400, -5)], [cable])])
+}
+
+test "a sweep reads back" { expect decode(encode(sample())) == sample() }
+
+test "a file with any one bit changed is refused" {
+  file = encode(sample())
+  for at in 0..file.size {
+    for bit in 0..8 {
+      var damaged = copy file
+      damaged[at] ^= u8(1) << bit
+      if at < 8 {
+        expect decode(damaged) fails Damage.not_a_sweep
+      } else {
+        expect decode(damaged) fails Damage.bad_checksum
+      }
+    }
+  }
+}
+
+test "a file that's cut short or has grown is refused" {
+  file = encode(sample())
+  for size in 0..8 { expect decode(file[..size]) fails Damage.not_a_sweep }
+  for size in 8..file.size { expect decode(file[..size]) fails Damage.bad_checksum }
+  expect decode(file + [0]) fails Damage.bad_checksum
+}
+
+// These have the layout of a Sweep and a Band, and none of their rules.
+data LooseSweep is Bytes { product: Text, date: time.Date, bands: List<LooseBand> }
+data LooseBand { name: Text, frequencies: List<Int>, levels: List<Int>, chain: List<Stage> }
+
+fn forged(bands: [LooseBand]) -> List<u8> {
+  framed(bytes.encode(LooseSweep { product: "Kettle", date: october(5), bands }))
+}
+
+test "a file with a good checksum is still refused if it breaks the ledger's rules" {
+  stage = Stage {
+    equipment: "cable:C17",
+    correction: Correction { calibration: "OCT", amounts: [10, none] },
+  }
+
+  good = LooseBand { name: "low", frequencies: [1, 2], levels: [5, 6], chain: [stage] }
+  expect decode(forged([good])).bands[0].levels == [5, 6]
+
+  expect decode(forged([])) fails Damage.inconsistent
+  bad = each(
+    LooseBand { ..good, chain: [stage, stage] },
+    LooseBand { ..good, chain: [] },
+    LooseBand { ..good, frequencies: [2, 1] },
+    LooseBand { ..good, frequencies: [-1, 2] },
+    LooseBand { ..good, levels: [5] },
+    LooseBand { ..good, levels: [5, 1 << 31] },
+    LooseBand { ..good, frequencies: [1], levels: [5] },
+    LooseBand { ..good, name: "low\nPass" },
+  )
+  expect decode(forged([bad])) fails Damage.inconsistent
+}
