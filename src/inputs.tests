@@ -1,0 +1,67 @@
+import ./samples { calibration, limit_line, october, points }
+
+const heading = "product Kettle  K2\ndate 2026-10-05\n"
+const two_bands = "band low antenna:A1 cable:C17\n0.15 21.5\n30\t-3\n\nband high cable:C9\n30 7\n"
+
+test "readings are read into bands" {
+  expect read_sweep("# Chamber 2\n{heading}{two_bands}") == Sweep {
+    product: "Kettle K2",
+    date: october(5),
+    bands: [
+      Band("low", ["antenna:A1", "cable:C17"], points([(150_000, 2150), (30_000_000, -300)])),
+      Band("high", ["cable:C9"], points([(30_000_000, 700)])),
+    ],
+  }
+}
+
+test "a calibration is read, even with a byte-order mark and CR LF" {
+  expect read_calibration("\u{feff}calibration NOV cable:C17\r\n1 0.5\r\n2 0.75\r\n")
+    == calibration("NOV", "cable:C17", [(1_000_000, 50), (2_000_000, 75)])
+}
+
+test "a limit line may have a step" {
+  expect read_limit_line("1 40\n1 47") == limit_line([(1_000_000, 4000), (1_000_000, 4700)])
+}
+
+fn mistake_in(text: Str) -> Text {
+  _ = read_sweep(text) catch e { return "{e}" }
+  "none"
+}
+
+test "a mistake in the readings is reported with its line" {
+  expect mistake_in(heading) == "expected a product line, a date line and at least one band"
+  expect mistake_in("product\ndate 2026-10-05\n{two_bands}")
+    == "line 1: expected something after product"
+  expect mistake_in("product A\u{7}\ndate 2026-10-05\n{two_bands}")
+    == "line 1: a name can't have control characters"
+  expect mistake_in("product A\ndate 2026-02-30\n{two_bands}")
+    == "line 2: expected a date such as 2026-10-05"
+  expect mistake_in("{heading}30 1\n") == "line 3: expected a band line"
+  expect mistake_in("{heading}band a C17\n30 1\n")
+    == "line 3: expected equipment such as cable:C17 or antenna:BC1"
+  expect mistake_in("{heading}band a cable:C17\n30 1\n20 1\n")
+    == "line 3: band a: its frequencies don't rise"
+  expect mistake_in("{heading}{two_bands}band c cable:C9\n") == "line 9: band c: it has no readings"
+  expect mistake_in("{heading}{two_bands}31 1 2\n") == "line 9: expected a frequency and a level"
+  expect mistake_in("{heading}{two_bands}31 1.005\n")
+    == "line 9: expected a level in dB, with at most 2 decimal places"
+  expect mistake_in("{heading}{two_bands}31,5 1\n")
+    == "line 9: expected a frequency in MHz, with at most 6 decimal places"
+}
+
+test "a table that's empty or out of order is refused" {
+  expect read_calibration(
+    each("", "calibration A cable:1", "calibration A cable:1\n1 0\n1 0")
+  ) fails Mistake { line_number: none, .. }
+  expect read_calibration(each("1 0", "calibration A\n1 0")) fails Mistake { line_number: 1, .. }
+  expect read_limit_line(each("", "2 0\n1 0")) fails Mistake { line_number: none, .. }
+}
+
+test "no change to one byte makes a reader panic" (position: u16, byte: u8) {
+  var file = concat([heading, two_bands])
+  file[Int(position) % file.size] = byte
+  text = file.utf8_lossy()
+  _ = mistake_in(text)
+  _ = read_calibration("calibration {text}") catch _ {}
+  _ = read_limit_line(text) catch _ {}
+}
