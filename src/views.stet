@@ -1,0 +1,54 @@
+// What the commands print about one sweep.
+import unicode
+import ./bands { Band, Stage }
+import ./sweeps { Sweep }
+import ./units { decibels, megahertz }
+
+// Lists each band's chain, and the corrections that its levels include.
+pub fn ledger(sweep: Sweep, with_levels: Bool) -> Text {
+  var text = "{sweep.product}, measured {sweep.date}\n"
+  for band in sweep.bands {
+    points = band.levels.size.with_noun("point", "points")
+    low = megahertz(band.frequencies[0])
+    high = megahertz(band.frequencies[band.frequencies.size - 1])
+    text.add("band {band.name}: {points}, {low} to {high} MHz\n")
+    for stage in band.chain { text.add("  {stage.equipment}: {entry(stage)}\n") }
+    if with_levels { text.add(level_table(band)) }
+  }
+
+  text
+}
+
+fn entry(stage: Stage) -> Text {
+  var text = "not corrected"
+  if stage.correction is some(correction) {
+    text = "includes {correction.calibration}"
+    unknown = correction.amounts.count(amount => amount is none)
+    if unknown > 0 {
+      text.add(", unknown at {unknown.with_noun("point", "points")}")
+    }
+  }
+
+  if not stage.undone.is_empty() { text.add(" (undone: {stage.undone.join(", ")})") }
+  text
+}
+
+// Has a row for each frequency, with the stored level and what each stage added to it.
+fn level_table(band: Band) -> Text {
+  var heading: List<Text> = ["MHz", "stored dB"]
+  for stage in band.chain { heading.push(stage.equipment) }
+
+  var rows: List<List<Text>> = [heading]
+  for i, frequency in band.frequencies {
+    var row: List<Text> = [megahertz(frequency), decibels(band.levels[i])]
+    for stage in band.chain { row.push(amount_cell(stage, i)) }
+    rows.push(row)
+  }
+
+  unicode.format_table(rows, List.filled(heading.size, unicode.Align.right))
+}
+
+fn amount_cell(stage: Stage, i: Int) -> Text {
+  correction = stage.correction else return "-"
+  decibels(correction.amounts[i] else return "unknown")
+}
