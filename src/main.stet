@@ -1,13 +1,19 @@
 import cli
 import io
 import system
+import ./names { Equipment }
 import ./storage { Problem }
+import ./sweeps
 import ./views
 
 // Tracks the cable and antenna corrections that frequency sweeps include, and replaces a wrong one.
 type Command =
   | pack(readings: cli.File, Output)  // make a sweep file from a receiver's readings
-  | show(sweep: cli.File, Show)       // list the corrections that a sweep includes
+  | show(sweep: cli.File, Show)  // list the corrections that a sweep includes
+  | apply(sweep: cli.File, calibrations: Files, Output)  // add the corrections that a sweep lacks
+  | undo(sweep: cli.File, equipment: Equipment, Output)  // take a correction out of a sweep
+
+type Files = List<cli.File> where it.size > 0
 
 data Output {
   out: cli.File,  // the new sweep file, which mustn't exist
@@ -27,6 +33,7 @@ fn main() -> u8 {
   run(command) catch failure {
     message = match failure {
       Problem(problem) => problem.message
+      sweeps.BandRefused(refused) => "{refused}"
       io.Error(e) => "{e.unquoted()}"
     }
 
@@ -41,9 +48,37 @@ fn run(command: Command) -> u8 {
       storage.save_sweep(options.out.path(), storage.read_readings(readings.path()))
     }
     :show(file, options) => print(views.ledger(storage.read_sweep(file.path()), options.levels))
+    :apply(file, calibrations, options) => apply(file.path(), calibrations, options.out.path())
+    :undo(file, equipment, options) => undo(file.path(), equipment, options.out.path())
   }
 
   success
+}
+
+fn apply(path: Path, calibrations: [cli.File], out: Path) {
+  var sweep = storage.read_sweep(path), summary = ""
+  for file in calibrations {
+    calibration = storage.read_calibration(file.path())
+    outcomes = sweep.apply(calibration) catch refused {
+      fail Problem { message: "can't apply {file.text()} to {refused}" }
+    }
+
+    summary.add(views.applied(calibration, outcomes))
+  }
+
+  storage.save_sweep(out, sweep)
+  print(summary)
+}
+
+fn undo(path: Path, equipment: Equipment, out: Path) {
+  var sweep = storage.read_sweep(path)
+  count = sweep.undo(equipment)
+  if count == 0 {
+    fail Problem { message: "no band includes a correction for {equipment}" }
+  }
+
+  storage.save_sweep(out, sweep)
+  print("{equipment}: undone in {views.band_count(count)}\n")
 }
 
 fn print(text: Str) { io.with_stdout(add => add(text)) }

@@ -1,5 +1,5 @@
 // These tests run the real main on a simulated machine.
-import server/scenarios { CommandResult, read_file, run_command, write_file }
+import server/scenarios { CommandResult, read_file, read_file_bytes, run_command, write_file }
 
 const kettle = """
   product Kettle K2
@@ -13,10 +13,21 @@ const kettle = """
   300 30
   """
 
-// Runs a test's commands on a machine that has the kettle's readings, as text and packed.
+// Runs a test's commands on a machine that has the kettle's readings as text, as raw.sweep, and
+// with October's corrections as in/kettle.sweep.
 fn with_tool(scene: fn()) {
-  scenarios.run(main, autostart: false, files: [("kettle.txt", kettle)], () => {
+  files: List<(Str, [u8])> = [
+    ("kettle.txt", kettle),
+    ("bc1.cal", "calibration AF antenna:BC1\n30 10\n300 10"),
+    ("c9.cal", "calibration JAN cable:C9\n30 1\n300 1"),
+    ("oct.cal", "calibration OCT cable:C17\n30 0.5\n300 0.5"),
+    ("nov.cal", "calibration NOV cable:C17\n50 1\n250 5"),
+    ("in/notes.txt", ""),
+  ]
+  scenarios.run(main, autostart: false, files: files, () => {
     expect run_command("pack kettle.txt --out raw.sweep") == CommandResult {}
+    expect run_command("apply raw.sweep bc1.cal c9.cal oct.cal --out in/kettle.sweep").exit_code
+      == 0
     scene()
   })
 }
@@ -59,5 +70,50 @@ test "a file that can't be used is named, and none is overwritten" with scenario
     expect run_command("pack kettle.txt --out kettle.txt")
       == refused("kettle.txt: it already exists")
     expect read_file("kettle.txt") == kettle
+  })
+}
+
+test "apply adds only what's missing, and says so" with scenarios {
+  expected = """
+    Kettle K2, measured 2026-10-05
+    band low: 3 points, 30 to 200 MHz
+      antenna:BC1: not corrected
+      cable:C17: includes NOV, unknown at 1 point
+    MHz  stored dB  antenna:BC1  cable:C17
+     30      20.00            -    unknown
+    100      30.50            -       2.00
+    200      29.00            -       4.00
+    band high: 2 points, 200 to 300 MHz
+    """
+  with_tool(() => {
+    write_file("c1.cal", "calibration X cable:C1\n30 1")
+    expect run_command("apply raw.sweep nov.cal nov.cal c1.cal --out a") == printed(
+      "cable:C17 NOV: added to 1 band\ncable:C17 NOV: already in 1 band\n"
+        + "cable:C1 X: in no band's chain"
+    )
+    expect run_command("show a --levels").stdout.starts_with(expected)
+    expect run_command("apply a nov.cal --out b") == printed("cable:C17 NOV: already in 1 band")
+    expect read_file_bytes("b") == read_file_bytes("a")
+  })
+}
+
+test "apply won't put one calibration on top of another" with scenarios {
+  with_tool(() => {
+    expect run_command("apply in/kettle.sweep nov.cal --out a") == refused(
+      "can't apply nov.cal to band low: it already includes another calibration of that equipment"
+    )
+    expect read_file_bytes("a") is none
+  })
+}
+
+test "undo restores the earlier levels, and leaves a note in the ledger" with scenarios {
+  with_tool(() => {
+    _ = run_command("apply raw.sweep nov.cal --out a")
+    expect run_command("undo a cable:C17 --out b") == printed("cable:C17: undone in 1 band")
+    earlier = run_command("show raw.sweep --levels").stdout
+    expect run_command("show b --levels").stdout
+      == earlier.replace("C17: not corrected", "C17: not corrected (undone: NOV)")
+    expect run_command("undo b cable:C17 --out c")
+      == refused("no band includes a correction for cable:C17")
   })
 }

@@ -1,5 +1,6 @@
 // Reads and writes the laboratory's files. Nothing here replaces or removes one.
 import io
+import ./bands { Calibration }
 import ./inputs
 import ./sweeps { Sweep }
 
@@ -13,6 +14,8 @@ pub fn read_sweep(path: Path) -> Sweep {
 }
 
 pub fn read_readings(path: Path) -> Sweep { read_input(path, inputs.read_sweep) }
+
+pub fn read_calibration(path: Path) -> Calibration { read_input(path, inputs.read_calibration) }
 
 fn read_input<T: Owned>(path: Path, parse: fn(Str) -> T fails inputs.Mistake) -> T {
   text = io.read_text(path)

@@ -6,7 +6,7 @@
 import bytes { Bytes }
 import crc
 import time
-import ./bands { Band }
+import ./bands { Band, Calibration }
 import ./names { Name }
 
 // One measurement of a product. A product may have several, as for each way that it faces.
@@ -15,6 +15,39 @@ pub data Sweep { product: Name, date: time.Date, bands: Bands }
 pub type Bands = List<Band> where it.size > 0
 
 Sweep is Bytes { is_saved = true }
+
+pub data BandRefused { band: Name, reason: bands.Refusal }
+
+BandRefused is Shown {
+  fn text(self) -> Text { "band {@band}: {@reason.message}" }
+}
+
+// Applies the calibration to each band, and returns what happened to each. After a failure, some
+// bands may include it and others not, as their ledgers say.
+pub fn Sweep.apply(edit self, calibration: Calibration) -> List<bands.Applied> {
+  var outcomes = List<bands.Applied>()
+  for edit band in @bands {
+    outcomes.push(band.apply(calibration) catch reason {
+      fail BandRefused { band: band.name, reason }
+    })
+  }
+
+  outcomes
+}
+
+// Takes the equipment's correction out of each band, and returns how many included one.
+pub fn Sweep.undo(edit self, equipment: Str) -> Int {
+  var count = 0
+  for edit band in @bands {
+    was_included = band.undo(equipment) catch reason {
+      fail BandRefused { band: band.name, reason }
+    }
+
+    if was_included { count += 1 }
+  }
+
+  count
+}
 
 const signature: [u8; 8] = [0x89, 'S', 'W', 'E', 'E', 'P', '\r', '\n']
 const checksum_size = 4

@@ -1,6 +1,6 @@
 // What the commands print about one sweep.
 import unicode
-import ./bands { Band, Stage }
+import ./bands { Applied, Band, Calibration, Stage }
 import ./sweeps { Sweep }
 import ./units { decibels, megahertz }
 
@@ -52,3 +52,15 @@ fn amount_cell(stage: Stage, i: Int) -> Text {
   correction = stage.correction else return "-"
   decibels(correction.amounts[i] else return "unknown")
 }
+
+pub fn applied(calibration: Calibration, outcomes: [Applied]) -> Text {
+  added = outcomes.count(outcome => outcome is :added)
+  already = outcomes.count(outcome => outcome is :already_included)
+  var parts = List<Text>()
+  if added > 0 { parts.push("added to {band_count(added)}") }
+  if already > 0 { parts.push("already in {band_count(already)}") }
+  if parts.is_empty() { parts.push("in no band's chain") }
+  "{calibration.equipment} {calibration.name}: {parts.join(", ")}\n"
+}
+
+pub fn band_count(count: Int) -> Text { count.with_noun("band", "bands") }
