@@ -118,6 +118,13 @@ pub fn Band.stage(self, equipment: Str) -> read Stage? {
   @chain.first_where(stage => stage.equipment == equipment)
 }
 
+// A level is known only if every stage in the chain has been corrected at that frequency.
+pub fn Band.is_known(self, i: Int) -> Bool {
+  require 0 <= i < @levels.size
+
+  @chain.all(stage => stage.correction is some(correction) and correction.amounts[i] is not none)
+}
+
 pub type Applied = added | already_included | not_in_chain
 
 // Adds the calibration's amounts to the levels, unless they include it already.

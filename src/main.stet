@@ -12,6 +12,7 @@ type Command =
   | show(sweep: cli.File, Show)  // list the corrections that a sweep includes
   | apply(sweep: cli.File, calibrations: Files, Output)  // add the corrections that a sweep lacks
   | undo(sweep: cli.File, equipment: Equipment, Output)  // take a correction out of a sweep
+  | trace(sweep: cli.File, Trace)  // print the joined bands as CSV, against a limit line
 
 type Files = List<cli.File> where it.size > 0
 
@@ -21,6 +22,10 @@ data Output {
 
 data Show {
   levels: Bool,  // also list each stored level, and what was added to it
+}
+
+data Trace {
+  limit: cli.File,  // the limit line
 }
 
 Command is cli.Cli
@@ -50,6 +55,10 @@ fn run(command: Command) -> u8 {
     :show(file, options) => print(views.ledger(storage.read_sweep(file.path()), options.levels))
     :apply(file, calibrations, options) => apply(file.path(), calibrations, options.out.path())
     :undo(file, equipment, options) => undo(file.path(), equipment, options.out.path())
+    :trace(file, options) => {
+      line = storage.read_limit_line(options.limit.path())
+      print(views.trace_table(storage.read_sweep(file.path()), line))
+    }
   }
 
   success

@@ -22,6 +22,7 @@ fn with_tool(scene: fn()) {
     ("c9.cal", "calibration JAN cable:C9\n30 1\n300 1"),
     ("oct.cal", "calibration OCT cable:C17\n30 0.5\n300 0.5"),
     ("nov.cal", "calibration NOV cable:C17\n50 1\n250 5"),
+    ("limit.txt", "30 40\n230 40\n230 47\n1000 47"),
     ("in/notes.txt", ""),
   ]
   scenarios.run(main, autostart: false, files: files, () => {
@@ -115,5 +116,24 @@ test "undo restores the earlier levels, and leaves a note in the ledger" with sc
       == earlier.replace("C17: not corrected", "C17: not corrected (undone: NOV)")
     expect run_command("undo b cable:C17 --out c")
       == refused("no band includes a correction for cable:C17")
+  })
+}
+
+test "trace joins the bands and judges each frequency" with scenarios {
+  expected = """
+    mhz,level_db,limit_db,result
+    30,unknown,40.00,unknown
+    100,40.50,40.00,over
+    200,39.00,40.00,pass
+    300,41.00,47.00,pass
+    """
+  with_tool(() => {
+    _ = run_command("apply raw.sweep bc1.cal c9.cal nov.cal --out a")
+    expect run_command("trace a --limit limit.txt") == printed(expected)
+
+    _ = run_command("undo a cable:C17 --out b")
+    write_file("short.txt", "30 40\n250 40")
+    expect run_command("trace b --limit short.txt").stdout
+      .ends_with("200,unknown (at least 35.00),40.00,unknown\n300,41.00,none,unknown\n")
   })
 }

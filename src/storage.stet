@@ -1,6 +1,7 @@
 // Reads and writes the laboratory's files. Nothing here replaces or removes one.
 import io
 import ./bands { Calibration }
+import ./curves { LimitLine }
 import ./inputs
 import ./sweeps { Sweep }
 
@@ -16,6 +17,8 @@ pub fn read_sweep(path: Path) -> Sweep {
 pub fn read_readings(path: Path) -> Sweep { read_input(path, inputs.read_sweep) }
 
 pub fn read_calibration(path: Path) -> Calibration { read_input(path, inputs.read_calibration) }
+
+pub fn read_limit_line(path: Path) -> LimitLine { read_input(path, inputs.read_limit_line) }
 
 fn read_input<T: Owned>(path: Path, parse: fn(Str) -> T fails inputs.Mistake) -> T {
   text = io.read_text(path)

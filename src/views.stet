@@ -1,7 +1,9 @@
 // What the commands print about one sweep.
 import unicode
 import ./bands { Applied, Band, Calibration, Stage }
+import ./curves { LimitLine }
 import ./sweeps { Sweep }
+import ./traces { Spot }
 import ./units { decibels, megahertz }
 
 // Lists each band's chain, and the corrections that its levels include.
@@ -64,3 +66,19 @@ pub fn applied(calibration: Calibration, outcomes: [Applied]) -> Text {
 }
 
 pub fn band_count(count: Int) -> Text { count.with_noun("band", "bands") }
+
+// Returns the joined trace as CSV. No cell needs quotes.
+pub fn trace_table(sweep: Sweep, line: LimitLine) -> Text {
+  var text = "mhz,level_db,limit_db,result\n"
+  for spot in traces.join(sweep.bands) {
+    limit = line.at(spot.frequency).map(level => decibels(level)) else "none"
+    text.add("{megahertz(spot.frequency)},{level_cell(spot)},{limit},{spot.verdict(line).name}\n")
+  }
+
+  text
+}
+
+fn level_cell(spot: Spot) -> Text {
+  level = decibels(spot.highest else return "unknown")
+  if spot.is_unknown { "unknown (at least {level})" } else { level }
+}
