@@ -1,0 +1,109 @@
+// What a revision means for each sweep, and for each product. A finding keeps no levels, so that a
+// run needs room for only one sweep at a time.
+import ./curves { LimitLine }
+import ./names { Name }
+import ./revisions { Outcome, Revision }
+import ./sweeps { Sweep }
+import ./traces { Spot, Verdict }
+import ./units { Hertz }
+
+pub data Finding {
+  file: Text,
+  product: Name,
+  before: Verdict,
+  after: Verdict,
+  bands: List<(Name, Outcome)>,
+  stretches: List<Stretch>,
+}
+
+// Neighboring frequencies of the revised trace that can't pass, all for the same reason.
+pub data Stretch { reason: Reason, low: Hertz, high: Hertz, points: Size }
+
+// `over` holds the largest excess, in hundredths of a decibel.
+pub type Reason = over(Int) | uncalibrated | no_limit
+
+pub fn Finding.new(file: Str, original: Sweep, revision: Revision, line: LimitLine) -> Finding {
+  require revision.outcomes.size == revision.sweep.bands.size
+  claim result.product == original.product
+  claim result.before == traces.verdict_of(original.bands, line)
+  claim result.after == traces.verdict_of(revision.sweep.bands, line)
+
+  revised = revision.sweep.bands
+  Finding {
+    file,
+    product: original.product,
+    before: traces.verdict_of(original.bands, line),
+    after: traces.verdict_of(revised, line),
+    bands: List.filled_by(revised.size, at => (copy revised[at].name, copy revision.outcomes[at])),
+    stretches: stretches_of(traces.join(revised), line),
+  }
+}
+
+// A frequency may be in two stretches, as when one band is over the limit and another is unknown.
+fn stretches_of(trace: [Spot], line: LimitLine) -> List<Stretch> {
+  var found = List<Stretch>()
+  for run in trace.chunks_by(spot => spot.verdict(line) is :over) {
+    if run.filter_map(spot => excess(spot, line)).max() is some(most) and most > 0 {
+      found.push(stretch(:over(most), run))
+    }
+  }
+
+  for run in trace.chunks_by(spot => spot.is_unknown) {
+    if run[0].is_unknown { found.push(stretch(:uncalibrated, run)) }
+  }
+
+  for run in trace.chunks_by(spot => line.at(spot.frequency) is none) {
+    if line.at(run[0].frequency) is none { found.push(stretch(:no_limit, run)) }
+  }
+
+  found
+}
+
+fn excess(spot: Spot, line: LimitLine) -> Int? {
+  Int(try spot.highest) - try line.at(spot.frequency)
+}
+
+fn stretch(reason: Reason, run: [Spot]) -> Stretch {
+  Stretch { reason, low: run[0].frequency, high: run[run.size - 1].frequency, points: run.size }
+}
+
+// A product's verdict is the worst of its sweeps'.
+pub data Standing { product: Name, before: Verdict, after: Verdict, findings: List<Finding> }
+
+// Returns each product's standing, in order of name.
+pub fn standings(findings: [Finding]) -> List<Standing> {
+  claim every finding in findings {
+    any standing in result { standing.product == finding.product }
+  }
+
+  claim every standing in result { is_fair(standing, findings) }
+
+  var found = List<Standing>()
+  for product, own in findings.group_by(finding => copy finding.product) {
+    invariant every standing in found { is_fair(standing, findings) }
+
+    prove every finding in own { finding.product == product and findings.has(finding) }
+    prove every finding in findings {
+      if finding.product == product { own.has(finding) }
+    }
+
+    found.push(Standing {
+      product,
+      before: traces.worst(own.map(finding => finding.before)),
+      after: traces.worst(own.map(finding => finding.after)),
+      findings: own,
+    })
+  }
+
+  found.sorted_by(standing => standing.product[..])
+}
+
+// A product is over the limit if any of its sweeps is, and passes only if they all do.
+pub spec fn is_fair(standing: Standing, findings: [Finding]) -> Bool {
+  (standing.after is :over) == (any finding in findings {
+    finding.product == standing.product and finding.after is :over
+  })
+    and (standing.after is :pass) == every finding in findings {
+      finding.product != standing.product or finding.after is :pass
+    }
+}
