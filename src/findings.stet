@@ -39,6 +39,8 @@ pub fn Finding.new(file: Str, original: Sweep, revision: Revision, line: LimitLi
   }
 }
 
+pub fn Finding.replaced_bands(self) -> Int { @bands.count(((_, outcome)) => outcome is :replaced) }
+
 // A frequency may be in two stretches, as when one band is over the limit and another is unknown.
 fn stretches_of(trace: [Spot], line: LimitLine) -> List<Stretch> {
   var found = List<Stretch>()

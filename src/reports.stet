@@ -1,0 +1,87 @@
+// The report on a replacement, for people to read.
+import printf
+import ./findings { Finding, Standing, Stretch }
+import ./revisions { Outcome, Recall }
+import ./traces { Verdict }
+import ./units { decibels, megahertz }
+import ./views { band_count }
+
+// `unread` names the files in the folder that aren't sweeps.
+pub fn report(recall: Recall, all: [Finding], unread: [Text]) -> Text {
+  standings = findings.standings(all)
+  sections = [
+    summary(recall, all),
+    products("Over the limit", :over, standings),
+    products("Unknown, and so can't pass", :unknown, standings),
+    products("Pass", :pass, standings),
+    listing("Bands through {recall.replacement.equipment}", all.flat_map(band_lines)),
+    listing("Not read or copied", unread.map(name => printf.replace_control_chars(name))),
+  ]
+  sections.filter(section => not section.is_empty()).join("\n")
+}
+
+fn summary(recall: Recall, all: [Finding]) -> Text {
+  bands = band_count(all.sum(finding => finding.replaced_bands()))
+  revised = all.count(finding => finding.replaced_bands() > 0)
+  "{recall.replacement.equipment}: replaced {recall.faulty} with {recall.replacement.name}"
+    + " in {bands}, in {revised} of {all.size.with_noun("sweep", "sweeps")}\n"
+}
+
+// Lists the products that have this verdict, starting with those that didn't have it before.
+fn products(title: Str, verdict: Verdict, standings: [Standing]) -> Text {
+  listed = standings.filter(standing => standing.after == verdict)
+  var text = "{title}: {listed.size.with_noun("product", "products")}\n"
+  for standing in listed.sorted_by(standing => standing.before == verdict) {
+    change = if standing.before == verdict { "as before" } else { past(standing.before) }
+    text.add("  {standing.product} ({change})\n")
+    for finding in standing.findings {
+      for stretch in finding.stretches {
+        text.add("    {file_name(finding)}: {describe(stretch)}\n")
+      }
+    }
+  }
+
+  text
+}
+
+table past(verdict: Verdict) -> Str {
+  :pass    => "passed before"
+  :unknown => "was unknown"
+  :over    => "was over"
+}
+
+fn describe(stretch: Stretch) -> Text {
+  var range = "{megahertz(stretch.low)} MHz"
+  if stretch.points > 1 {
+    range = "{megahertz(stretch.low)} to {megahertz(stretch.high)} MHz ({stretch.points} points)"
+  }
+
+  match stretch.reason {
+    :over(most) if stretch.points == 1 => "{range}: {decibels(most)} dB over"
+    :over(most) => "{range}: up to {decibels(most)} dB over"
+    :uncalibrated => "{range}: unknown, not calibrated"
+    :no_limit => "{range}: unknown, outside the limit line"
+  }
+}
+
+fn band_lines(finding: Finding) -> List<Text> {
+  finding.bands.filter_map(((band, outcome)) => "{file_name(finding)}, {band}: {try note(outcome)}")
+}
+
+fn note(outcome: Outcome) -> Text? {
+  match outcome {
+    :replaced => "replaced"
+    :already_replaced => "unchanged, already includes the replacement"
+    :outside_dates => "unchanged, measured outside the dates"
+    :other_calibration(name) => "unchanged, includes {name}"
+    :uncorrected => "unchanged, not corrected"
+    :not_in_chain => none
+  }
+}
+
+fn listing(title: Str, lines: [Text]) -> Text {
+  if lines.is_empty() { return "" }
+  "{title}:\n{lines.map(line => "  {line}\n").join("")}"
+}
+
+fn file_name(finding: Finding) -> Text { printf.replace_control_chars(finding.file) }

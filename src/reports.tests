@@ -1,0 +1,53 @@
+import ./names { Name }
+import ./samples { calibration }
+
+fn finding(file: Str, product: Name, before: Verdict, after: Verdict) -> Finding {
+  Finding { file, product, before, after, bands: [], stretches: [] }
+}
+
+test "the report lists every product, and new failures first" {
+  recall = Recall { faulty: "OCT", replacement: calibration("NOV", "cable:C17", [(0, 0)]) }
+  all = [
+    Finding {
+      ..finding("drill.sweep", "Drill", :over, :over),
+      bands: [("low", :other_calibration("SEP")), ("mid", :outside_dates), ("high", :not_in_chain)],
+      stretches: [Stretch { reason: :over(5), low: 150_000, high: 150_000, points: 1 }],
+    },
+    Finding {
+      ..finding("kettle\n.sweep", "Kettle", :pass, :over),
+      bands: [("low", :replaced), ("mid", :replaced), ("high", :already_replaced)],
+      stretches: [
+        Stretch { reason: :over(120), low: 1_000_000, high: 2_000_000, points: 3 },
+        Stretch { reason: :no_limit, low: 9_000_000, high: 9_000_000, points: 1 },
+      ],
+    },
+    Finding { ..finding("lamp.sweep", "Lamp", :over, :unknown), bands: [("low", :uncorrected)] },
+  ]
+  expected = """
+    cable:C17: replaced OCT with NOV in 2 bands, in 1 of 3 sweeps
+
+    Over the limit: 2 products
+      Kettle (passed before)
+        kettle\u{fffd}.sweep: 1 to 2 MHz (3 points): up to 1.20 dB over
+        kettle\u{fffd}.sweep: 9 MHz: unknown, outside the limit line
+      Drill (as before)
+        drill.sweep: 0.15 MHz: 0.05 dB over
+
+    Unknown, and so can't pass: 1 product
+      Lamp (was over)
+
+    Pass: 0 products
+
+    Bands through cable:C17:
+      drill.sweep, low: unchanged, includes SEP
+      drill.sweep, mid: unchanged, measured outside the dates
+      kettle\u{fffd}.sweep, low: replaced
+      kettle\u{fffd}.sweep, mid: replaced
+      kettle\u{fffd}.sweep, high: unchanged, already includes the replacement
+      lamp.sweep, low: unchanged, not corrected
+
+    Not read or copied:
+      notes.txt
+    """
+  expect report(recall, all, ["notes.txt"]) == "{expected}\n"
+}
