@@ -1,7 +1,10 @@
 import cli
 import io
 import system
-import ./names { Equipment }
+import time
+import ./batches
+import ./names { Equipment, Name }
+import ./revisions { Recall }
 import ./storage { Problem }
 import ./sweeps
 import ./views
@@ -13,6 +16,7 @@ type Command =
   | apply(sweep: cli.File, calibrations: Files, Output)  // add the corrections that a sweep lacks
   | undo(sweep: cli.File, equipment: Equipment, Output)  // take a correction out of a sweep
   | trace(sweep: cli.File, Trace)  // print the joined bands as CSV, against a limit line
+  | replace(folder: cli.File, Replace)  // replace a faulty calibration in a folder of sweeps
 
 type Files = List<cli.File> where it.size > 0
 
@@ -28,9 +32,20 @@ data Trace {
   limit: cli.File,  // the limit line
 }
 
+data Replace {
+  equipment: Equipment,   // the cable or antenna, such as cable:C17
+  faulty: Name,           // the name of its wrong calibration
+  replacement: cli.File,  // its right calibration
+  limit: cli.File,        // the limit line
+  out: cli.File,          // the folder for the revised sweeps, which mustn't exist
+  from: time.Date?,       // leave alone what was measured before this day
+  through: time.Date?,    // leave alone what was measured after this day
+}
+
 Command is cli.Cli
 
 const success: u8 = 0
+const not_all_pass: u8 = 1
 const trouble: u8 = 2
 
 fn main() -> u8 {
@@ -59,6 +74,7 @@ fn run(command: Command) -> u8 {
       line = storage.read_limit_line(options.limit.path())
       print(views.trace_table(storage.read_sweep(file.path()), line))
     }
+    :replace(folder, options) => return replace_calibration(folder.path(), options)
   }
 
   success
@@ -88,6 +104,29 @@ fn undo(path: Path, equipment: Equipment, out: Path) {
 
   storage.save_sweep(out, sweep)
   print("{equipment}: undone in {views.band_count(count)}\n")
+}
+
+fn replace_calibration(folder: Path, options: Replace) -> u8 {
+  recall = read_recall(options)
+  line = storage.read_limit_line(options.limit.path())
+  batch = batches.revise_folder(folder, recall, line, options.out.path())
+  print(batch.report)
+  if batch.all_pass { success } else { not_all_pass }
+}
+
+fn read_recall(options: Replace) -> Recall {
+  replacement = storage.read_calibration(options.replacement.path())
+  if replacement.equipment != options.equipment {
+    fail Problem {
+      message: "the replacement is for {replacement.equipment}, not {options.equipment}",
+    }
+  }
+
+  if replacement.name == options.faulty {
+    fail Problem { message: "the replacement needs another name than {options.faulty}" }
+  }
+
+  Recall { faulty: options.faulty, replacement, from: options.from, through: options.through }
 }
 
 fn print(text: Str) { io.with_stdout(add => add(text)) }

@@ -137,3 +137,89 @@ test "trace joins the bands and judges each frequency" with scenarios {
       .ends_with("200,unknown (at least 35.00),40.00,unknown\n300,41.00,none,unknown\n")
   })
 }
+
+const recall = "--equipment cable:C17 --faulty OCT --replacement nov.cal --limit limit.txt"
+
+// Adds a lamp that was measured through cable C9 alone.
+fn add_lamp() {
+  write_file("lamp.txt", "product Lamp\ndate 2026-10-09\nband all cable:C9\n30 39")
+  _ = run_command("pack lamp.txt --out lamp.raw")
+  write_file("in/week 2/notes.txt", "")
+  expect run_command("apply lamp.raw c9.cal --out 'in/week 2/LAMP.SWEEP'").exit_code == 0
+}
+
+test "replace writes revised files, and lists the product that now crosses the limit"
+    with scenarios {
+  expected = """
+    cable:C17: replaced OCT with NOV in 1 band, in 1 of 2 sweeps
+
+    Over the limit: 1 product
+      Kettle K2 (passed before)
+        kettle.sweep: 100 MHz: 0.50 dB over
+        kettle.sweep: 30 MHz: unknown, not calibrated
+
+    Unknown, and so can't pass: 0 products
+
+    Pass: 1 product
+      Lamp (as before)
+
+    Bands through cable:C17:
+      kettle.sweep, low: replaced
+
+    Not read or copied:
+      notes.txt
+      week 2/notes.txt
+    """
+  with_tool(() => {
+    add_lamp()
+    original = read_file_bytes("in/kettle.sweep")
+    expect run_command("replace in {recall} --out new")
+      == CommandResult { exit_code: 1, stdout: "{expected}\n" }
+    expect read_file("new/report.txt") == "{expected}\n"
+    expect read_file_bytes("in/kettle.sweep") == original
+    expect read_file_bytes("new/week 2/LAMP.SWEEP") == read_file_bytes("in/week 2/LAMP.SWEEP")
+
+    // The levels are just what they'd be if the right calibration had been applied at first.
+    _ = run_command("apply raw.sweep bc1.cal c9.cal nov.cal --out direct")
+    expect run_command("show new/kettle.sweep --levels").stdout.replace(" (undone: OCT)", "")
+      == run_command("show direct --levels").stdout
+
+    expect run_command("replace new {recall} --out again")
+      == refused("no band includes calibration OCT of cable:C17, so nothing was written")
+  })
+}
+
+test "replace exits with 1 for an unknown product, and with 0 only if all pass" with scenarios {
+  with_tool(() => {
+    write_file("limit.txt", "30 99\n300 99")
+    expect run_command("replace in {recall} --out a").exit_code == 1
+    write_file("nov.cal", "calibration NOV cable:C17\n30 1\n200 5")
+    expect run_command("replace in {recall} --out b").exit_code == 0
+  })
+}
+
+test "replace refuses a request that looks like a slip, and writes nothing" with scenarios {
+  with_tool(() => {
+    expect run_command("replace in {recall.replace("nov.cal", "c9.cal")} --out new")
+      == refused("the replacement is for cable:C9, not cable:C17")
+    expect run_command("replace in {recall.replace("nov.cal", "oct.cal")} --out new")
+      == refused("the replacement needs another name than OCT")
+    expect run_command("replace in {recall.replace("OCT", "0CT")} --out new")
+      == refused("no band includes calibration 0CT of cable:C17, so nothing was written")
+    expect run_command(
+      "replace in {recall} --out new {each("--from 2026-10-06", "--through 2026-10-04")}"
+    )
+      == refused(
+        "no band measured on those dates includes calibration OCT of cable:C17, so nothing was written"
+      )
+    expect run_command("replace in {recall} --out in/new")
+      == refused("in/new: the revised sweeps can't go inside the folder that's read")
+    expect run_command("replace in {recall} --out raw.sweep")
+      == refused("raw.sweep: it already exists")
+
+    write_file("in/zebra.sweep", (read_file_bytes("raw.sweep") else panic("it was packed"))[..40])
+    expect run_command("replace in {recall} --out new")
+      == refused("in/zebra.sweep: it's damaged or cut short")
+    expect run_command("show new") == refused("new: no such file or folder")
+  })
+}

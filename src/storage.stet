@@ -1,5 +1,8 @@
 // Reads and writes the laboratory's files. Nothing here replaces or removes one.
+import error
+import file_trees
 import io
+import system
 import ./bands { Calibration }
 import ./curves { LimitLine }
 import ./inputs
@@ -8,8 +11,10 @@ import ./sweeps { Sweep }
 // Why a command can't go on.
 pub data Problem { message: Text }
 
-pub fn read_sweep(path: Path) -> Sweep {
-  sweeps.decode(io.read(path)) catch sweeps.Damage(damage) {
+pub fn read_sweep(path: Path) -> Sweep { decode_sweep(path, io.read(path)) }
+
+pub fn decode_sweep(path: Path, file: [u8]) -> Sweep {
+  sweeps.decode(file) catch sweeps.Damage(damage) {
     fail Problem { message: "{path}: {damage.message}" }
   }
 }
@@ -26,3 +31,34 @@ fn read_input<T: Owned>(path: Path, parse: fn(Str) -> T fails inputs.Mistake) ->
 }
 
 pub fn save_sweep(path: Path, sweep: Sweep) { io.save_new(path, sweeps.encode(sweep)) }
+
+// What a folder holds, at any depth. `others` has the names of what isn't a sweep or a folder.
+pub data Listing { sweeps: List<io.WalkEntry> = [], others: List<Text> = [] }
+
+pub fn list(folder: Path) -> Listing {
+  var listing = Listing {}
+  for entry in io.walk(folder, _ => true) {
+    if entry.stat.kind is :folder { continue }
+    if entry.name.lower_ascii().ends_with(".sweep") {
+      listing.sweeps.push(entry)
+    } else {
+      listing.others.push(entry.name)
+    }
+  }
+
+  listing
+}
+
+// Makes a folder that mustn't exist yet. It appears only once `fill` has succeeded.
+pub fn save_folder<E>(path: Path, fill: fn(edit file_trees.TreeWriter) fails E | error.Error) {
+  options = system.TreeOptions {
+    max_total_bytes: Size.largest(),
+    max_entries: Size.largest(),
+    allow_control_chars: true,
+    mode: 0o666,
+  }
+
+  file_trees.save_tree_with(path, options, fill) catch error.Error(e) {
+    fail Problem { message: "{path}: {e}" }
+  }
+}
