@@ -1,4 +1,5 @@
 import cli
+import file_trees
 import io
 import system
 import time
@@ -43,6 +44,14 @@ data Replace {
 }
 
 Command is cli.Cli
+
+// No file is written or removed but by these calls, which refuse a name that's taken.
+claim never uses files except [
+  files.read,
+  io.save_new,
+  file_trees.save_tree_with,
+  file_trees.TreeWriter.add_file,
+]
 
 const success: u8 = 0
 const not_all_pass: u8 = 1

@@ -1,5 +1,8 @@
 // These tests run the real main on a simulated machine.
-import server/scenarios { CommandResult, read_file, read_file_bytes, run_command, write_file }
+import server/scenarios {
+  CommandResult, check_all_or_nothing, check_concurrent, read_file, read_file_bytes, run_command,
+  write_file,
+}
 
 const kettle = """
   product Kettle K2
@@ -222,4 +225,39 @@ test "replace refuses a request that looks like a slip, and writes nothing" with
       == refused("in/zebra.sweep: it's damaged or cut short")
     expect run_command("show new") == refused("new: no such file or folder")
   })
+}
+
+// Every command that writes. With the tables below, `replace` finds that all pass, and exits
+// with 0.
+table Writer | arguments: Str {
+  pack       | "pack kettle.txt --out new"
+  apply      | "apply raw.sweep nov.cal --out new"
+  undo       | "undo in/kettle.sweep cable:C17 --out new"
+  replace    | "replace in {recall} --out new"
+}
+
+fn with_passing_products(scene: fn()) {
+  with_tool(() => {
+    add_lamp()
+    write_file("nov.cal", "calibration NOV cable:C17\n30 0\n300 1")
+    scene()
+  })
+}
+
+const written: List<Text> = [
+  "show new --levels",
+  "show new/kettle.sweep --levels",
+  "show 'new/week 2/LAMP.SWEEP' --levels",
+  "show in/kettle.sweep --levels",
+]
+
+test "whatever fails, all of the output is written or none of it" with scenarios {
+  writer = each(Writer.all)
+  with_passing_products(() => check_all_or_nothing(writer.arguments, reads: written))
+}
+
+test "two runs with the same output act as if one ran after the other" with scenarios {
+  first = each(Writer.all)
+  second = each(Writer.all)
+  with_passing_products(() => check_concurrent(first.arguments, second.arguments, reads: written))
 }
