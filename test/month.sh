@@ -1,0 +1,47 @@
+#!/bin/sh
+# Revises a busy month: 300 sweeps of 32,000 points, and one of a million.
+set -e
+
+# Prints a sweep with two bands of $2 points each, which are $3 MHz apart and overlap.
+readings() {
+  awk -v product="$1" -v points="$2" -v step="$3" 'BEGIN {
+    print "product " product "\ndate 2026-10-05"
+    for (band = 0; band < 2; band++) {
+      print "band " band " antenna:A1 cable:C" (band ? 9 : 17)
+      for (i = 0; i < points; i++) printf "%.4f 20.%02d\n", 30 + band * 400 + i * step, i % 100
+    }
+  }'
+}
+
+printf 'calibration AF antenna:A1\n30 10\n1000 10\n' > antenna.cal
+printf 'calibration JAN cable:C9\n30 1\n1000 2\n' > c9.cal
+printf 'calibration OCT cable:C17\n30 1\n1000 2\n' > wrong.cal
+awk 'BEGIN { print "calibration NOV cable:C17"; for (f = 30; f <= 1000; f += 0.25) print f, 9.02 }' > right.cal
+printf '30 40\n1000 40\n' > limit.txt
+
+mkdir month
+readings Small 16000 0.03 > small.txt
+readings Large 500000 0.001 > large.txt
+for name in small large; do
+  "$PROGRAM" pack $name.txt --out $name.raw
+  "$PROGRAM" apply $name.raw antenna.cal c9.cal wrong.cal --out month/$name.sweep > /dev/null
+done
+for i in $(seq 299); do cp month/small.sweep "month/$i.sweep"; done
+
+code=0
+"$PROGRAM" replace month --equipment cable:C17 --faulty OCT --replacement right.cal \
+  --limit limit.txt --out revised > report || code=$?
+test $code = 1
+grep -qx 'cable:C17: replaced OCT with NOV in 301 bands, in 301 of 301 sweeps' report
+grep -qx 'Over the limit: 2 products' report
+
+# Only a reading of 20.99, which is one in a hundred, is now over the limit.
+test "$(grep -c 'MHz: 0.01 dB over$' report)" = $((300 * 160 + 5000))
+"$PROGRAM" trace revised/large.sweep --limit limit.txt > trace.csv
+test "$(grep -c ',over$' trace.csv)" = 5000
+test "$(grep -c ',pass$' trace.csv)" = 895000
+
+"$PROGRAM" undo revised/large.sweep cable:C17 --out undone > /dev/null
+"$PROGRAM" apply undone wrong.cal --out redone > /dev/null
+"$PROGRAM" show month/large.sweep --levels > expected
+"$PROGRAM" show redone --levels | sed 's/ (undone: .*)//' | cmp expected -
