@@ -20,3 +20,21 @@
 5. Every product with a result over the limit line is listed, and no other is listed as failing.
 6. The laboratory's files are never overwritten, a damaged one is never trusted, and a run writes
    all of its revised files or none.
+
+## Other rules
+- A level is also unknown if any cable or antenna in its band's chain has no correction. `replace`
+  doesn't add a missing one. It names the band, and `apply` adds it.
+- Where a correction is unknown, the stored level includes nothing for it, so a wider calibration can
+  make it known again.
+- A level equal to the limit passes. At a step in the limit line, the lower level holds.
+- An interpolated amount that's halfway between two hundredths goes up.
+- Names are compared exactly as spelled. Sweeps with the same product name are one product.
+- A calibration's name stands for one table. The replacement needs a new name, and a band that
+  includes other amounts under that name stops the run.
+- `replace` writes nothing if no band has the faulty calibration, as on a second run or after a typing
+  slip, or if any sweep is damaged or is a link that leaves the folder.
+- `replace` judges every sweep that it reads, and copies those that it doesn't revise byte for byte.
+  Other files, and links to folders, are named in the report and not copied.
+- `apply` refuses a band that includes another calibration of the same equipment. It passes over a
+  calibration that's in no band's chain, and says so.
+- A level that doesn't fit in 32 bits is refused.
