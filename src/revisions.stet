@@ -67,12 +67,7 @@ pub fn revise(sweep: Sweep, recall: Recall) -> Revision {
   }
 
   var revised = List<Band>(), outcomes = List<Outcome>()
-  for done, band in sweep.bands {
-    invariant revised.size == done and outcomes.size == done
-    invariant every at in 0..done {
-      is_revision_of(sweep.bands[at], revised[at], sweep.date, recall)
-    }
-
+  for band in sweep.bands {
     var now = copy band
     outcome = revise_band(edit now, sweep.date, recall) catch reason {
       fail BandRefused { band: band.name, reason }

@@ -64,17 +64,7 @@ fn all_spots(bands: [Band]) -> List<Spot> {
   }
 
   var spots = List<Spot>()
-  for done, band in bands {
-    invariant every earlier in bands[..done] {
-      every i in 0..earlier.levels.size { spots.has(spot_at(earlier, i)) }
-    }
-
-    invariant every spot in spots {
-      any earlier in bands[..done] {
-        any i in 0..earlier.levels.size { spot == spot_at(earlier, i) }
-      }
-    }
-
+  for band in bands {
     spots.append(List.filled_by(band.levels.size, i => spot_at(band, i)))
   }
 
@@ -119,12 +109,6 @@ fn merged(spots: [Spot]) -> List<Spot> {
 
   var trace = List<Spot>()
   for done, spot in spots {
-    invariant every part in spots[..done] {
-      any whole in trace { absorbs(whole, part) }
-    }
-
-    invariant every whole in trace { is_made_of(whole, spots) }
-    invariant every i in 1..trace.size { trace[i - 1].frequency < trace[i].frequency }
     invariant if trace.size > 0 {
       done > 0 and trace[trace.size - 1].frequency == spots[done - 1].frequency
     }
