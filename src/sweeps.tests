@@ -1,3 +1,4 @@
+import codec
 import ./bands { Correction, Stage }
 import ./samples { calibration, corrected, october, sweep_of }
 
@@ -7,6 +8,13 @@ fn sample() -> Sweep {
 }
 
 test "a sweep reads back" { expect decode(encode(sample())) == sample() }
+
+test "a file that the first version wrote is still read" {
+  hex = "8953574545500d0a832b08d35564a419fb50a104ad17df30e07c62c3ed02da07fbff436c"
+    + "6f77e90264009001a1032007553e85e66082ed447aed620ae0434f4354496361626c653a"
+    + "433137464b6574746c6565478d9e"
+  expect decode(codec.from_hex(hex) else panic("that's hex")) == sample()
+}
 
 test "a file with any one bit changed is refused" {
   file = encode(sample())
