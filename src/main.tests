@@ -252,6 +252,7 @@ const written: List<Text> = [
 ]
 
 test "whatever fails, all of the output is written or none of it" with scenarios {
+  set_time_limit(120s)
   writer = each(Writer.all)
   with_passing_products(() => check_all_or_nothing(writer.arguments, reads: written))
 }

@@ -15,6 +15,10 @@ pub data Recall {
 } where faulty != replacement.name
 
 pub fn Recall.covers(self, date: time.Date) -> Bool {
+  // A day is left out only if it's before the first or after the last.
+  claim (not result)
+    == ((@from is some(first) and date < first) or (@through is some(last) and date > last))
+
   (@from else date) <= date <= (@through else date)
 }
 
