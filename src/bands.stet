@@ -118,9 +118,16 @@ pub fn Band.stage(self, equipment: Str) -> read Stage? {
   @chain.first_where(stage => stage.equipment == equipment)
 }
 
+// Whether the cable or antenna has no correction, or has one that doesn't reach the level at `i`.
+pub spec fn Stage.is_uncalibrated_at(self, i: Int) -> Bool {
+  correction = @correction else return true
+  not (0 <= i < correction.amounts.size) or correction.amounts[i] is none
+}
+
 // A level is known only if every stage in the chain has been corrected at that frequency.
 pub fn Band.is_known(self, i: Int) -> Bool {
   require 0 <= i < @levels.size
+  claim (not result) == any stage in @chain { stage.is_uncalibrated_at(i) }
 
   @chain.all(stage => stage.correction is some(correction) and correction.amounts[i] is not none)
 }

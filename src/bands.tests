@@ -52,3 +52,13 @@ test "a band needs rising readings, and a chain with no repeats" {
   expect Band("a", [], points([(1, 0)])) fails Refusal.no_equipment
   expect Band("a", ["cable:C17", "cable:C17"], points([(1, 0)])) fails Refusal.repeated_equipment
 }
+
+test "a level is known only where both its cable and its antenna are corrected" {
+  has_cable = each(false, true)
+  has_antenna = each(false, true)
+  var band = raw_band()
+  if has_cable { _ = band.apply(cable()) }
+  if has_antenna { _ = band.apply(antenna()) }
+  expect band.is_known(0) == (has_cable and has_antenna)
+  expect not band.is_known(2)  // The antenna's calibration reaches it, but the cable's doesn't.
+}

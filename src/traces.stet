@@ -143,6 +143,14 @@ pub fn worst(verdicts: [Verdict]) -> Verdict {
 }
 
 pub fn Spot.verdict(self, line: LimitLine) -> Verdict {
+  claim (result is :over)
+    == (@highest is some(level) and line.at(@frequency) is some(limit) and level > limit)
+  claim (result is :pass)
+    == (not @is_unknown
+      and @highest is some(level)
+      and line.at(@frequency) is some(limit)
+      and level <= limit)
+
   limit = line.at(@frequency) else return :unknown
   level = @highest else return :unknown
   if level > limit { :over } else if @is_unknown { :unknown } else { :pass }
@@ -162,6 +170,26 @@ pub spec fn is_within(band: Band, i: Int, line: LimitLine) -> Bool {
     and band.levels[i] <= limit
 }
 
+// Each row of a trace is over the limit exactly when some band is at that frequency, and passes
+// exactly when every band that measured it is known and within the limit.
+pub proof fn rows_follow_from_bands(bands: [Band], line: LimitLine) {
+  claim every spot in join(bands) {
+    (spot.verdict(line) is :over) == any band in bands {
+      any i, frequency in band.frequencies {
+        frequency == spot.frequency and is_over(band, i, line)
+      }
+    }
+  }
+
+  claim every spot in join(bands) {
+    (spot.verdict(line) is :pass) == every band in bands {
+      every i, frequency in band.frequencies {
+        frequency != spot.frequency or is_within(band, i, line)
+      }
+    }
+  }
+}
+
 // A sweep's verdict is the worst on its joined trace.
 pub fn verdict_of(bands: [Band], line: LimitLine) -> Verdict {
   claim (result is :over) == any band in bands {
@@ -170,6 +198,13 @@ pub fn verdict_of(bands: [Band], line: LimitLine) -> Verdict {
 
   claim (result is :pass) == every band in bands {
     every i in 0..band.levels.size { is_within(band, i, line) }
+  }
+
+  // Nothing passes that was measured through an uncorrected cable or antenna.
+  claim if result is :pass {
+    every band in bands {
+      every stage in band.chain { stage.correction is not none }
+    }
   }
 
   worst(join(bands).map(spot => spot.verdict(line)))
