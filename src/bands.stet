@@ -76,6 +76,12 @@ pub spec fn Band.uses(self, equipment: Str) -> Bool {
   any stage in @chain { stage.equipment == equipment }
 }
 
+pub spec fn Band.is_corrected_for(self, equipment: Str) -> Bool {
+  any stage in @chain {
+    stage.equipment == equipment and stage.correction is not none
+  }
+}
+
 pub spec fn Stage.added(self, i: Int) -> Int {
   correction = @correction else return 0
   if 0 <= i < correction.amounts.size and correction.amounts[i] is some(amount) {
@@ -134,6 +140,25 @@ pub fn Band.is_known(self, i: Int) -> Bool {
 
 pub type Applied = added | already_included | not_in_chain
 
+pub spec fn is_storable(level: Int) -> Bool { i32.min_value() <= level <= i32.max_value() }
+
+// A calibration is refused only if another is in its place, or a level would be too large.
+pub spec fn Band.can_apply(self, calibration: Calibration) -> Bool {
+  if not @uses(calibration.equipment) or @includes(calibration) { return true }
+  not @is_corrected_for(calibration.equipment) and every i, level in @levels {
+    is_storable(level + (calibration.curve.at(@frequencies[i]) else 0))
+  }
+}
+
+// Whether `applied` rightly says what the calibration does to this band.
+pub spec fn Band.responds_with(self, calibration: Calibration, applied: Applied) -> Bool {
+  match applied {
+    :added => @uses(calibration.equipment) and not @is_corrected_for(calibration.equipment)
+    :already_included => @includes(calibration)
+    :not_in_chain => not @uses(calibration.equipment)
+  }
+}
+
 // Adds the calibration's amounts to the levels, unless they include it already.
 pub fn Band.apply(edit self, calibration: Calibration) -> Applied {
   claim differs_only_in(calibration.equipment, old self, self)
@@ -141,6 +166,9 @@ pub fn Band.apply(edit self, calibration: Calibration) -> Applied {
   claim if fails or result is not :added { self == old self }
   claim if (old self).includes(calibration) { succeeds and result is :already_included }
   claim if not (old self).uses(calibration.equipment) { succeeds and result is :not_in_chain }
+  claim succeeds == (old self).can_apply(calibration)
+  claim if succeeds { (old self).responds_with(calibration, result) }
+  claim if succeeds and result is :added { @can_undo(calibration.equipment) }
 
   at = @chain.find_where(stage => stage.equipment == calibration.equipment)
     else return :not_in_chain
@@ -156,6 +184,14 @@ pub fn Band.apply(edit self, calibration: Calibration) -> Applied {
   :added
 }
 
+// An undo is refused only if a level would be too large without that correction.
+pub spec fn Band.can_undo(self, equipment: Str) -> Bool {
+  every stage in @chain {
+    stage.equipment != equipment
+      or every i, level in @levels { is_storable(level - stage.added(i)) }
+  }
+}
+
 // Takes the equipment's correction out of the levels. Returns false if they don't include one.
 pub fn Band.undo(edit self, equipment: Str) -> Bool {
   claim differs_only_in(equipment, old self, self)
@@ -166,6 +202,8 @@ pub fn Band.undo(edit self, equipment: Str) -> Bool {
   }
 
   claim if fails or not result { self == old self }
+  claim succeeds == (old self).can_undo(equipment)
+  claim if succeeds { result == (old self).is_corrected_for(equipment) }
 
   at = @chain.find_where(stage => stage.equipment == equipment) else return false
   correction = @chain[at].correction else return false
@@ -195,6 +233,13 @@ fn shifted(levels: [Level], amounts: [Level?], sign: Sign) -> List<Level> {
   }
 
   sums
+}
+
+// With the same readings and the same corrections, two bands have the same stored levels.
+pub proof fn levels_follow_from_ledger(equipment: Str, was: Band, now: Band) {
+  require differs_only_in(equipment, was, now)
+  require not was.is_corrected_for(equipment), not now.is_corrected_for(equipment)
+  claim now.levels == was.levels
 }
 
 // Whenever a correction has been added, undoing it succeeds and restores the earlier integers.

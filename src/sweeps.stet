@@ -22,9 +22,40 @@ BandRefused is Shown {
   fn text(self) -> Text { "band {@band}: {@reason.message}" }
 }
 
+// Whether `now` is the same measurement as `was`, with the same readings in every band, and differs
+// at most in how `equipment` is corrected.
+pub spec fn differs_only_in(equipment: Str, was: Sweep, now: Sweep) -> Bool {
+  now.product == was.product
+    and now.date == was.date
+    and now.bands.size == was.bands.size
+    and every at, band in was.bands { bands.differs_only_in(equipment, band, now.bands[at]) }
+}
+
 // Applies the calibration to each band, and returns what happened to each. After a failure, some
 // bands may include it and others not, as their ledgers say.
 pub fn Sweep.apply(edit self, calibration: Calibration) -> List<bands.Applied> {
+  claim differs_only_in(calibration.equipment, old self, self)
+  claim succeeds == every band in old @bands { band.can_apply(calibration) }
+  claim if succeeds {
+    result.size == @bands.size and every at, band in old @bands {
+      band.responds_with(calibration, result[at])
+        and if band.uses(calibration.equipment) { @bands[at].includes(calibration) }
+    }
+  }
+
+  claim if succeeds {
+    every at, band in @bands {
+      result[at] is not :added or band.can_undo(calibration.equipment)
+    }
+  }
+
+  // Nothing is added on top of a correction, or to a band that was measured another way.
+  claim every at, band in old @bands {
+    if band.is_corrected_for(calibration.equipment) or not band.uses(calibration.equipment) {
+      @bands[at] == band
+    }
+  }
+
   var outcomes = List<bands.Applied>()
   for edit band in @bands {
     outcomes.push(band.apply(calibration) catch reason {
@@ -37,6 +68,18 @@ pub fn Sweep.apply(edit self, calibration: Calibration) -> List<bands.Applied> {
 
 // Takes the equipment's correction out of each band, and returns how many included one.
 pub fn Sweep.undo(edit self, equipment: Str) -> Int {
+  claim differs_only_in(equipment, old self, self)
+  claim succeeds == every band in old @bands { band.can_undo(equipment) }
+  claim if succeeds {
+    every band in @bands { not band.is_corrected_for(equipment) }
+  }
+
+  claim if succeeds {
+    result == (old @bands).count(band => band.is_corrected_for(equipment))
+  }
+
+  claim every at, band in old @bands { band.is_corrected_for(equipment) or @bands[at] == band }
+
   var count = 0
   for edit band in @bands {
     was_included = band.undo(equipment) catch reason {
@@ -47,6 +90,36 @@ pub fn Sweep.undo(edit self, equipment: Str) -> Int {
   }
 
   count
+}
+
+// Applying a calibration for a second time succeeds, and changes nothing.
+pub fn second_apply_changes_nothing(sweep: Sweep, calibration: Calibration) -> Bool {
+  claim succeeds and result
+
+  var once = copy sweep
+  _ = once.apply(calibration) catch _ { return true }
+  var twice = copy once
+  _ = twice.apply(calibration)
+  twice == once
+}
+
+// Undoing a calibration restores the earlier integers in each band that it was just added to. That
+// can't be refused, unless another band had it already.
+pub fn undo_restores_levels(sweep: Sweep, calibration: Calibration) -> Bool {
+  claim result
+
+  var revised = copy sweep
+  outcomes = revised.apply(calibration) catch _ { return true }
+  _ = revised.undo(calibration.equipment) catch _ { return outcomes.has(:already_included) }
+  prove every at, band in sweep.bands {
+    if outcomes[at] is not :already_included { revised.bands[at].levels == band.levels }
+  } by {
+    bands.levels_follow_from_ledger(calibration.equipment, band, revised.bands[at])
+  }
+
+  every at, band in sweep.bands {
+    outcomes[at] is :already_included or revised.bands[at].levels == band.levels
+  }
 }
 
 const signature: [u8; 8] = [0x89, 'S', 'W', 'E', 'E', 'P', '\r', '\n']

@@ -1,5 +1,6 @@
 import codec
 import ./bands { Correction, Stage }
+import ./names
 import ./samples { calibration, corrected, october, sweep_of }
 
 fn sample() -> Sweep {
@@ -67,4 +68,32 @@ test "a file with a good checksum is still refused if it breaks the ledger's rul
     LooseBand { ..good, name: "low\nPass" },
   )
   expect decode(forged([bad])) fails Damage.inconsistent
+}
+
+fn cable() -> Calibration { calibration("OCT", "cable:C17", [(100, 10), (300, 30)]) }
+
+fn raw(name: Name, equipment: names.Equipment) -> Band {
+  Band(name, [equipment], samples.points([(100, 1), (400, 2)]))
+}
+
+test "apply and undo reach every band that has the cable, and no other" {
+  var sweep = sweep_of([
+    raw("a", "cable:C17"),
+    raw("b", "cable:C9"),
+    sample().bands[0],
+    raw("d", "cable:C17"),
+  ])
+  expect sweep.apply(cable()) == [:added, :not_in_chain, :already_included, :added]
+  expect sweep.bands.map(band => band.levels[0]) == [11, 1, 2010, 11]
+  expect sweep.undo("cable:C17") == 3
+  expect sweep.bands.map(band => band.levels[0]) == [1, 1, 2000, 1]
+  expect sweep.undo("cable:C17") == 0
+}
+
+test "an undo that would leave too large a level is refused, and names the band" {
+  gain = calibration("G", "cable:C17", [(100, -5)])
+  antenna = calibration("AF", "antenna:A1", [(100, 5)])
+  var sweep =
+    sweep_of([sample().bands[0], corrected("loud", [(100, i32.max_value())], [gain, antenna])])
+  expect sweep.undo("cable:C17") fails BandRefused { band: "loud", reason: :level_too_large }
 }
