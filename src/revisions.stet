@@ -34,11 +34,46 @@ pub type Outcome =
 // Has an outcome for each of the sweep's bands.
 pub data Revision { sweep: Sweep, outcomes: List<Outcome> }
 
-pub spec fn is_recalled(band: Band, date: time.Date, recall: Recall) -> Bool {
-  recall.covers(date) and any stage in band.chain {
-    stage.equipment == recall.replacement.equipment
+pub spec fn has_calibration(band: Band, equipment: Str, name: Str) -> Bool {
+  any stage in band.chain {
+    stage.equipment == equipment
       and stage.correction is some(correction)
-      and correction.calibration == recall.faulty
+      and correction.calibration == name
+  }
+}
+
+pub spec fn is_recalled(band: Band, date: time.Date, recall: Recall) -> Bool {
+  recall.covers(date) and has_calibration(band, recall.replacement.equipment, recall.faulty)
+}
+
+// Whether the outcome is true of the band as it was before the revision.
+pub spec fn is_outcome_of(band: Band, outcome: Outcome, date: time.Date, recall: Recall) -> Bool {
+  equipment = recall.replacement.equipment
+  match outcome {
+    :replaced => is_recalled(band, date, recall)
+    :already_replaced => band.includes(recall.replacement)
+    :outside_dates => has_calibration(band, equipment, recall.faulty) and not recall.covers(date)
+    :other_calibration(name) => has_calibration(band, equipment, name)
+      and name != recall.faulty
+      and name != recall.replacement.name
+    :uncorrected => band.uses(equipment) and not band.is_corrected_for(equipment)
+    :not_in_chain => not band.uses(equipment)
+  }
+}
+
+// A band is refused only if a level would be too large, without the faulty correction or with the
+// replacement, or if it has another table's amounts under the replacement's name.
+pub spec fn can_revise(band: Band, date: time.Date, recall: Recall) -> Bool {
+  replacement = recall.replacement
+  if has_calibration(band, replacement.equipment, replacement.name) {
+    return band.includes(replacement)
+  }
+
+  if not is_recalled(band, date, recall) { return true }
+  band.can_undo(replacement.equipment) and every stage in band.chain {
+    stage.equipment != replacement.equipment or every i, level in band.levels {
+      bands.is_storable(level - stage.added(i) + (replacement.curve.at(band.frequencies[i]) else 0))
+    }
   }
 }
 
@@ -52,16 +87,30 @@ pub spec fn is_revision_of(was: Band, now: Band, date: time.Date, recall: Recall
   }
 }
 
+// Whether each of the sweep's bands has been rightly revised, and has the outcome that says so.
+pub spec fn Revision.follows_from(self, sweep: Sweep, recall: Recall) -> Bool {
+  @sweep.product == sweep.product
+    and @sweep.date == sweep.date
+    and @sweep.bands.size == sweep.bands.size
+    and @outcomes.size == sweep.bands.size
+    and every at, band in sweep.bands {
+      is_revision_of(band, @sweep.bands[at], sweep.date, recall)
+        and is_outcome_of(band, @outcomes[at], sweep.date, recall)
+    }
+}
+
 pub fn revise(sweep: Sweep, recall: Recall) -> Revision {
+  claim succeeds == every band in sweep.bands { can_revise(band, sweep.date, recall) }
+  claim if succeeds { result.follows_from(sweep, recall) }
+
+  // No band is changed without saying so, or said to be replaced and left as it was.
   claim if succeeds {
-    result.sweep.product == sweep.product
-      and result.sweep.date == sweep.date
-      and result.sweep.bands.size == sweep.bands.size
-      and result.outcomes.size == sweep.bands.size
-      and every at, band in sweep.bands {
-        is_revision_of(band, result.sweep.bands[at], sweep.date, recall)
-      }
+    every at, band in sweep.bands {
+      (result.outcomes[at] is :replaced) == (result.sweep.bands[at] != band)
+    }
   }
+
+  claim if succeeds and not result.outcomes.has(:replaced) { result.sweep == sweep }
 
   // A band that wasn't measured through the equipment is never changed.
   claim if succeeds {
@@ -87,6 +136,9 @@ pub fn revise(sweep: Sweep, recall: Recall) -> Revision {
 fn revise_band(edit band: Band, date: time.Date, recall: Recall) -> Outcome {
   claim if succeeds { is_revision_of(old band, band, date, recall) }
   claim if succeeds { (result is :replaced) == is_recalled(old band, date, recall) }
+  claim if succeeds { (result is :replaced) == (band != old band) }
+  claim if succeeds { is_outcome_of(old band, result, date, recall) }
+  claim succeeds == can_revise(old band, date, recall)
 
   replacement = recall.replacement
   stage = band.stage(replacement.equipment) else return :not_in_chain

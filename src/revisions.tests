@@ -53,3 +53,8 @@ test "an unknown frequency is known again after a wider calibration" {
   expect second.bands[0].chain[0].undone == ["OCT", "NOV"]
   expect traces.verdict_of(second.bands, line) == :pass
 }
+
+test "a replacement that would make a level too large is refused" {
+  sweep = sweep_of([corrected("loud", [(100, i32.max_value() - 5)], [faulty()])])
+  expect revise(sweep, recall()) fails BandRefused { band: "loud", reason: :level_too_large }
+}
