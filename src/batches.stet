@@ -6,6 +6,7 @@ import ./reports
 import ./revisions { Recall }
 import ./storage { Problem }
 import ./sweeps
+import ./traces
 
 pub data Batch { report: Text, all_pass: Bool }
 
@@ -20,8 +21,8 @@ pub fn revise_folder(folder: Path, recall: Recall, line: LimitLine, out: Path) -
   var all = List<Finding>(), report = ""
   storage.save_folder(out, (edit tree) => {
     for entry in listing.sweeps {
-      (file, finding) = revise_file(entry, recall, line)
-      tree.add_file(entry.name, fill: add => add(file))
+      RevisedFile { bytes, finding } = revise_file(entry, recall, line)
+      tree.add_file(entry.name, fill: add => add(bytes))
       all.push(finding)
     }
 
@@ -35,16 +36,55 @@ pub fn revise_folder(folder: Path, recall: Recall, line: LimitLine, out: Path) -
   Batch { report, all_pass: all.all(finding => finding.after is :pass) }
 }
 
-// Returns the bytes to write, which are the original ones if no band was recalled.
-fn revise_file(entry: io.WalkEntry, recall: Recall, line: LimitLine) -> (List<u8>, Finding) {
-  file = io.read(entry.path)
-  original = storage.decode_sweep(entry.path, file)
-  revision = revisions.revise(original, recall) catch refused {
-    fail Problem { message: "{entry.path}: {refused}" }
+// The bytes to write for one sweep, and what the report says about them.
+data RevisedFile { bytes: List<u8>, finding: Finding }
+
+fn revise_file(entry: io.WalkEntry, recall: Recall, line: LimitLine) -> RevisedFile {
+  claim if succeeds {
+    any io.read(path, _) returned file {
+      path == entry.path and result == revise_bytes(entry.name, file, recall, line)
+    }
   }
 
-  finding = Finding(entry.name, original, revision, line)
-  (if finding.replaced_bands() == 0 { file } else { sweeps.encode(revision.sweep) }, finding)
+  file = io.read(entry.path)
+  revise_bytes(entry.name, file, recall, line) catch failure {
+    reason = match failure {
+      sweeps.Damage(damage) => "{damage.message}"
+      sweeps.BandRefused(refused) => "{refused}"
+    }
+
+    fail Problem { message: "{entry.path}: {reason}" }
+  }
+}
+
+fn revise_bytes(name: Str, take file: List<u8>, recall: Recall, line: LimitLine) -> RevisedFile {
+  claim succeeds
+    == (sweeps.decode(file) returns original
+      and every band in original.bands { revisions.can_revise(band, original.date, recall) })
+  claim if succeeds {
+    sweeps.decode(file) returns original
+      and revisions.revise(original, recall) returns revision
+      and sweeps.decode(result.bytes) == revision.sweep
+      and result.finding == Finding(name, original, revision, line)
+  }
+
+  // The verdicts are those of the very bytes that were read, and that are to be written.
+  claim if succeeds {
+    result.finding.before == traces.verdict_of(sweeps.decode(file).bands, line)
+      and result.finding.after == traces.verdict_of(sweeps.decode(result.bytes).bands, line)
+  }
+
+  // A sweep with no recalled band is copied byte for byte.
+  claim if succeeds and sweeps.decode(file) returns original {
+    result.bytes == file
+      or any band in original.bands { revisions.is_recalled(band, original.date, recall) }
+  }
+
+  original = sweeps.decode(file)
+  revision = revisions.revise(original, recall)
+  finding = Finding(name, original, revision, line)
+  bytes = if finding.replaced_bands() == 0 { file } else { sweeps.encode(revision.sweep) }
+  RevisedFile { bytes, finding }
 }
 
 fn nothing_to_replace(recall: Recall) -> Problem {

@@ -24,9 +24,14 @@ pub type Reason = over(Int) | uncalibrated | no_limit
 
 pub fn Finding.new(file: Str, original: Sweep, revision: Revision, line: LimitLine) -> Finding {
   require revision.outcomes.size == revision.sweep.bands.size
-  claim result.product == original.product
+  claim result.file == file and result.product == original.product
   claim result.before == traces.verdict_of(original.bands, line)
   claim result.after == traces.verdict_of(revision.sweep.bands, line)
+  claim result.bands.size == revision.outcomes.size and every at, band in revision.sweep.bands {
+    result.bands[at].0 == band.name and result.bands[at].1 == revision.outcomes[at]
+  }
+
+  claim result.replaced_bands() == revision.outcomes.count(outcome => outcome is :replaced)
 
   revised = revision.sweep.bands
   Finding {

@@ -227,6 +227,17 @@ test "replace refuses a request that looks like a slip, and writes nothing" with
   })
 }
 
+test "replace stops at a band that has other amounts under the replacement's name" with scenarios {
+  with_tool(() => {
+    write_file("draft.cal", "calibration NOV cable:C17\n30 1\n300 1")
+    expect run_command("apply raw.sweep draft.cal --out in/later.sweep").exit_code == 0
+    expect run_command("replace in {recall} --out new") == refused(
+      "in/later.sweep: band low: it already includes a calibration of that name, with other amounts"
+    )
+    expect run_command("show new") == refused("new: no such file or folder")
+  })
+}
+
 // Every command that writes. With the tables below, `replace` finds that all pass, and exits
 // with 0.
 table Writer | arguments: Str {

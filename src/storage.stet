@@ -11,10 +11,8 @@ import ./sweeps { Sweep }
 // Why a command can't go on.
 pub data Problem { message: Text }
 
-pub fn read_sweep(path: Path) -> Sweep { decode_sweep(path, io.read(path)) }
-
-pub fn decode_sweep(path: Path, file: [u8]) -> Sweep {
-  sweeps.decode(file) catch sweeps.Damage(damage) {
+pub fn read_sweep(path: Path) -> Sweep {
+  sweeps.decode(io.read(path)) catch sweeps.Damage(damage) {
     fail Problem { message: "{path}: {damage.message}" }
   }
 }
