@@ -85,6 +85,16 @@ pub fn standings(findings: [Finding]) -> List<Standing> {
 
   claim every standing in result { is_fair(standing, findings) }
 
+  // No product is listed twice, or made up, and each has all of its own findings and no others.
+  claim every i in 0..result.size {
+    every j in 0..i { result[j].product != result[i].product }
+  }
+
+  claim every standing in result {
+    standing.findings.size > 0
+      and standing.findings == findings.filter(finding => finding.product == standing.product)
+  }
+
   var found = List<Standing>()
   for product, own in findings.group_by(finding => copy finding.product) {
     invariant every standing in found { is_fair(standing, findings) }
@@ -105,12 +115,19 @@ pub fn standings(findings: [Finding]) -> List<Standing> {
   found.sorted_by(standing => standing.product[..])
 }
 
-// A product is over the limit if any of its sweeps is, and passes only if they all do.
+// A product is over the limit if any of its sweeps is, and passes only if they all do. The same
+// goes for its earlier result.
 pub spec fn is_fair(standing: Standing, findings: [Finding]) -> Bool {
   (standing.after is :over) == (any finding in findings {
     finding.product == standing.product and finding.after is :over
   })
-    and (standing.after is :pass) == every finding in findings {
+    and (standing.after is :pass) == (every finding in findings {
       finding.product != standing.product or finding.after is :pass
+    })
+    and (standing.before is :over) == (any finding in findings {
+      finding.product == standing.product and finding.before is :over
+    })
+    and (standing.before is :pass) == every finding in findings {
+      finding.product != standing.product or finding.before is :pass
     }
 }

@@ -39,3 +39,12 @@ test "a product is judged by its worst sweep, before and after" {
   expect all.map(standing => "{standing.product} {standing.before.name} {standing.after.name}")
     == ["Kettle unknown over", "Lamp over unknown"]
 }
+
+test "each product has its own sweeps in order, and names are compared as they're spelled" {
+  names: List<Name> = ["Lamp", "lamp", "Lamp 2", "Lamp"]
+  all = List.filled_by(names.size, i => Finding { ..finding(names[i], :pass, :pass), file: "{i}" })
+  expect standings(all)
+      .map(standing => "{standing.product}: {standing.findings.map(own => own.file).join(" ")}")
+    == ["Lamp: 0 3", "Lamp 2: 2", "lamp: 1"]
+  expect standings([]).is_empty()
+}
