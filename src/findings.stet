@@ -3,9 +3,9 @@
 import ./curves { LimitLine }
 import ./names { Name }
 import ./revisions { Outcome, Revision }
+import ./stretches { Stretch, stretches_of }
 import ./sweeps { Sweep }
-import ./traces { Spot, Verdict }
-import ./units { Hertz }
+import ./traces { Verdict }
 
 pub data Finding {
   file: Text,
@@ -15,12 +15,6 @@ pub data Finding {
   bands: List<(Name, Outcome)>,
   stretches: List<Stretch>,
 }
-
-// Neighboring frequencies of the revised trace that can't pass, all for the same reason.
-pub data Stretch { reason: Reason, low: Hertz, high: Hertz, points: Size }
-
-// `over` holds the largest excess, in hundredths of a decibel.
-pub type Reason = over(Int) | uncalibrated | no_limit
 
 pub fn Finding.new(file: Str, original: Sweep, revision: Revision, line: LimitLine) -> Finding {
   require revision.outcomes.size == revision.sweep.bands.size
@@ -32,6 +26,18 @@ pub fn Finding.new(file: Str, original: Sweep, revision: Revision, line: LimitLi
   }
 
   claim result.replaced_bands() == revision.outcomes.count(outcome => outcome is :replaced)
+
+  claim stretches.are_exact(result.stretches, traces.join(revision.sweep.bands), line)
+
+  // No band's unknown or excessive level goes unreported, whatever the other bands measured.
+  claim every band in revision.sweep.bands {
+    every i, frequency in band.frequencies {
+      (band.is_known(i) or stretches.is_reported(frequency, :uncalibrated, result.stretches))
+        and if traces.is_over(band, i, line) {
+          stretches.is_reported(frequency, :over, result.stretches)
+        }
+    }
+  }
 
   revised = revision.sweep.bands
   Finding {
@@ -45,34 +51,6 @@ pub fn Finding.new(file: Str, original: Sweep, revision: Revision, line: LimitLi
 }
 
 pub fn Finding.replaced_bands(self) -> Int { @bands.count(((_, outcome)) => outcome is :replaced) }
-
-// A frequency may be in two stretches, as when one band is over the limit and another is unknown.
-fn stretches_of(trace: [Spot], line: LimitLine) -> List<Stretch> {
-  var found = List<Stretch>()
-  for run in trace.chunks_by(spot => spot.verdict(line) is :over) {
-    if run.filter_map(spot => excess(spot, line)).max() is some(most) and most > 0 {
-      found.push(stretch(:over(most), run))
-    }
-  }
-
-  for run in trace.chunks_by(spot => spot.is_unknown) {
-    if run[0].is_unknown { found.push(stretch(:uncalibrated, run)) }
-  }
-
-  for run in trace.chunks_by(spot => line.at(spot.frequency) is none) {
-    if line.at(run[0].frequency) is none { found.push(stretch(:no_limit, run)) }
-  }
-
-  found
-}
-
-fn excess(spot: Spot, line: LimitLine) -> Int? {
-  Int(try spot.highest) - try line.at(spot.frequency)
-}
-
-fn stretch(reason: Reason, run: [Spot]) -> Stretch {
-  Stretch { reason, low: run[0].frequency, high: run[run.size - 1].frequency, points: run.size }
-}
 
 // A product's verdict is the worst of its sweeps'.
 pub data Standing { product: Name, before: Verdict, after: Verdict, findings: List<Finding> }

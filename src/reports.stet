@@ -1,7 +1,8 @@
 // The report on a replacement, for people to read.
 import printf
-import ./findings { Finding, Standing, Stretch }
+import ./findings { Finding, Standing }
 import ./revisions { Outcome, Recall }
+import ./stretches { Stretch }
 import ./traces { Verdict }
 import ./units { decibels, megahertz }
 import ./views { band_count }
