@@ -90,6 +90,23 @@ fn run(command: Command) -> u8 {
 }
 
 fn apply(path: Path, calibrations: [cli.File], out: Path) {
+  // However many calibrations are given, and however often, none is included twice.
+  claim before storage.save_sweep(to, saved) {
+    to == out
+      and last storage.read_sweep(path) returned was
+      and sweeps.is_same_measurement(was, saved)
+  }
+
+  claim before storage.save_sweep(_, saved) {
+    every storage.read_calibration(_) returned calibration {
+      every band in saved.bands {
+        not band.uses(calibration.equipment) or band.includes(calibration)
+      }
+    }
+  }
+
+  claim if succeeds { storage.save_sweep returned _ }
+
   var sweep = storage.read_sweep(path), summary = ""
   for file in calibrations {
     calibration = storage.read_calibration(file.path())
@@ -105,6 +122,15 @@ fn apply(path: Path, calibrations: [cli.File], out: Path) {
 }
 
 fn undo(path: Path, equipment: Equipment, out: Path) {
+  claim before storage.save_sweep(to, saved) {
+    to == out
+      and last storage.read_sweep(path) returned was
+      and sweeps.differs_only_in(equipment, was, saved)
+      and every band in saved.bands { not band.is_corrected_for(equipment) }
+  }
+
+  claim if succeeds { storage.save_sweep returned _ }
+
   var sweep = storage.read_sweep(path)
   count = sweep.undo(equipment)
   if count == 0 {

@@ -12,6 +12,10 @@ import ./sweeps { Sweep }
 pub data Problem { message: Text }
 
 pub fn read_sweep(path: Path) -> Sweep {
+  claim if succeeds {
+    any io.read(from, _) returned file { from == path and result == sweeps.decode(file) }
+  }
+
   sweeps.decode(io.read(path)) catch sweeps.Damage(damage) {
     fail Problem { message: "{path}: {damage.message}" }
   }
@@ -28,7 +32,12 @@ fn read_input<T: Owned>(path: Path, parse: fn(Str) -> T fails inputs.Mistake) ->
   parse(text) catch mistake { fail Problem { message: "{path}: {mistake}" } }
 }
 
-pub fn save_sweep(path: Path, sweep: Sweep) { io.save_new(path, sweeps.encode(sweep)) }
+pub fn save_sweep(path: Path, sweep: Sweep) {
+  claim before io.save_new(to, file, _) { to == path and sweeps.decode(file) == sweep }
+  claim if succeeds { io.save_new returned _ }
+
+  io.save_new(path, sweeps.encode(sweep))
+}
 
 // What a folder holds, at any depth. `others` has the names of what isn't a sweep or a folder.
 pub data Listing { sweeps: List<io.WalkEntry> = [], others: List<Text> = [] }

@@ -22,6 +22,17 @@ BandRefused is Shown {
   fn text(self) -> Text { "band {@band}: {@reason.message}" }
 }
 
+// Whether the two have the same readings from the receiver, however they're corrected.
+pub spec fn is_same_measurement(was: Sweep, now: Sweep) -> Bool {
+  now.product == was.product
+    and now.date == was.date
+    and now.bands.size == was.bands.size
+    and every at, band in was.bands {
+      now.bands[at].frequencies == band.frequencies
+        and every i in 0..band.levels.size { now.bands[at].reading(i) == band.reading(i) }
+    }
+}
+
 // Whether `now` is the same measurement as `was`, with the same readings in every band, and differs
 // at most in how `equipment` is corrected.
 pub spec fn differs_only_in(equipment: Str, was: Sweep, now: Sweep) -> Bool {
