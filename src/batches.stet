@@ -13,6 +13,41 @@ pub data Batch { report: Text, all_pass: Bool }
 // `out` gets every sweep, so that it can stand in for `folder`, and the report. If anything fails,
 // it isn't made.
 pub fn revise_folder(folder: Path, recall: Recall, line: LimitLine, out: Path) -> Batch {
+  // Each sweep is written under its own name, with the bytes that were judged.
+  claim before storage.add_file(_, name, bytes) {
+    name == "report.txt"
+      or (last revise_file(entry, _, _) returned revised
+        and name == entry.name
+        and bytes == revised.bytes)
+  }
+
+  claim if succeeds {
+    after revise_file(entry, _, _) returned revised {
+      storage.add_file(name: entry.name, bytes: revised.bytes) returned _
+    }
+  }
+
+  claim before revise_file(_, its_recall, its_line) { its_recall == recall and its_line == line }
+
+  // No sweep that was found is left out of the report or the overall result.
+  claim if succeeds {
+    last storage.list(folder) returned listing and every entry in listing.sweeps {
+      any revise_file(given, _, _) returned _ { given.path == entry.path }
+    }
+  }
+
+  claim before reports.report(_, reported, _) {
+    (every revise_file(_, _, _) returned revised { reported.has(revised.finding) })
+      and every finding in reported {
+        any revise_file(_, _, _) returned revised { revised.finding == finding }
+      }
+  }
+
+  claim if succeeds {
+    result.all_pass
+      == every revise_file(_, _, _) returned revised { revised.finding.after is :pass }
+  }
+
   if io.is_within(out, folder) {
     fail Problem { message: "{out}: the revised sweeps can't go inside the folder that's read" }
   }
@@ -22,7 +57,7 @@ pub fn revise_folder(folder: Path, recall: Recall, line: LimitLine, out: Path) -
   storage.save_folder(out, (edit tree) => {
     for entry in listing.sweeps {
       RevisedFile { bytes, finding } = revise_file(entry, recall, line)
-      tree.add_file(entry.name, fill: add => add(bytes))
+      storage.add_file(edit tree, entry.name, bytes)
       all.push(finding)
     }
 
@@ -30,7 +65,7 @@ pub fn revise_folder(folder: Path, recall: Recall, line: LimitLine, out: Path) -
     if all.all(finding => finding.replaced_bands() == 0) { fail nothing_to_replace(recall) }
 
     report = reports.report(recall, all, listing.others)
-    tree.add_file("report.txt", fill: add => add(report))
+    storage.add_file(edit tree, "report.txt", report)
   })
 
   Batch { report, all_pass: all.all(finding => finding.after is :pass) }

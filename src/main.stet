@@ -142,6 +142,10 @@ fn undo(path: Path, equipment: Equipment, out: Path) {
 }
 
 fn replace_calibration(folder: Path, options: Replace) -> u8 {
+  claim if succeeds {
+    last batches.revise_folder returned batch and result == if batch.all_pass { 0 } else { 1 }
+  }
+
   recall = read_recall(options)
   line = storage.read_limit_line(options.limit.path())
   batch = batches.revise_folder(folder, recall, line, options.out.path())

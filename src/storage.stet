@@ -69,3 +69,7 @@ pub fn save_folder<E>(path: Path, fill: fn(edit file_trees.TreeWriter) fails E |
     fail Problem { message: "{path}: {e}" }
   }
 }
+
+pub fn add_file(edit tree: file_trees.TreeWriter, name: Str, bytes: [u8]) {
+  tree.add_file(name, fill: add => add(bytes))
+}
