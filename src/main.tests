@@ -3,6 +3,7 @@ import server/scenarios {
   CommandResult, check_all_or_nothing, check_concurrent, read_file, read_file_bytes, run_command,
   write_file,
 }
+import ./model
 
 const kettle = """
   product Kettle K2
@@ -274,146 +275,84 @@ test "two runs with the same output act as if one ran after the other" with scen
   with_passing_products(() => check_concurrent(first.arguments, second.arguments, reads: written))
 }
 
-// ## A model
-// It works from the receiver's readings and the right tables, and so never undoes or joins
-// anything. Frequencies are whole MHz, and levels are hundredths of a dB. There are few, so that
-// they often meet.
-type Mhz = Int where 1 <= it <= 6
-type Small = Int where -9 <= it <= 9
-type Rows = Map<Mhz, Small> where it.size > 0
-type Cable = faulty | other | uncorrected
-type Product = kettle | lamp
-
-data ModelBand { cable: Cable, readings: Rows }
-data ModelSweep { product: Product, first: ModelBand, second: ModelBand }
-type ModelSweeps = List<ModelSweep> where 1 <= it.size <= 3
-
-const other_loss = 2
-const model_limit = 8
-
-// Tries every amount, and keeps the nearest to the line, or the higher of two.
-fn model_amount(table: Rows, mhz: Int) -> Int? {
-  low = try table.keys().filter(key => key <= mhz).max()
-  high = try table.keys().filter(key => key >= mhz).min()
-  if low == high { return table[low] }
-  exact = table[low] * (high - mhz) + table[high] * (mhz - low)
-  var best = -9
-  for amount in -9..=9 {
-    if (amount * (high - low) - exact).abs() <= (best * (high - low) - exact).abs() {
-      best = amount
+// ## Against the model
+// Writes the laboratory's calibrations, and makes its sweeps in the folder v0.
+fn set_up(laboratory: model.Laboratory) {
+  for gear in model.Gear.all {
+    for issue in model.Issue.all {
+      write_file("./{model.table_name(gear, issue)}", laboratory.tables.file(gear, issue))
     }
   }
 
-  best
-}
-
-// Returns what each band says of one frequency, where none is unknown.
-fn model_levels(sweep: ModelSweep, table: Rows, mhz: Mhz) -> List<Int?> {
-  var levels = List<Int?>()
-  for band in [sweep.first, sweep.second] {
-    reading = band.readings.get(mhz) else continue
-    levels.push(match band.cable {
-      :faulty => model_amount(table, mhz).map(amount => reading + amount)
-      :other => reading + other_loss
-      :uncorrected => none
-    })
-  }
-
-  levels
-}
-
-fn model_trace(sweep: ModelSweep, table: Rows) -> Text {
-  var text = "mhz,level_db,limit_db,result\n"
-  for mhz in 1..=6 {
-    levels = model_levels(sweep, table, mhz)
-    if levels.is_empty() { continue }
-    highest = levels.filter_map(level => level).max()
-    is_unknown = levels.any(level => level is none)
-    shown = match highest {
-      none => "unknown"
-      some(level) if is_unknown => "unknown (at least {db(level)})"
-      some(level) => db(level)
-    }
-
-    verdict = if highest is some(level) and level > model_limit {
-      "over"
-    } else if is_unknown {
-      "unknown"
+  for i, sweep in laboratory.sweeps {
+    write_file("readings", sweep.file())
+    tables = sweep.applied.map((gear, issue) => model.table_name(gear, issue)).join(" ")
+    if tables.is_empty() {
+      expect run_command("pack readings --out v0/{i}.sweep").exit_code == 0
     } else {
-      "pass"
+      expect run_command("pack readings --out raw{i}").exit_code == 0
+      expect run_command("apply raw{i} {tables} --out v0/{i}.sweep").exit_code == 0
     }
+  }
+}
 
-    text.add("{mhz},{shown},{db(model_limit)},{verdict}\n")
+fn sweep_file(version: Int, i: Int) -> List<u8> {
+  read_file_bytes("v{version}/{i}.sweep") else panic("a sweep is missing")
+}
+
+// Runs `replace` on the folder that has this version of the sweeps. Returns whether it made the
+// next.
+fn check_run(run: model.Run, version: Int, all: [model.Sweep], tables: model.Tables) -> Bool {
+  out = "v{version + 1}"
+  originals = List.filled_by(all.size, i => sweep_file(version, i))
+  write_file("limit", run.limit.file())
+  ran = run_command("replace v{version} {run.options()} --limit limit --out {out}")
+  for i, original in originals { expect sweep_file(version, i) == original }
+
+  exit_code = run.exit_code(all, tables)
+  if exit_code == 2 {
+    expect ran == refused(run.refusal())
+    expect run_command("show {out}") == refused("{out}: no such file or folder")
+    return false
   }
 
-  text
+  report = run.report(all, tables, if version == 0 { "notes.txt" } else { "report.txt" })
+  expect ran == CommandResult { exit_code, stdout: report }
+  expect read_file("{out}/report.txt") == report
+  for i, sweep in all {
+    revised = run.revised(sweep)
+    file = sweep_file(version + 1, i)
+    expect (file == originals[i]) == (run.replaced_bands(sweep) == 0)
+    expect sweeps.decode(file).bands.map(band => band.levels.map(level => Int(level)))
+      == revised.stored_levels(tables)
+    expect run_command("trace {out}/{i}.sweep --limit limit")
+      == CommandResult { stdout: revised.trace(tables, run.limit) }
+  }
+
+  true
 }
 
-fn db(hundredths: Int) -> Text { (F64(hundredths) / 100.0).to_fixed(2) }
-
-fn rows_text(rows: Rows) -> Text {
-  rows.keys().sorted().map(mhz => "{mhz} {db(rows[mhz])}\n").join("")
-}
-
-fn band_text(band: ModelBand) -> Text {
-  "band b cable:{band.cable.name}\n{rows_text(band.readings)}"
-}
-
-// Returns the heading of the report's section that lists the product.
-fn section_of(report: Str, product: Product) -> Text? {
-  section = try report.split_text("\n\n").first_where(part => part.contains("\n  {product.name} ("))
-  copy section.cut(':').0
+fn check_against_model(laboratory: model.Laboratory) {
+  scenarios.run(main, autostart: false, files: [("v0/notes.txt", "")], () => {
+    set_up(laboratory)
+    var all: List<model.Sweep> = copy laboratory.sweeps, version = 0
+    for run in laboratory.runs {
+      if check_run(run, version, all, laboratory.tables) { version += 1 }
+      all = all.map(sweep => run.revised(sweep))
+    }
+  })
 }
 
 test "replace agrees with correcting the readings rightly in the first place" (
-  rest: ModelSweeps,
-  readings: Rows,
-  wrong: Rows,
-  right: Rows,
+  generated: model.Laboratory,
 ) with scenarios {
-  // There's always one band to replace.
-  var all: List<ModelSweep> = copy rest
-  all[0].first = ModelBand { cable: :faulty, readings }
-
-  scenarios.run(main, autostart: false, files: [("in/notes.txt", "")], () => {
-    write_file("wrong", "calibration OCT cable:faulty\n{rows_text(wrong)}")
-    write_file("right", "calibration NOV cable:faulty\n{rows_text(right)}")
-    write_file("other", "calibration OCT cable:other\n1 {db(other_loss)}\n6 {db(other_loss)}")
-    write_file("limit", "1 {db(model_limit)}\n6 {db(model_limit)}")
-    for i, sweep in all {
-      heading = "product {sweep.product.name}\ndate 2026-10-05\n"
-      write_file("readings", heading + band_text(sweep.first) + band_text(sweep.second))
-      expect run_command("pack readings --out raw{i}").exit_code == 0
-      expect run_command("apply raw{i} wrong other --out in/{i}.sweep").exit_code == 0
-    }
-
-    ran = run_command(
-      "replace in --equipment cable:faulty --faulty OCT --replacement right --limit limit --out new"
-    )
-    for i, sweep in all {
-      expect run_command("trace new/{i}.sweep --limit limit").stdout == model_trace(sweep, right)
-    }
-
-    var exit_code: u8 = 0
-    for product in Product.all {
-      rows = all
-        .filter(sweep => sweep.product == product)
-        .map(sweep => model_trace(sweep, right))
-        .join("")
-      expected: Text? = if rows.is_empty() {
-        none
-      } else if rows.contains(",over\n") {
-        "Over the limit"
-      } else if rows.contains(",unknown\n") {
-        "Unknown, and so can't pass"
-      } else {
-        "Pass"
-      }
-
-      expect section_of(ran.stdout, product) == expected
-      if expected is some(section) and section != "Pass" { exit_code = 1 }
-    }
-
-    expect ran.exit_code == exit_code
-  })
+  // The first run always has a band to replace.
+  var laboratory = copy generated
+  edit first = laboratory.runs[0]
+  edit sweep = laboratory.sweeps[0]
+  first.gear = sweep.bands[0].chain.keys()[0]
+  first.from = first.from.map(day => min(day, sweep.day))
+  first.through = first.through.map(day => max(day, sweep.day))
+  sweep.applied[first.gear] = first.faulty
+  check_against_model(laboratory)
 }

@@ -1,0 +1,290 @@
+// A plain model of `replace`, which uses none of the program's code. It works from the receiver's
+// readings and the names of the tables that apply, and so never undoes or joins anything.
+// Frequencies are whole MHz, and levels are hundredths of a dB. There are few, so that they often
+// meet.
+pub type Mhz = Int where 1 <= it <= 6
+pub type Small = Int where -9 <= it <= 9
+pub type Rows = Map<Mhz, Small> where it.size > 0
+pub type Day = Int where 1 <= it <= 3
+pub type Product = kettle | lamp
+
+pub table Gear | label: Str {
+  cable        | "cable:C17"
+  patch_cable  | "cable:C1"
+  antenna      | "antenna:C17"
+}
+
+// Every cable and antenna has a calibration of each of these names.
+pub type Issue = oct | nov | dec
+
+// Indexed by gear, and then by issue.
+pub data Tables { rows: [[Rows; 3]; 3] }
+
+pub fn Tables.get(self, gear: Gear, issue: Issue) -> read Rows { @rows[Int(gear)][Int(issue)] }
+
+pub type Chain = Set<Gear> where it.size > 0
+pub data Band { chain: Chain, readings: Rows }
+pub type Bands = List<Band> where 1 <= it.size <= 3
+pub data Sweep { product: Product, day: Day, bands: Bands, applied: Map<Gear, Issue> }
+
+// A row's frequency is given for a second time if it's in `steps`.
+pub data Limit { rows: Rows, steps: Map<Mhz, Small> }
+
+// One run of `replace`.
+pub data Run {
+  gear: Gear,
+  faulty: Issue,
+  replacement: Issue,
+  from: Day?,
+  through: Day?,
+  limit: Limit,
+} where faulty != replacement
+
+// Each run reads the folder that was written last.
+pub data Laboratory { tables: Tables, sweeps: Sweeps, runs: Runs }
+pub type Sweeps = List<Sweep> where 1 <= it.size <= 3
+pub type Runs = List<Run> where 1 <= it.size <= 3
+
+// ## The laboratory's files
+fn db(hundredths: Int) -> Text { (F64(hundredths) / 100.0).to_fixed(2) }
+
+// The days straddle a new year, so that no one part of a date puts them in order.
+fn date(day: Day) -> Str { ["2026-11-30", "2026-12-31", "2027-01-01"][day - 1] }
+
+fn rows_text(rows: Rows) -> Text {
+  rows.keys().sorted().map(mhz => "{mhz} {db(rows[mhz])}\n").join("")
+}
+
+pub fn Tables.file(self, gear: Gear, issue: Issue) -> Text {
+  "calibration {issue.name} {gear.label}\n{rows_text(@get(gear, issue))}"
+}
+
+pub fn Sweep.file(self) -> Text {
+  var text = "product {@product.name}\ndate {date(@day)}\n"
+  for at, band in @bands {
+    text.add(
+      "band b{at} {band.chain.keys().map(gear => gear.label).join(" ")}\n{rows_text(band.readings)}"
+    )
+  }
+
+  text
+}
+
+fn Limit.points(self) -> List<(Int, Int)> {
+  var points = List<(Int, Int)>()
+  for mhz in @rows.keys().sorted() {
+    points.push((mhz, @rows[mhz]))
+    if @steps.get(mhz) is some(level) { points.push((mhz, level)) }
+  }
+
+  points
+}
+
+pub fn Limit.file(self) -> Text {
+  @points().map(((mhz, level)) => "{mhz} {db(level)}\n").join("")
+}
+
+pub fn table_name(gear: Gear, issue: Issue) -> Text { "{gear.name}.{issue.name}" }
+
+pub fn Run.options(self) -> Text {
+  var text = "--equipment {@gear.label} --faulty {@faulty.name}"
+  text.add(" --replacement {table_name(@gear, @replacement)}")
+  if @from is some(day) { text.add(" --from {date(day)}") }
+  if @through is some(day) { text.add(" --through {date(day)}") }
+  text
+}
+
+// ## Levels
+// Tries every amount, and keeps the nearest to the line, or the higher of two.
+fn amount_at(table: Rows, mhz: Int) -> Int? {
+  low = try table.keys().filter(key => key <= mhz).max()
+  high = try table.keys().filter(key => key >= mhz).min()
+  if low == high { return table[low] }
+  exact = table[low] * (high - mhz) + table[high] * (mhz - low)
+  var best = -9
+  for amount in -9..=9 {
+    if (amount * (high - low) - exact).abs() <= (best * (high - low) - exact).abs() {
+      best = amount
+    }
+  }
+
+  best
+}
+
+// Tries every level, and keeps the highest that's above no part of the line.
+fn Limit.at(self, mhz: Int) -> Int? {
+  points = @points()
+  if points.filter(point => point.0 == mhz).map(point => point.1).min() is some(level) {
+    return level
+  }
+
+  (low, left) = try points.last_where(point => point.0 < mhz)
+  (high, right) = try points.first_where(point => point.0 > mhz)
+  var best = -9
+  for level in -9..=9 {
+    if level * (high - low) <= left * (high - mhz) + right * (mhz - low) { best = level }
+  }
+
+  best
+}
+
+// Returns what each cable and antenna adds to the band's reading, where none is unknown.
+fn Sweep.amounts(self, band: Band, tables: Tables, mhz: Mhz) -> List<Int?> {
+  band.chain.keys().map(gear => amount_at(tables.get(gear, try @applied.get(gear)), mhz))
+}
+
+fn Sweep.level(self, band: Band, tables: Tables, mhz: Mhz) -> Int {
+  band.readings[mhz] + @amounts(band, tables, mhz).sum(amount => amount else 0)
+}
+
+pub fn Sweep.stored_levels(self, tables: Tables) -> List<List<Int>> {
+  @bands.map(band => band.readings.keys().sorted().map(mhz => @level(band, tables, mhz)))
+}
+
+data Row { mhz: Int, highest: Int?, is_unknown: Bool, limit: Int? }
+
+fn Sweep.rows(self, tables: Tables, limit: Limit) -> List<Row> {
+  var rows = List<Row>()
+  for mhz in 1..=6 {
+    measured = @bands.filter(band => band.readings.has(mhz))
+    if measured.is_empty() { continue }
+    known = measured.filter(band => @amounts(band, tables, mhz).all(amount => amount is not none))
+    highest = known.map(band => @level(band, tables, mhz)).max()
+    rows.push(Row { mhz, highest, is_unknown: known.size < measured.size, limit: limit.at(mhz) })
+  }
+
+  rows
+}
+
+// Returns 0 if the row isn't over the limit.
+fn Row.excess(self) -> Int {
+  if @highest is some(level) and @limit is some(limit) { max(level - limit, 0) } else { 0 }
+}
+
+table Grade | title: Str                   | past: Str {
+  over      | "Over the limit"             | "was over"
+  unknown   | "Unknown, and so can't pass" | "was unknown"
+  pass      | "Pass"                       | "passed before"
+}
+
+fn grade(rows: [Row]) -> Grade {
+  if rows.any(row => row.excess() > 0) { return :over }
+  if rows.any(row => row.is_unknown or row.limit is none) { :unknown } else { :pass }
+}
+
+// Returns what `trace` prints.
+pub fn Sweep.trace(self, tables: Tables, limit: Limit) -> Text {
+  var text = "mhz,level_db,limit_db,result\n"
+  for row in @rows(tables, limit) {
+    level = match row.highest {
+      none => "unknown"
+      some(highest) if row.is_unknown => "unknown (at least {db(highest)})"
+      some(highest) => db(highest)
+    }
+
+    allowed = row.limit.map(hundredths => db(hundredths)) else "none"
+    text.add("{row.mhz},{level},{allowed},{grade([row]).name}\n")
+  }
+
+  text
+}
+
+// ## A run
+// Returns what the report says of each of the sweep's bands that has the run's gear.
+fn Run.note(self, sweep: Sweep) -> Text {
+  issue = sweep.applied.get(@gear) else return "unchanged, not corrected"
+  if issue == @replacement { return "unchanged, already includes the replacement" }
+  if issue != @faulty { return "unchanged, includes {issue.name}" }
+  if (@from else 1) <= sweep.day <= (@through else 3) { return "replaced" }
+  "unchanged, measured outside the dates"
+}
+
+pub fn Run.replaced_bands(self, sweep: Sweep) -> Int {
+  if @note(sweep) == "replaced" { sweep.bands.count(band => band.chain.has(@gear)) } else { 0 }
+}
+
+pub fn Run.revised(self, take sweep: Sweep) -> Sweep {
+  if @replaced_bands(sweep) > 0 { sweep.applied[@gear] = @replacement }
+  sweep
+}
+
+pub fn Run.exit_code(self, sweeps: [Sweep], tables: Tables) -> u8 {
+  if sweeps.all(sweep => @replaced_bands(sweep) == 0) { return 2 }
+  if grade(sweeps.flat_map(sweep => @revised(sweep).rows(tables, @limit))) is :pass { 0 } else { 1 }
+}
+
+pub fn Run.refusal(self) -> Text {
+  dates = if @from is none and @through is none { "" } else { " measured on those dates" }
+  "no band{dates} includes calibration {@faulty.name} of {@gear.label}, so nothing was written"
+}
+
+fn counted(count: Int, noun: Str) -> Text { "{count} {noun}{if count == 1 { "" } else { "s" }}" }
+
+// Returns each longest run of neighboring rows that all pass the test.
+fn runs_where(rows: [Row], is_wanted: fn(Row) -> Bool) -> List<List<Row>> {
+  var runs = List<List<Row>>()
+  for i, row in rows {
+    if not is_wanted(row) { continue }
+    if i == 0 or not is_wanted(rows[i - 1]) { runs.push([]) }
+    runs[runs.size - 1].push(row)
+  }
+
+  runs
+}
+
+fn range(rows: [Row]) -> Text {
+  if rows.size == 1 { return "{rows[0].mhz} MHz" }
+  "{rows[0].mhz} to {rows[rows.size - 1].mhz} MHz ({rows.size} points)"
+}
+
+fn range_lines(rows: [Row]) -> List<Text> {
+  over = runs_where(rows, row => row.excess() > 0).map(run => {
+    most = run.map(row => row.excess()).max() else panic("a run has a row")
+    "{range(run)}: {if run.size > 1 { "up to " } else { "" }}{db(most)} dB over"
+  })
+
+  uncalibrated = runs_where(rows, row => row.is_unknown)
+  unlimited = runs_where(rows, row => row.limit is none)
+  over
+    + uncalibrated.map(run => "{range(run)}: unknown, not calibrated")
+    + unlimited.map(run => "{range(run)}: unknown, outside the limit line")
+}
+
+// Returns the product's lines in the report, or none if it doesn't belong in this section.
+fn Run.entry(self, product: Product, section: Grade, sweeps: [Sweep], tables: Tables) -> Text? {
+  var before = List<Row>(), after = List<Row>(), ranges = ""
+  for i, sweep in sweeps {
+    if sweep.product != product { continue }
+    rows = @revised(sweep).rows(tables, @limit)
+    for line in range_lines(rows) { ranges.add("    {i}.sweep: {line}\n") }
+    before.append(sweep.rows(tables, @limit))
+    after.append(rows)
+  }
+
+  if after.is_empty() or grade(after) != section { return none }
+  change = if grade(before) == section { "as before" } else { grade(before).past }
+  "  {product.name} ({change})\n{ranges}"
+}
+
+// Returns the report on a folder that has these sweeps, as 0.sweep, 1.sweep and so on.
+pub fn Run.report(self, sweeps: [Sweep], tables: Tables, other_file: Str) -> Text {
+  bands = counted(sweeps.sum(sweep => @replaced_bands(sweep)), "band")
+  revised = sweeps.count(sweep => @replaced_bands(sweep) > 0)
+  var text = "{@gear.label}: replaced {@faulty.name} with {@replacement.name} in {bands}"
+  text.add(", in {revised} of {counted(sweeps.size, "sweep")}\n")
+  for section in Grade.all {
+    entries = Product.all.filter_map(product => @entry(product, section, sweeps, tables))
+    text.add("\n{section.title}: {counted(entries.size, "product")}\n")
+    text.add(entries.filter(entry => not entry.contains("as before")).join(""))
+    text.add(entries.filter(entry => entry.contains("as before")).join(""))
+  }
+
+  text.add("\nBands through {@gear.label}:\n")
+  for i, sweep in sweeps {
+    for at, band in sweep.bands {
+      if band.chain.has(@gear) { text.add("  {i}.sweep, b{at}: {@note(sweep)}\n") }
+    }
+  }
+
+  "{text}\nNot read or copied:\n  {other_file}\n"
+}
