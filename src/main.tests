@@ -3,6 +3,7 @@ import server/scenarios {
   CommandResult, check_all_or_nothing, check_concurrent, read_file, read_file_bytes, run_command,
   write_file,
 }
+import ./laboratories
 import ./model
 
 const kettle = """
@@ -355,4 +356,8 @@ test "replace agrees with correcting the readings rightly in the first place" (
   first.through = first.through.map(day => max(day, sweep.day))
   sweep.applied[first.gear] = first.faulty
   check_against_model(laboratory)
+}
+
+test "three recalls in a row agree with the model, in typical laboratories" with scenarios {
+  check_against_model(laboratories.typical(each(0..laboratories.seeds)))
 }

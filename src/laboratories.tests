@@ -1,0 +1,113 @@
+// Draws laboratories that look like real ones, where most equipment is corrected and most tables
+// cover every frequency. In arbitrary ones nearly every product is unknown, which hides mistakes.
+import random { Rng }
+import ./model {
+  Band, Day, Gear, Issue, Laboratory, Limit, Mhz, Product, Rows, Run, Small, Sweep, Tables,
+}
+
+// How many seeds the comparison with the model tries.
+pub const seeds = 150
+
+pub fn typical(seed: Int) -> Laboratory {
+  var rng = random.new(seed)
+  tables = Tables { rows: [issues(edit rng), issues(edit rng), issues(edit rng)] }
+  sweeps = List.filled_by(2 + rng.below(2), _ => draw_sweep(edit rng))
+
+  var now = copy sweeps, runs = List<Run>()
+  for _ in 0..3 {
+    run = draw_run(edit rng, now)
+    now = now.map(sweep => run.revised(sweep))
+    runs.push(run)
+  }
+
+  Laboratory { tables, sweeps, runs }
+}
+
+fn pick<T: Copy>(edit rng: Rng, choices: [T]) -> T { copy choices[rng.below(choices.size)] }
+
+// One time in eight, the rows stop short of an end.
+fn draw_rows(edit rng: Rng, lowest: Small, highest: Small) -> Rows {
+  var rows = Map<Mhz, Small>()
+  for mhz in 1..=6 {
+    is_given = if mhz is 1 | 6 {
+      rng.below(16) > 0 or rows.is_empty() and mhz == 6
+    } else {
+      rng.below(2) == 0
+    }
+
+    if is_given { rows[mhz] = lowest + rng.below(highest - lowest + 1) }
+  }
+
+  rows
+}
+
+fn issues(edit rng: Rng) -> [Rows; 3] {
+  [draw_rows(edit rng, -4, 4), draw_rows(edit rng, -4, 4), draw_rows(edit rng, -4, 4)]
+}
+
+fn draw_band(edit rng: Rng) -> Band {
+  chain = List.filled_by(1 + rng.below(4), _ => pick(edit rng, Gear.all))
+  Band { chain: Set.of(chain), readings: draw_rows(edit rng, -4, 2) }
+}
+
+fn draw_sweep(edit rng: Rng) -> Sweep {
+  var applied = Map<Gear, Issue>()
+  for gear in Gear.all {
+    if rng.below(12) > 0 {
+      applied[gear] = pick(edit rng, [Issue.oct, :oct, :oct, :nov, :dec])
+    }
+  }
+
+  bands = List.filled_by(1 + rng.below(3), _ => draw_band(edit rng))
+  Sweep { product: pick(edit rng, Product.all), day: 1 + rng.below(3), bands, applied }
+}
+
+fn draw_bound(edit rng: Rng) -> Day? {
+  if rng.below(3) == 0 { 1 + rng.below(3) } else { none }
+}
+
+// Recalls a calibration that was applied to one of the sweeps, if that has any for the gear.
+fn draw_run(edit rng: Rng, sweeps: [Sweep]) -> Run {
+  gear = pick(edit rng, Gear.all)
+  faulty: Issue = pick(edit rng, sweeps).applied.get(gear) else :oct
+  Run {
+    gear,
+    faulty,
+    replacement: pick(edit rng, Issue.all.filter(issue => issue != faulty)),
+    from: draw_bound(edit rng),
+    through: draw_bound(edit rng),
+    limit: Limit { rows: draw_rows(edit rng, 1, 9), steps: draw_rows(edit rng, 1, 9) },
+  }
+}
+
+test "the seeds reach every change of result, and every kind of line in a report" {
+  var reports = "", exit_codes = Set<u8>()
+  for seed in 0..seeds {
+    Laboratory { tables, sweeps, runs } = typical(seed)
+    var now: List<Sweep> = copy sweeps
+    for run in runs {
+      exit_code = run.exit_code(now, tables)
+      exit_codes.add(exit_code)
+      if exit_code != 2 { reports.add("{run.report(now, tables, "")}\n") }
+      now = now.map(sweep => run.revised(sweep))
+    }
+  }
+
+  expect exit_codes.size == 3
+  sections = reports.split_text("\n\n").list()
+  for title in ["Over the limit", "Unknown", "Pass"] {
+    listed = sections.filter(section => section.starts_with(title)).join("")
+    expect ["(as before)", "(passed before)", "(was unknown)", "(was over)"].count(
+      change => listed.contains(change)
+    ) == 3
+  }
+
+  for reason in ["unknown, not calibrated", "unknown, outside the limit line"] {
+    expect reports.contains("MHz: {reason}") and reports.contains("points): {reason}")
+  }
+
+  expect reports.contains("MHz: 0.01 dB over") and reports.contains("points): up to")
+  for note in ["already includes", "measured outside the dates", "includes", "not corrected"] {
+    expect reports.contains("unchanged, {note}")
+  }
+}
