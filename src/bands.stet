@@ -54,6 +54,13 @@ pub fn Band.new(name: Name, chain: [Equipment], readings: [Point]) -> Band {
     every i in 0..readings.size { result.reading(i) == readings[i].level }
   }
 
+  // No cable or antenna is left out of the chain, where its missing correction wouldn't be noticed.
+  claim if succeeds {
+    result.name == name
+      and result.frequencies == readings.map(point => point.frequency)
+      and result.chain == chain.map(equipment => Stage { equipment })
+  }
+
   if readings.is_empty() { fail Refusal.no_readings }
   rises = every i in 1..readings.size { readings[i - 1].frequency < readings[i].frequency }
   if not rises { fail Refusal.out_of_order }

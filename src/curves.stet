@@ -10,6 +10,8 @@ pub type CalibrationCurve { pub readonly points: List<Point> }
 
 // Returns none unless there's a point, and the frequencies rise.
 pub fn CalibrationCurve.of(take points: List<Point>) -> CalibrationCurve? {
+  claim if result is some(curve) { curve.points == points }
+
   rises = every i in 1..points.size { points[i - 1].frequency < points[i].frequency }
   if points.is_empty() or not rises { return none }
   CalibrationCurve { points }
@@ -46,6 +48,8 @@ pub type LimitLine { pub readonly points: List<Point> }
 
 // Returns none unless there's a point, and the frequencies rise, with none given more than twice.
 pub fn LimitLine.of(take points: List<Point>) -> LimitLine? {
+  claim if result is some(line) { line.points == points }
+
   never_falls = every i in 1..points.size { points[i - 1].frequency <= points[i].frequency }
   at_most_twice = every i in 2..points.size { points[i - 2].frequency < points[i].frequency }
   if points.is_empty() or not never_falls or not at_most_twice { return none }
