@@ -32,9 +32,9 @@
 - A calibration's name stands for one table. The replacement needs a new name, and a band that
   includes other amounts under that name stops the run.
 - `replace` writes nothing if no band has the faulty calibration, as on a second run or after a typing
-  slip, or if any sweep is damaged or is a link that leaves the folder.
+  slip, or if any *.sweep is damaged or is a link to anything but a sweep in the folder.
 - `replace` judges every sweep that it reads, and copies those that it doesn't revise byte for byte.
-  Other files, and links to folders, are named in the report and not copied.
+  Other files and links, even to folders, are named in the report and not copied.
 - `apply` refuses a band that includes another calibration of the same equipment. It passes over a
   calibration that's in no band's chain, and says so.
-- A level that doesn't fit in 32 bits is refused.
+- A level that doesn't fit in 32 bits is refused, even between a replacement's undo and its apply.

@@ -124,6 +124,18 @@ test "undo restores the earlier levels, and leaves a note in the ledger" with sc
   })
 }
 
+test "undo writes nothing if any band refuses it" with scenarios {
+  with_tool(() => {
+    write_file("loud.txt", "{kettle}\nband loud cable:C17 antenna:BC1\n30 21474836.47")
+    write_file("gain.cal", "calibration GAIN cable:C17\n30 -10")
+    _ = run_command("pack loud.txt --out a")
+    expect run_command("apply a gain.cal bc1.cal --out b").exit_code == 0
+    expect run_command("undo b cable:C17 --out c")
+      == refused("band loud: a level would be too large to store")
+    expect read_file_bytes("c") is none
+  })
+}
+
 test "trace joins the bands and judges each frequency" with scenarios {
   expected = """
     mhz,level_db,limit_db,result
@@ -264,6 +276,16 @@ const written: List<Text> = [
   "show in/kettle.sweep --levels",
 ]
 
+test "no command overwrites a file, or adds to a folder that exists" with scenarios {
+  writer = each(Writer.all)
+  existing = each("new", "new/kettle.sweep")
+  with_passing_products(() => {
+    write_file(existing, "precious")
+    expect run_command(writer.arguments) == refused("new: it already exists")
+    expect read_file(existing) == "precious"
+  })
+}
+
 test "whatever fails, all of the output is written or none of it" with scenarios {
   set_time_limit(120s)
   writer = each(Writer.all)
@@ -281,7 +303,7 @@ test "two runs with the same output act as if one ran after the other" with scen
 fn set_up(laboratory: model.Laboratory) {
   for gear in model.Gear.all {
     for issue in model.Issue.all {
-      write_file("./{model.table_name(gear, issue)}", laboratory.tables.file(gear, issue))
+      write_file(model.table_name(gear, issue), laboratory.tables.file(gear, issue))
     }
   }
 
