@@ -160,13 +160,10 @@ proof fn runs_divide_trace(trace: [Spot], key: fn(Spot) -> Bool) {
     first = trace[..end]
     rest = trace[end..]
     prove trace.chunks_by(key) == [first] + rest.chunks_by(key)
-    prove every i in 0..end { trace.map(key)[i] == trace.map(key)[0] }
     prove every spot in first { key(spot) == key(first[0]) }
     runs_divide_trace(rest, key)
     prove trace == first + rest
     prove between(first, first[0].frequency, first[end - 1].frequency) == first
-    prove between(rest, first[0].frequency, first[end - 1].frequency).size == 0
-    prove between(trace, first[0].frequency, first[end - 1].frequency) == first
     prove every run in rest.chunks_by(key) {
       run == between(trace, run[0].frequency, run[run.size - 1].frequency)
     } by {

@@ -139,6 +139,9 @@ fn combined(a: Spot, b: Spot) -> Spot {
 pub type Verdict = pass | unknown | over
 
 pub fn worst(verdicts: [Verdict]) -> Verdict {
+  claim (result is :over) == verdicts.has(:over)
+  claim (result is :pass) == every verdict in verdicts { verdict is :pass }
+
   if verdicts.has(:over) { :over } else if verdicts.has(:unknown) { :unknown } else { :pass }
 }
 
@@ -207,5 +210,26 @@ pub fn verdict_of(bands: [Band], line: LimitLine) -> Verdict {
     }
   }
 
-  worst(join(bands).map(spot => spot.verdict(line)))
+  trace = join(bands)
+  verdicts = trace.map(spot => spot.verdict(line))
+
+  // Each level is in some spot, whose verdict is at least as bad as its own.
+  prove every band in bands {
+    every i in 0..band.levels.size {
+      any at, spot in trace {
+        spot.covers(band, i)
+          and (is_within(band, i, line) or verdicts[at] is not :pass)
+          and (not is_over(band, i, line) or verdicts[at] is :over)
+      }
+    }
+  }
+
+  // A spot that doesn't pass has a level to blame.
+  prove every spot in trace {
+    spot.verdict(line) is :pass or any band in bands {
+      any i in 0..band.levels.size { not is_within(band, i, line) }
+    }
+  }
+
+  worst(verdicts)
 }
