@@ -79,6 +79,15 @@ test "a file that can't be used is named, and none is overwritten" with scenario
   })
 }
 
+test "pack refuses a band line that has no name, and doesn't lose its antenna" with scenarios {
+  with_tool(() => {
+    write_file("unnamed.txt", kettle.replace("band low ", "band "))
+    expect run_command("pack unnamed.txt --out x")
+      == refused("unnamed.txt: line 3: expected the band's name, and then its cables and antennas")
+    expect read_file_bytes("x") is none
+  })
+}
+
 test "apply adds only what's missing, and says so" with scenarios {
   expected = """
     Kettle K2, measured 2026-10-05
