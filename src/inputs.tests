@@ -49,6 +49,40 @@ test "a mistake in the readings is reported with its line" {
     == "line 9: expected a frequency in MHz, with at most 6 decimal places"
 }
 
+// The words of a band line. A slip in the case still shows what the writer meant.
+table Word    | written: Str | is_equipment: Bool {
+  low         | "low"        | false
+  range       | "30:cable"   | false
+  antenna     | "antenna:A1" | true
+  cable       | "cable:C17"  | true
+  capitalized | "Cable:C9"   | true
+}
+
+table Separator  | written: Str {
+  space          | " "
+  tab            | "\t"
+  comma          | ","
+  no_break_space | "\u{a0}"
+}
+
+test "however a band line begins, each cable and antenna on it is in the chain" {
+  var words: List<Word> = [each(Word.all), each(Word.all)]
+  if each(false, true) { words.push(each(Word.all)) }
+  separator = each(Separator.all)
+  line = words[0].written + separator.written + words[1..].map(word => word.written).join(" ")
+
+  sweep = read_sweep("{heading}band {line}\n30 1") catch _ {
+    is_well_formed = separator is :space | :tab
+      and not words[0].is_equipment
+      and words[1..] is [:antenna] | [:cable] | [:antenna, :cable] | [:cable, :antenna]
+    expect not is_well_formed
+    return
+  }
+
+  expect sweep.bands[0].chain.map(stage => stage.equipment[..])
+    == words.filter(word => word.is_equipment).map(word => word.written)
+}
+
 test "a table that's empty or out of order is refused" {
   expect read_calibration(
     each("", "calibration A cable:1", "calibration A cable:1\n1 0\n1 0")
