@@ -45,6 +45,12 @@ pub fn read_sweep(text: Str) -> Sweep {
 
 fn read_band(heading: Line, rows: [Point]) -> Band {
   words = heading.after("band")
+
+  // Equipment that was taken for the name would never be corrected, and the band could still pass.
+  if names.mentions_equipment(words[0]) {
+    fail heading.mistake("expected the band's name, and then its cables and antennas")
+  }
+
   name = heading.name(words[0])
   chain = words[1..].map(word => heading.equipment(word))
   Band(name, chain, rows) catch bands.Refusal(refusal) {

@@ -13,9 +13,16 @@ fn is_name(text: Str) -> Bool {
     and not text.char_list().any(character => character.is_unsafe_to_print())
 }
 
+const kinds: List<Text> = ["cable", "antenna"]
+
 fn is_equipment(text: Str) -> Bool {
   (kind, some(serial)) = text.cut(':') else return false
-  (kind == "cable" or kind == "antenna") and is_name(serial) and not serial.has(' ')
+  kinds.has(kind) and is_name(serial) and not serial.has(' ')
+}
+
+// Whether any part of the text looks like a cable or an antenna, even in the wrong case.
+pub fn mentions_equipment(text: Str) -> Bool {
+  kinds.any(kind => text.lower_ascii().contains("{kind}:"))
 }
 
 expect is_name("Kettle K2") and is_name("Fön")
