@@ -19,6 +19,11 @@ test "a calibration is read, even with a byte-order mark and CR LF" {
     == calibration("NOV", "cable:C17", [(1_000_000, 50), (2_000_000, 75)])
 }
 
+test "a comment that ends with a bare CR doesn't hide the reading after it" {
+  sweep = read_sweep("{heading}band low cable:C17\n30 1\n# peak\r100 99\n200 1\n")
+  expect sweep.bands[0].levels == [100, 9900, 100]
+}
+
 test "a limit line may have a step" {
   expect read_limit_line("1 40\n1 47") == limit_line([(1_000_000, 4000), (1_000_000, 4700)])
 }
