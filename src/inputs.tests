@@ -24,6 +24,38 @@ test "a comment that ends with a bare CR doesn't hide the reading after it" {
   expect sweep.bands[0].levels == [100, 9900, 100]
 }
 
+table Ending | written: Str {
+  lf         | "\n"
+  cr_lf      | "\r\n"
+  cr         | "\r"
+}
+
+// How one line of a file ends, and how a comment after it does, if there is one.
+data Layout { ending: Ending, comment: Ending? }
+
+fn laid_out(lines: [Str], layouts: [Layout]) -> Text {
+  var text = ""
+  for at, line in lines {
+    text.add(line + layouts[at].ending.written)
+    if layouts[at].comment is some(ending) { text.add("# note{ending.written}") }
+  }
+
+  text
+}
+
+test "comments and line endings don't change what a file says" (layouts: [Layout; 6]) {
+  readings = ["product A", "date 2026-10-05", "band a cable:1", "1 5", "band b cable:1", "2 6"]
+  expect read_sweep(laid_out(readings, layouts)) == read_sweep(readings.join("\n"))
+
+  table = ["calibration A cable:1", "1 5", "2 6", "3 7"]
+  expect read_calibration(laid_out(table, layouts)) == read_calibration(table.join("\n"))
+  expect read_limit_line(laid_out(table[1..], layouts)) == read_limit_line(table[1..].join("\n"))
+
+  number = 3 + layouts[..2].count(layout => layout.comment is not none)
+  expect mistake_in(laid_out(["product A", "date 2026-10-05", "30 1"], layouts))
+    == "line {number}: expected a band line"
+}
+
 test "a limit line may have a step" {
   expect read_limit_line("1 40\n1 47") == limit_line([(1_000_000, 4000), (1_000_000, 4700)])
 }
