@@ -28,6 +28,7 @@
   make it known again.
 - A level equal to the limit passes. At a step in the limit line, the lower level holds.
 - An interpolated amount that's halfway between two hundredths goes up.
+- A line of a text file ends with LF, CR LF or CR, in any mix.
 - Names are compared exactly as spelled. Sweeps with the same product name are one product.
 - A calibration's name stands for one table. The replacement needs a new name, and a band that
   includes other amounts under that name stops the run.

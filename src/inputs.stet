@@ -82,9 +82,11 @@ pub fn read_limit_line(text: Str) -> LimitLine {
 
 type Line { number: Int, words: List<Str> } where words.size > 0
 
+// A line ends with LF, CR LF or CR.
 fn lines_of(text: Str) -> List<Line> {
+  all = text.trim_prefix("\u{feff}").lines().flat_map(line => line.split('\r').list())
   var lines = List<Line>()
-  for index, line in text.trim_prefix("\u{feff}").lines() {
+  for index, line in all {
     words = line.words().list()
     if words.first() is some(word) and not word.starts_with("#") {
       lines.push(Line { number: index + 1, words })
