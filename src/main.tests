@@ -1,7 +1,7 @@
 // These tests run the real main on a simulated machine.
 import server/scenarios {
   CommandResult, check_all_or_nothing, check_concurrent, read_file, read_file_bytes, run_command,
-  write_file,
+  set_disk_fault, start_command, wait, write_file,
 }
 import ./laboratories
 import ./model
@@ -258,6 +258,28 @@ test "replace stops at a band that has other amounts under the replacement's nam
       "in/later.sweep: band low: it already includes a calibration of that name, with other amounts"
     )
     expect run_command("show new") == refused("new: no such file or folder")
+  })
+}
+
+test "replace passes over what an interrupted run left behind, and names it" with scenarios {
+  with_tool(() => {
+    write_file(
+      "lab/october/kettle.sweep",
+      read_file_bytes("in/kettle.sweep") else panic("it's made"),
+    )
+    undisturbed = run_command("replace lab {recall} --out a")
+
+    set_disk_fault(:slow(10s))
+    interrupted = start_command("replace lab/october {recall} --out lab/revised")
+    wait(5s)
+    interrupted.signal(:kill)
+    set_disk_fault(:ok)
+    _ = interrupted.wait_for_exit(1m)
+
+    expect run_command("replace lab {recall} --out b") == CommandResult {
+      exit_code: 1,
+      stdout: "{undisturbed.stdout}\nNot read or copied:\n  .partial-tree-of-revised\n",
+    }
   })
 }
 
