@@ -36,6 +36,8 @@
   slip, or if any *.sweep is damaged or is a link to anything but a sweep in the folder.
 - `replace` judges every sweep that it reads, and copies those that it doesn't revise byte for byte.
   Other files and links, even to folders, are named in the report and not copied.
+- An interrupted `replace` leaves a hidden folder, .partial-tree-of-NAME, beside its output, until the
+  next run with that output. It's named in a report like any other file, and never read.
 - `apply` refuses a band that includes another calibration of the same equipment. It passes over a
   calibration that's in no band's chain, and says so.
 - A level that doesn't fit in 32 bits is refused, even between a replacement's undo and its apply.

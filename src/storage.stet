@@ -39,14 +39,18 @@ pub fn save_sweep(path: Path, sweep: Sweep) {
   io.save_new(path, sweeps.encode(sweep))
 }
 
-// What a folder holds, at any depth. `others` has the names of what isn't a sweep or a folder.
+// What a folder holds, at any depth. `others` has the names of what isn't a sweep or a folder, and
+// of what an interrupted run left behind.
 pub data Listing { sweeps: List<io.WalkEntry> = [], others: List<Text> = [] }
 
 pub fn list(folder: Path) -> Listing {
   var listing = Listing {}
-  for entry in io.walk(folder, _ => true) {
-    if entry.stat.kind is :folder { continue }
-    if entry.name.lower_ascii().ends_with(".sweep") {
+  for entry in io.walk(folder, below => not is_unfinished(below)) {
+    if is_unfinished(entry.name) {
+      listing.others.push(entry.name)
+    } else if entry.stat.kind is :folder {
+      continue
+    } else if entry.name.lower_ascii().ends_with(".sweep") {
       listing.sweeps.push(entry)
     } else {
       listing.others.push(entry.name)
@@ -54,6 +58,10 @@ pub fn list(folder: Path) -> Listing {
   }
 
   listing
+}
+
+fn is_unfinished(below: Str) -> Bool {
+  below.split('/').any(name => file_trees.is_unfinished(name))
 }
 
 // Makes a folder that mustn't exist yet. It appears only once `fill` has succeeded.
