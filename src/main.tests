@@ -283,6 +283,16 @@ test "replace passes over what an interrupted run left behind, and names it" wit
   })
 }
 
+test "replace doesn't say that its output exists when a name inside it is taken" with scenarios {
+  with_tool(() => {
+    write_file("in/report.txt/notes.txt", "")
+    _ = run_command("pack kettle.txt --out in/report.txt/a.sweep")
+    expect run_command("replace in {recall} --out new")
+      == refused("can't write report.txt in the new folder: it already exists")
+    expect run_command("show new") == refused("new: no such file or folder")
+  })
+}
+
 // Every command that writes. With the tables below, `replace` finds that all pass, and exits
 // with 0.
 table Writer | arguments: Str {
