@@ -65,7 +65,7 @@ fn is_unfinished(below: Str) -> Bool {
 }
 
 // Makes a folder that mustn't exist yet. It appears only once `fill` has succeeded.
-pub fn save_folder<E>(path: Path, fill: fn(edit file_trees.TreeWriter) fails E | error.Error) {
+pub fn save_folder<E>(path: Path, fill: fn(edit file_trees.TreeWriter) fails E | Problem) {
   options = system.TreeOptions {
     max_total_bytes: Size.largest(),
     max_entries: Size.largest(),
@@ -79,5 +79,7 @@ pub fn save_folder<E>(path: Path, fill: fn(edit file_trees.TreeWriter) fails E |
 }
 
 pub fn add_file(edit tree: file_trees.TreeWriter, name: Str, bytes: [u8]) {
-  tree.add_file(name, fill: add => add(bytes))
+  tree.add_file(name, fill: add => add(bytes)) catch error.Error(e) {
+    fail Problem { message: "can't write {name} in the new folder: {e}" }
+  }
 }
