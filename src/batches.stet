@@ -43,6 +43,13 @@ pub fn revise_folder(folder: Path, recall: Recall, line: LimitLine, out: Path) -
       }
   }
 
+  // The report that's saved is the one that's returned, and was made from those findings.
+  claim if succeeds {
+    last reports.report returned text
+      and result.report == text
+      and storage.add_file(name: "report.txt", bytes: text.bytes) returned _
+  }
+
   claim if succeeds {
     result.all_pass
       == every revise_file(_, _, _) returned revised { revised.finding.after is :pass }

@@ -146,6 +146,22 @@ fn replace_calibration(folder: Path, options: Replace) -> u8 {
     last batches.revise_folder returned batch and result == if batch.all_pass { 0 } else { 1 }
   }
 
+  // The recall, the limit line and the folders are the ones that the user named.
+  claim before batches.revise_folder(from, its_recall, its_line, to) {
+    from == folder
+      and to == options.out.path()
+      and its_recall.replacement.equipment == options.equipment
+      and its_recall.faulty == options.faulty
+      and its_recall.from == options.from
+      and its_recall.through == options.through
+      and (any storage.read_calibration(path) returned calibration {
+        path == options.replacement.path() and calibration == its_recall.replacement
+      })
+      and any storage.read_limit_line(path) returned limit {
+        path == options.limit.path() and limit == its_line
+      }
+  }
+
   recall = read_recall(options)
   line = storage.read_limit_line(options.limit.path())
   batch = batches.revise_folder(folder, recall, line, options.out.path())
