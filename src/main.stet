@@ -95,6 +95,12 @@ fn apply(path: Path, calibrations: [cli.File], out: Path) {
     to == out
       and last storage.read_sweep(path) returned was
       and sweeps.is_same_measurement(was, saved)
+      and sweeps.keeps_corrections(was, saved)
+  }
+
+  // Every calibration that was named is read, and is in each band that has its equipment.
+  claim before storage.save_sweep(_, _) {
+    every file in calibrations { storage.read_calibration(file.path()) returned _ }
   }
 
   claim before storage.save_sweep(_, saved) {
@@ -102,6 +108,14 @@ fn apply(path: Path, calibrations: [cli.File], out: Path) {
       every band in saved.bands {
         not band.uses(calibration.equipment) or band.includes(calibration)
       }
+    }
+  }
+
+  // A band that has none of their equipment is left as it was.
+  claim before storage.save_sweep(_, saved) {
+    last storage.read_sweep(path) returned was and every at, band in was.bands {
+      saved.bands[at] == band
+        or any storage.read_calibration(_) returned calibration { band.uses(calibration.equipment) }
     }
   }
 

@@ -33,6 +33,16 @@ pub spec fn is_same_measurement(was: Sweep, now: Sweep) -> Bool {
     }
 }
 
+// Whether every band has the chain that it had, and every correction that it had.
+pub spec fn keeps_corrections(was: Sweep, now: Sweep) -> Bool {
+  now.bands.size == was.bands.size and every at, band in was.bands {
+    chain = now.bands[at].chain
+    chain.size == band.chain.size and every i, stage in band.chain {
+      chain[i].equipment == stage.equipment and (stage.correction is none or chain[i] == stage)
+    }
+  }
+}
+
 // Whether `now` is the same measurement as `was`, with the same readings in every band, and differs
 // at most in how `equipment` is corrected.
 pub spec fn differs_only_in(equipment: Str, was: Sweep, now: Sweep) -> Bool {
