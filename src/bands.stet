@@ -176,6 +176,7 @@ pub fn Band.apply(edit self, calibration: Calibration) -> Applied {
   claim succeeds == (old self).can_apply(calibration)
   claim if succeeds { (old self).responds_with(calibration, result) }
   claim if succeeds and result is :added { @can_undo(calibration.equipment) }
+  claim every place, stage in old @chain { @chain[place].undone == stage.undone }
 
   at = @chain.find_where(stage => stage.equipment == calibration.equipment)
     else return :not_in_chain
@@ -211,6 +212,15 @@ pub fn Band.undo(edit self, equipment: Str) -> Bool {
   claim if fails or not result { self == old self }
   claim succeeds == (old self).can_undo(equipment)
   claim if succeeds { result == (old self).is_corrected_for(equipment) }
+
+  // The ledger remembers this calibration, after those that were undone earlier.
+  claim if succeeds {
+    every place, stage in old @chain {
+      if stage.equipment == equipment and stage.correction is some(included) {
+        @chain[place].undone == stage.undone + [included.calibration]
+      }
+    }
+  }
 
   at = @chain.find_where(stage => stage.equipment == equipment) else return false
   correction = @chain[at].correction else return false
