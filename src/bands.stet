@@ -61,6 +61,13 @@ pub fn Band.new(name: Name, chain: [Equipment], readings: [Point]) -> Band {
       and result.chain == chain.map(equipment => Stage { equipment })
   }
 
+  claim if fails {
+    readings.is_empty()
+      or (any i in 1..readings.size { readings[i].frequency <= readings[i - 1].frequency })
+      or chain.is_empty()
+      or any i in 0..chain.size { chain[..i].has(chain[i]) }
+  }
+
   if readings.is_empty() { fail Refusal.no_readings }
   rises = every i in 1..readings.size { readings[i - 1].frequency < readings[i].frequency }
   if not rises { fail Refusal.out_of_order }

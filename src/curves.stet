@@ -11,6 +11,9 @@ pub type CalibrationCurve { pub readonly points: List<Point> }
 // Returns none unless there's a point, and the frequencies rise.
 pub fn CalibrationCurve.of(take points: List<Point>) -> CalibrationCurve? {
   claim if result is some(curve) { curve.points == points }
+  claim if result is none {
+    points.is_empty() or any i in 1..points.size { points[i].frequency <= points[i - 1].frequency }
+  }
 
   rises = every i in 1..points.size { points[i - 1].frequency < points[i].frequency }
   if points.is_empty() or not rises { return none }
@@ -49,6 +52,11 @@ pub type LimitLine { pub readonly points: List<Point> }
 // Returns none unless there's a point, and the frequencies rise, with none given more than twice.
 pub fn LimitLine.of(take points: List<Point>) -> LimitLine? {
   claim if result is some(line) { line.points == points }
+  claim if result is none {
+    points.is_empty()
+      or (any i in 1..points.size { points[i].frequency < points[i - 1].frequency })
+      or any i in 2..points.size { points[i].frequency == points[i - 2].frequency }
+  }
 
   never_falls = every i in 1..points.size { points[i - 1].frequency <= points[i].frequency }
   at_most_twice = every i in 2..points.size { points[i - 2].frequency < points[i].frequency }
