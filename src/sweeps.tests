@@ -2,6 +2,7 @@ import codec
 import ./bands { Correction, Stage }
 import ./names
 import ./samples { calibration, corrected, october, sweep_of }
+import ./views
 
 fn sample() -> Sweep {
   cable = calibration("OCT", "cable:C17", [(100, 10), (300, 30)])
@@ -68,6 +69,22 @@ test "a file with a good checksum is still refused if it breaks the ledger's rul
     LooseBand { ..good, name: "low\nPass" },
   )
   expect decode(forged([bad])) fails Damage.inconsistent
+}
+
+test "a damaged file with a good checksum is refused, or can be shown and judged" (
+  changes: List<(u16, u8)>,
+) {
+  var body = bytes.encode(sample())
+  for (position, byte) in changes.first_items(2) { body[Int(position) % body.size] = byte }
+  sweep = decode(framed(body)) catch damage {
+    expect damage == Damage.inconsistent
+    return
+  }
+
+  expect views.ledger(sweep, true).starts_with(sweep.product)
+  frequencies = Set.of(sweep.bands.flat_map(band => copy band.frequencies))
+  expect views.trace_table(sweep, samples.limit_line([(0, 0), (500, 4000)])).lines().size
+    == 1 + frequencies.size
 }
 
 fn cable() -> Calibration { calibration("OCT", "cable:C17", [(100, 10), (300, 30)]) }
