@@ -4,6 +4,17 @@
 - **Are tables interpolated over frequency, or over its logarithm?** Calibrations and limit lines
   are both taken as straight lines over frequency. Some standards' limits slope over its logarithm,
   and a falling one is then lower than the straight line. Such a slope needs enough rows to follow it.
+  From 66 dB at 0.15 MHz to 56 at 0.5, the limit at 0.3 MHz is 61.71 here, and 60.24 by the logarithm.
+- **Should a sweep that `replace` doesn't read keep it from exiting with 0?** It doesn't. A link to
+  another folder, or a sweep that isn't named *.sweep, is only listed under "Not read or copied", even
+  if it holds a failing product. The alternative is to stop the run.
+- **Were any sweeps packed from a band line with no name?** `pack` refuses one, but such a file from an
+  earlier build is still read, and can pass without that equipment's correction. `show` prints it as
+  `band antenna:…` or `band cable:…`. Pack it again. The alternative is to refuse those files.
+- **Should a revised sweep be as private as its original?** It gets a new file's usual permissions, so
+  others may be able to read it. The alternative is to copy the original's.
+- **Must a product be measured over the whole limit line to pass?** No. Only measured frequencies are
+  judged, so a missing band isn't noticed. The alternative is to call it unknown.
 - **What if the limit line doesn't reach a measured frequency?** That frequency is unknown, so a
   limit line that's cut short or in the wrong unit can't pass a product.
 - **Which band counts where two measured the same frequency?** The higher level. If either is
@@ -38,6 +49,8 @@
   Other files and links, even to folders, are named in the report and not copied.
 - An interrupted `replace` leaves a hidden folder, .partial-tree-of-NAME, beside its output, until the
   next run with that output. It's named in a report like any other file, and never read.
+- `replace` refuses a folder whose sweeps are over 128 levels deep, or in a subfolder named report.txt.
+- A command prints only after it has saved. If printing fails, it exits with 2 and its output stays.
 - `apply` refuses a band that includes another calibration of the same equipment. It passes over a
   calibration that's in no band's chain, and says so.
 - A level that doesn't fit in 32 bits is refused, even between a replacement's undo and its apply.
