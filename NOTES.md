@@ -1,26 +1,7 @@
 # Notes
 
 ## Open questions about the spec
-- **Are tables interpolated over frequency, or over its logarithm?** Calibrations and limit lines
-  are both taken as straight lines over frequency. Some standards' limits slope over its logarithm,
-  and a falling one is then lower than the straight line. Such a slope needs enough rows to follow it.
-  From 66 dB at 0.15 MHz to 56 at 0.5, the limit at 0.3 MHz is 61.71 here, and 60.24 by the logarithm.
-- **Should a sweep that `replace` doesn't read keep it from exiting with 0?** It doesn't. A link to
-  another folder, or a sweep that isn't named *.sweep, is only listed under "Not read or copied", even
-  if it holds a failing product. The alternative is to stop the run.
-- **Were any sweeps packed from a band line with no name?** `pack` refuses one, but such a file from an
-  earlier build is still read, and can pass without that equipment's correction. `show` prints it as
-  `band antenna:…` or `band cable:…`. Pack it again. The alternative is to refuse those files.
-- **Should a revised sweep be as private as its original?** It gets a new file's usual permissions, so
-  others may be able to read it. The alternative is to copy the original's.
-- **Must a product be measured over the whole limit line to pass?** No. Only measured frequencies are
-  judged, so a missing band isn't noticed. The alternative is to call it unknown.
-- **What if the limit line doesn't reach a measured frequency?** That frequency is unknown, so a
-  limit line that's cut short or in the wrong unit can't pass a product.
-- **Which band counts where two measured the same frequency?** The higher level. If either is
-  unknown the frequency can't pass, and it fails if the other is over the limit.
-- **Does "now cross" include a product that failed before?** Yes. Every product is listed with its
-  earlier result, and those that didn't fail before come first.
+None.
 
 ## Rules that must always hold
 1. No correction is included twice: a stored level is the receiver's reading plus at most one
@@ -31,6 +12,10 @@
 5. Every product with a result over the limit line is listed, and no other is listed as failing.
 6. The laboratory's files are never overwritten, a damaged one is never trusted, and a run writes
    all of its revised files or none.
+7. `replace` exits with 0 only if every product passes and nothing that may hold a sweep went unjudged.
+8. Between two rows, a limit on either scale is never above the higher row or below the lower.
+9. A limit line with no scale line gives the limits of `scale linear`: straight over frequency, and
+   rounded down to a hundredth of a dB.
 
 ## Other rules
 - A level is also unknown if any cable or antenna in its band's chain has no correction. `replace`
@@ -38,7 +23,22 @@
 - Where a correction is unknown, the stored level includes nothing for it, so a wider calibration can
   make it known again.
 - A level equal to the limit passes. At a step in the limit line, the lower level holds.
-- An interpolated amount that's halfway between two hundredths goes up.
+- Under `scale log`, the limit at f between rows (f1, L1) and (f2, L2) is
+  L1 + (L2 − L1) × log(f / f1) / log(f2 / f1), taken to the nearest millionth of a dB and then rounded
+  down to a hundredth. `trace` and `replace` both use it, and `replace` does for the earlier result too.
+- A limit line is refused, with its file and line, for anything but `log` or `linear` after `scale`, a
+  second scale line, a scale line after a row, or a row at 0 MHz under `scale log`.
+- Calibrations are straight over frequency, and take no scale line. An interpolated amount that's
+  halfway between two hundredths goes up.
+- Only measured frequencies are judged, so a product needn't be measured over the whole limit line.
+- A measured frequency beyond the limit line is unknown, and can't pass.
+- Where bands measured the same frequency, the higher level counts. If either is unknown the frequency
+  can't pass, and it fails if the other is over the limit.
+- Products that were already over the limit are listed too. Every product is listed with its earlier
+  result, and those whose result changed come first.
+- A sweep that an earlier build packed from a band line with no name is still read, and can pass without
+  that equipment's correction. `show` prints it as `band antenna:…` or `band cable:…`.
+- New files get the usual permissions, whatever their originals had.
 - A line of a text file ends with LF, CR LF or CR, in any mix.
 - Names are compared exactly as spelled. Sweeps with the same product name are one product.
 - A calibration's name stands for one table. The replacement needs a new name, and a band that
@@ -46,9 +46,14 @@
 - `replace` writes nothing if no band has the faulty calibration, as on a second run or after a typing
   slip, or if any *.sweep is damaged or is a link to anything but a sweep in the folder.
 - `replace` judges every sweep that it reads, and copies those that it doesn't revise byte for byte.
-  Other files and links, even to folders, are named in the report and not copied.
+  Whatever else is in the folder is named in the report and not copied.
+- Of those other things, these may hold sweeps: every link, which isn't followed, and an ordinary file
+  that begins with a sweep's signature or can't be read to tell. They're listed after the report's first
+  line, under "Not judged or copied, but may hold sweeps", and `replace` then exits with 1.
+- The rest are listed under "Not read or copied", and don't affect the exit code. Pipes and devices
+  among them are never opened, and of an ordinary file no more is read than a signature's length.
 - An interrupted `replace` leaves a hidden folder, .partial-tree-of-NAME, beside its output, until the
-  next run with that output. It's named in a report like any other file, and never read.
+  next run with that output. It's listed under "Not read or copied", and never read.
 - `replace` refuses a folder whose sweeps are over 128 levels deep, or in a subfolder named report.txt.
 - A command prints only after it has saved. If printing fails, it exits with 2 and its output stays.
 - `apply` refuses a band that includes another calibration of the same equipment. It passes over a
