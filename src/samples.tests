@@ -1,7 +1,7 @@
 // Short ways to build values in tests.
 import time
 import ./bands { Band, Calibration }
-import ./curves { CalibrationCurve, LimitLine, Point }
+import ./curves { CalibrationCurve, LimitLine, Point, Scale }
 import ./names { Equipment, Name }
 import ./sweeps { Sweep }
 import ./units { Hertz, Level }
@@ -14,8 +14,8 @@ pub fn curve(rows: [(Hertz, Level)]) -> CalibrationCurve {
   CalibrationCurve.of(points(rows)) else panic("a test's calibration is out of order")
 }
 
-pub fn limit_line(rows: [(Hertz, Level)]) -> LimitLine {
-  LimitLine.of(points(rows)) else panic("a test's limit line is out of order")
+pub fn limit_line(rows: [(Hertz, Level)], scale: Scale = :linear) -> LimitLine {
+  LimitLine.of(points(rows), scale) else panic("a test's limit line is out of order")
 }
 
 pub fn calibration(name: Name, equipment: Equipment, rows: [(Hertz, Level)]) -> Calibration {
