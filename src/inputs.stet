@@ -2,7 +2,7 @@
 // a frequency in MHz and a level in dB. Blank lines, and lines that start with #, are skipped.
 import time
 import ./bands { Band, Calibration }
-import ./curves { CalibrationCurve, LimitLine, Point }
+import ./curves { CalibrationCurve, LimitLine, Point, Scale }
 import ./names { Equipment, Name }
 import ./sweeps { Sweep }
 import ./units
@@ -74,9 +74,30 @@ pub fn read_calibration(text: Str) -> Calibration {
   }
 }
 
-// A limit line has only rows.
+//   scale log
+//   0.15 66
+// Without a scale line, the scale is linear.
 pub fn read_limit_line(text: Str) -> LimitLine {
-  LimitLine.of(lines_of(text).map(line => line.point()))
+  var scale = Scale.linear, rows = List<Point>()
+  for at, line in lines_of(text) {
+    if line.words[0] == "scale" {
+      if at > 0 {
+        fail line.mistake("expected at most one scale line, before the first row")
+      }
+
+      scale = Scale.from_name(line.words[1..].join(" "))
+        else fail line.mistake("expected scale log or scale linear")
+    } else {
+      row = line.point()
+      if scale is :log and row.frequency == 0 {
+        fail line.mistake("a log scale can't have a row at 0 MHz")
+      }
+
+      rows.push(row)
+    }
+  }
+
+  LimitLine.of(rows, scale)
     else fail mistake("expected at least one row, with rising frequencies (twice for a step)")
 }
 

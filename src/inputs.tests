@@ -1,4 +1,5 @@
 import ./samples { calibration, limit_line, october, points }
+import ./units { Hertz, Level }
 
 const heading = "product Kettle  K2\ndate 2026-10-05\n"
 const two_bands = "band low antenna:A1 cable:C17\n0.15 21.5\n30\t-3\n\nband high cable:C9\n30 7\n"
@@ -58,6 +59,50 @@ test "comments and line endings don't change what a file says" (layouts: [Layout
 
 test "a limit line may have a step" {
   expect read_limit_line("1 40\n1 47") == limit_line([(1_000_000, 4000), (1_000_000, 4700)])
+}
+
+test "a limit line may begin with its scale, and is linear if it doesn't" {
+  rows: List<(Hertz, Level)> = [(1_000_000, 4000), (2_000_000, 4700)]
+  expect read_limit_line("\u{feff}# Class B\n\n scale\tlog\r\n# MHz\n1 40\n2 47")
+    == limit_line(rows, :log)
+  expect read_limit_line("{each("", "scale linear\n", "# scale log\n")}1 40\n2 47")
+    == limit_line(rows, :linear)
+  expect read_limit_line("{each("", "scale linear\n")}0 40") == limit_line([(0, 4000)])
+}
+
+fn limit_mistake_in(text: Str) -> Text {
+  _ = read_limit_line(text) catch e { return "{e}" }
+  "none"
+}
+
+test "a scale line with any other words is refused" {
+  line = each("scale", "scale ln", "scale Log", "scale log 10", "scale log linear", "scale 1")
+  expect limit_mistake_in("# Class B\n{line}\n1 40") == "line 2: expected scale log or scale linear"
+}
+
+test "a scale line is refused after another, or after a row" {
+  earlier = each("scale log", "scale linear", "1 40")
+  expect limit_mistake_in("{earlier}\n\nscale {each(Scale.all).name}\n2 40")
+    == "line 3: expected at most one scale line, before the first row"
+}
+
+test "a log scale is refused with a row at 0 MHz, or with no row" {
+  expect limit_mistake_in("scale log\n{each("# MHz", "1 40")}\n0.000 40\n2 40")
+    == "line 3: a log scale can't have a row at 0 MHz"
+  expect read_limit_line("scale log") fails Mistake { line_number: none, .. }
+}
+
+test "a calibration takes no scale line" {
+  scale = "scale {each(Scale.all).name}"
+  expect read_calibration("{scale}\ncalibration A cable:1\n1 0") fails Mistake {
+    line_number: 1,
+    ..,
+  }
+
+  expect read_calibration("calibration A cable:1\n{scale}\n1 0") fails Mistake {
+    line_number: 2,
+    ..,
+  }
 }
 
 fn mistake_in(text: Str) -> Text {

@@ -224,6 +224,108 @@ test "replace exits with 1 for an unknown product, and with 0 only if all pass" 
   })
 }
 
+// Adds oct/fan.sweep, and a limit line that slopes, on each scale.
+fn add_fan() {
+  write_file(
+    "fan.txt",
+    "product Fan F1\ndate 2026-10-02\nband mains cable:C17\n"
+      + "0.15 64.50\n0.28 60.50\n0.3 58.74\n0.5 50.00\n5 54.50\n50 48.50\n",
+  )
+  write_file("old.cal", "calibration OCT cable:C17\n0.1 0.20\n600 0.20\n")
+  write_file("new.cal", "calibration NOV cable:C17\n0.1 1.50\n600 1.50\n")
+  rows = "0.15 66.00\n0.5 56.00\n5 56.00\n5 60.00\n500 40.00\n"
+  write_file("log.txt", "# Slopes follow the logarithm of frequency.\nscale log\n{rows}")
+  write_file("straight.txt", "scale linear\n{rows}")
+  write_file("oct/notes.txt", "Cable C17 was sent away.\n")
+  expect run_command("pack fan.txt --out fan.raw") == CommandResult {}
+  expect run_command("apply fan.raw old.cal --out oct/fan.sweep")
+    == printed("cable:C17 OCT: added to 1 band")
+}
+
+const fan_recall = "replace oct --equipment cable:C17 --faulty OCT --replacement new.cal"
+
+const fan_passes = """
+  cable:C17: replaced OCT with NOV in 1 band, in 1 of 1 sweep
+
+  Over the limit: 0 products
+
+  Unknown, and so can't pass: 0 products
+
+  Pass: 1 product
+    Fan F1 (as before)
+
+  Bands through cable:C17:
+    fan.sweep, mains: replaced
+
+  Not read or copied:
+    notes.txt
+  """
+
+test "a product that passes a straight slope can be over it on a log scale" with scenarios {
+  report = """
+    cable:C17: replaced OCT with NOV in 1 band, in 1 of 1 sweep
+
+    Over the limit: 1 product
+      Fan F1 (passed before)
+        fan.sweep: 0.28 MHz: 1.19 dB over
+
+    Unknown, and so can't pass: 0 products
+
+    Pass: 0 products
+
+    Bands through cable:C17:
+      fan.sweep, mains: replaced
+
+    Not read or copied:
+      notes.txt
+    """
+  table = """
+    mhz,level_db,limit_db,result
+    0.15,66.00,66.00,pass
+    0.28,62.00,60.81,over
+    0.3,60.24,60.24,pass
+    0.5,51.50,56.00,pass
+    5,56.00,56.00,pass
+    50,50.00,50.00,pass
+    """
+  with_tool(() => {
+    add_fan()
+    expect run_command("{fan_recall} --limit straight.txt --out by-straight") == printed(fan_passes)
+    expect run_command("{fan_recall} --limit log.txt --out by-log")
+      == CommandResult { exit_code: 1, stdout: "{report}\n" }
+    expect run_command("trace by-log/fan.sweep --limit log.txt") == printed(table)
+  })
+}
+
+test "the earlier result is judged on the log scale too" with scenarios {
+  with_tool(() => {
+    add_fan()
+
+    // At 0.28 MHz the fan measured 60.70. This gives 59.77, or 61.54 if it's straight.
+    write_file("log.txt", "scale log\n0.15 66\n0.5 54\n5 60\n500 60")
+    expect run_command("{fan_recall} --limit log.txt --out new").stdout
+      .contains("Over the limit: 1 product\n  Fan F1 (as before)\n")
+  })
+}
+
+test "a mistake about the scale names the file and the line, and nothing is written"
+    with scenarios {
+  (text, mistake) = each(
+    ("scale log\n0 66\n0.5 56\n", "a log scale can't have a row at 0 MHz"),
+    ("\nscale decades\n1 66\n", "expected scale log or scale linear"),
+    ("scale log\nscale log\n1 66\n", "expected at most one scale line, before the first row"),
+    ("1 66\nscale log\n", "expected at most one scale line, before the first row"),
+  )
+
+  with_tool(() => {
+    write_file("limit.txt", text)
+    expect run_command(
+      each("trace in/kettle.sweep --limit limit.txt", "replace in {recall} --out new")
+    ) == refused("limit.txt: line 2: {mistake}")
+    expect run_command("show new") == refused("new: no such file or folder")
+  })
+}
+
 test "replace refuses a request that looks like a slip, and writes nothing" with scenarios {
   with_tool(() => {
     expect run_command("replace in {recall.replace("nov.cal", "c9.cal")} --out new")
