@@ -2,7 +2,7 @@
 // cover every frequency. In arbitrary ones nearly every product is unknown, which hides mistakes.
 import random { Rng }
 import ./model {
-  Band, Day, Gear, Issue, Laboratory, Limit, Mhz, Product, Rows, Run, Small, Sweep, Tables,
+  Band, Day, Gear, Issue, Laboratory, Limit, Mhz, Product, Rows, Run, Scale, Small, Sweep, Tables,
 }
 
 // How many seeds the comparison with the model tries.
@@ -76,7 +76,11 @@ fn draw_run(edit rng: Rng, sweeps: [Sweep]) -> Run {
     replacement: pick(edit rng, Issue.all.filter(issue => issue != faulty)),
     from: draw_bound(edit rng),
     through: draw_bound(edit rng),
-    limit: Limit { rows: draw_rows(edit rng, 1, 9), steps: draw_rows(edit rng, 1, 9) },
+    limit: Limit {
+      scale: pick(edit rng, Scale.all),
+      rows: draw_rows(edit rng, 1, 9),
+      steps: draw_rows(edit rng, 1, 9),
+    },
   }
 }
 
@@ -110,4 +114,20 @@ test "the seeds reach every change of result, and every kind of line in a report
   for note in ["already includes", "measured outside the dates", "includes", "not corrected"] {
     expect reports.contains("unchanged, {note}")
   }
+}
+
+test "the seeds reach limits that depend on their scale, on each scale" {
+  var scales = Set<Scale>()
+  for seed in 0..seeds {
+    Laboratory { tables, sweeps, runs } = typical(seed)
+    run = runs[0]
+    by_log = Run { ..run, limit: Limit { ..run.limit, scale: :log } }
+    straight = Run { ..run, limit: Limit { ..run.limit, scale: :linear } }
+    if run.exit_code(sweeps, tables) != 2
+        and by_log.report(sweeps, tables, "") != straight.report(sweeps, tables, "") {
+      scales.add(run.limit.scale)
+    }
+  }
+
+  expect scales.has_all(Set.of(Scale.all))
 }

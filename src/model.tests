@@ -27,8 +27,14 @@ pub data Band { chain: Chain, readings: Rows }
 pub type Bands = List<Band> where 1 <= it.size <= 3
 pub data Sweep { product: Product, day: Day, bands: Bands, applied: Map<Gear, Issue> }
 
+pub table Scale | line: Str {
+  unstated      | ""
+  linear        | "scale linear\n"
+  log           | "scale log\n"
+}
+
 // A row's frequency is given for a second time if it's in `steps`.
-pub data Limit { rows: Rows, steps: Map<Mhz, Small> }
+pub data Limit { scale: Scale, rows: Rows, steps: Map<Mhz, Small> }
 
 // One run of `replace`.
 pub data Run {
@@ -81,7 +87,7 @@ fn Limit.points(self) -> List<(Int, Int)> {
 }
 
 pub fn Limit.file(self) -> Text {
-  @points().map(((mhz, level)) => "{mhz} {db(level)}\n").join("")
+  @scale.line + @points().map(((mhz, level)) => "{mhz} {db(level)}\n").join("")
 }
 
 pub fn table_name(gear: Gear, issue: Issue) -> Text { "{gear.name}.{issue.name}" }
@@ -120,9 +126,17 @@ fn Limit.at(self, mhz: Int) -> Int? {
 
   (low, left) = try points.last_where(point => point.0 < mhz)
   (high, right) = try points.first_where(point => point.0 > mhz)
+  share = (F64(mhz) / F64(low)).log10() / (F64(high) / F64(low)).log10()
+  millionths_by_log = ((F64(left) + F64(right - left) * share) * 1e4).round()
   var best = -9
   for level in -9..=9 {
-    if level * (high - low) <= left * (high - mhz) + right * (mhz - low) { best = level }
+    is_allowed = if @scale is :log {
+      F64(level) * 1e4 <= millionths_by_log
+    } else {
+      level * (high - low) <= left * (high - mhz) + right * (mhz - low)
+    }
+
+    if is_allowed { best = level }
   }
 
   best
