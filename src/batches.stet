@@ -8,7 +8,8 @@ import ./storage { Problem }
 import ./sweeps
 import ./traces
 
-pub data Batch { report: Text, all_pass: Bool }
+// It's all clear if every product passes, and nothing that may hold a sweep went unjudged.
+pub data Batch { report: Text, is_all_clear: Bool }
 
 // `out` gets every sweep, so that it can stand in for `folder`, and the report. If anything fails,
 // it isn't made.
@@ -36,7 +37,7 @@ pub fn revise_folder(folder: Path, recall: Recall, line: LimitLine, out: Path) -
     }
   }
 
-  claim before reports.report(_, reported, _) {
+  claim before reports.report(_, reported, _, _) {
     (every revise_file(_, _, _) returned revised { reported.has(revised.finding) })
       and every finding in reported {
         any revise_file(_, _, _) returned revised { revised.finding == finding }
@@ -51,8 +52,10 @@ pub fn revise_folder(folder: Path, recall: Recall, line: LimitLine, out: Path) -
   }
 
   claim if succeeds {
-    result.all_pass
-      == every revise_file(_, _, _) returned revised { revised.finding.after is :pass }
+    last storage.list(folder) returned listing
+      and result.is_all_clear
+        == (listing.unjudged.is_empty()
+          and every revise_file(_, _, _) returned revised { revised.finding.after is :pass })
   }
 
   if io.is_within(out, folder) {
@@ -71,11 +74,12 @@ pub fn revise_folder(folder: Path, recall: Recall, line: LimitLine, out: Path) -
     // A mistyped name would otherwise look like good news.
     if all.all(finding => finding.replaced_bands() == 0) { fail nothing_to_replace(recall) }
 
-    report = reports.report(recall, all, listing.others)
+    report = reports.report(recall, all, listing.unjudged, listing.others)
     storage.add_file(edit tree, "report.txt", report)
   })
 
-  Batch { report, all_pass: all.all(finding => finding.after is :pass) }
+  all_pass = all.all(finding => finding.after is :pass)
+  Batch { report, is_all_clear: all_pass and listing.unjudged.is_empty() }
 }
 
 // The bytes to write for one sweep, and what the report says about them.

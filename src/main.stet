@@ -54,7 +54,7 @@ claim never uses files except [
 ]
 
 const success: u8 = 0
-const not_all_pass: u8 = 1
+const not_all_clear: u8 = 1
 const trouble: u8 = 2
 
 fn main() -> u8 {
@@ -157,7 +157,7 @@ fn undo(path: Path, equipment: Equipment, out: Path) {
 
 fn replace_calibration(folder: Path, options: Replace) -> u8 {
   claim if succeeds {
-    last batches.revise_folder returned batch and result == if batch.all_pass { 0 } else { 1 }
+    last batches.revise_folder returned batch and result == if batch.is_all_clear { 0 } else { 1 }
   }
 
   // The recall, the limit line and the folders are the ones that the user named.
@@ -180,7 +180,7 @@ fn replace_calibration(folder: Path, options: Replace) -> u8 {
   line = storage.read_limit_line(options.limit.path())
   batch = batches.revise_folder(folder, recall, line, options.out.path())
   print(batch.report)
-  if batch.all_pass { success } else { not_all_pass }
+  if batch.is_all_clear { success } else { not_all_clear }
 }
 
 fn read_recall(options: Replace) -> Recall {

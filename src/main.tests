@@ -1,7 +1,7 @@
 // These tests run the real main on a simulated machine.
 import server/scenarios {
-  CommandResult, check_all_or_nothing, check_concurrent, read_file, read_file_bytes, run_command,
-  set_disk_fault, start_command, wait, write_file,
+  CommandResult, check_all_or_nothing, check_concurrent, main_host, read_file, read_file_bytes,
+  run_command, set_disk_fault, start_command, wait, write_file,
 }
 import ./laboratories
 import ./model
@@ -326,6 +326,35 @@ test "a mistake about the scale names the file and the line, and nothing is writ
   })
 }
 
+test "a sweep under another name keeps replace from exiting with 0, though all pass"
+    with scenarios {
+  report = fan_passes.replace(
+    "1 of 1 sweep\n",
+    "1 of 1 sweep\n\nNot judged or copied, but may hold sweeps:\n  fan.swp\n",
+  )
+  with_tool(() => {
+    add_fan()
+    expect run_command("{fan_recall} --limit straight.txt --out without") == printed(fan_passes)
+    expect run_command("apply fan.raw old.cal --out oct/fan.swp")
+      == printed("cable:C17 OCT: added to 1 band")
+    expect run_command("{fan_recall} --limit straight.txt --out with-stray")
+      == CommandResult { exit_code: 1, stdout: "{report}\n" }
+    expect read_file("with-stray/report.txt") == "{report}\n"
+    expect read_file_bytes("with-stray/fan.sweep") == read_file_bytes("without/fan.sweep")
+    expect read_file_bytes("with-stray/fan.swp") is none
+  })
+}
+
+test "replace still writes nothing if only an unjudged file has the faulty calibration"
+    with scenarios {
+  with_tool(() => {
+    write_file("lab/kettle.swp", read_file_bytes("in/kettle.sweep") else panic("it's made"))
+    expect run_command("replace lab {recall} --out new")
+      == refused("no band includes calibration OCT of cable:C17, so nothing was written")
+    expect run_command("show new") == refused("new: no such file or folder")
+  })
+}
+
 test "replace refuses a request that looks like a slip, and writes nothing" with scenarios {
   with_tool(() => {
     expect run_command("replace in {recall.replace("nov.cal", "c9.cal")} --out new")
@@ -432,7 +461,19 @@ test "no command overwrites a file, or adds to a folder that exists" with scenar
 test "whatever fails, all of the output is written or none of it" with scenarios {
   set_time_limit(120s)
   writer = each(Writer.all)
-  with_passing_products(() => check_all_or_nothing(writer.arguments, reads: written))
+
+  // If the disk fails as a note is read, the report rightly says that it may hold sweeps.
+  with_passing_products(() => {
+    check_all_or_nothing(writer.arguments, reads: written, ignored_files: ["new/report.txt"])
+  })
+}
+
+test "whatever fails, the report on a folder that has only sweeps is whole too" with scenarios {
+  set_time_limit(120s)
+  with_passing_products(() => {
+    main_host().edit_disk(disk => disk.files.retain((name, _) => not name.ends_with("notes.txt")))
+    check_all_or_nothing(Writer.replace.arguments, reads: written)
+  })
 }
 
 test "two runs with the same output act as if one ran after the other" with scenarios {

@@ -7,16 +7,18 @@ import ./traces { Verdict }
 import ./units { decibels, megahertz }
 import ./views { band_count }
 
-// `unread` names the files in the folder that aren't sweeps.
-pub fn report(recall: Recall, all: [Finding], unread: [Text]) -> Text {
+// Of what was passed over in the folder, `unjudged` names all that may hold sweeps, and `unread`
+// the rest.
+pub fn report(recall: Recall, all: [Finding], unjudged: [Text], unread: [Text]) -> Text {
   standings = findings.standings(all)
   sections = [
     summary(recall, all),
+    file_listing("Not judged or copied, but may hold sweeps", unjudged),
     products("Over the limit", :over, standings),
     products("Unknown, and so can't pass", :unknown, standings),
     products("Pass", :pass, standings),
     listing("Bands through {recall.replacement.equipment}", all.flat_map(band_lines)),
-    listing("Not read or copied", unread.map(name => printf.replace_control_chars(name))),
+    file_listing("Not read or copied", unread),
   ]
   sections.filter(section => not section.is_empty()).join("\n")
 }
@@ -83,6 +85,10 @@ fn note(outcome: Outcome) -> Text? {
 fn listing(title: Str, lines: [Text]) -> Text {
   if lines.is_empty() { return "" }
   "{title}:\n{lines.map(line => "  {line}\n").join("")}"
+}
+
+fn file_listing(title: Str, names: [Text]) -> Text {
+  listing(title, names.map(name => printf.replace_control_chars(name)))
 }
 
 fn file_name(finding: Finding) -> Text { printf.replace_control_chars(finding.file) }

@@ -26,6 +26,10 @@ test "the report lists every product, and new failures first" {
   expected = """
     cable:C17: replaced OCT with NOV in 2 bands, in 1 of 3 sweeps
 
+    Not judged or copied, but may hold sweeps:
+      kettle\u{fffd}.swp
+      week3
+
     Over the limit: 2 products
       Kettle (passed before)
         kettle\u{fffd}.sweep: 1 to 2 MHz (3 points): up to 1.20 dB over
@@ -49,5 +53,5 @@ test "the report lists every product, and new failures first" {
     Not read or copied:
       notes.txt
     """
-  expect report(recall, all, ["notes.txt"]) == "{expected}\n"
+  expect report(recall, all, ["kettle\n.swp", "week3"], ["notes.txt"]) == "{expected}\n"
 }

@@ -39,25 +39,49 @@ pub fn save_sweep(path: Path, sweep: Sweep) {
   io.save_new(path, sweeps.encode(sweep))
 }
 
-// What a folder holds, at any depth. `others` has the names of what isn't a sweep or a folder, and
-// of what an interrupted run left behind.
-pub data Listing { sweeps: List<io.WalkEntry> = [], others: List<Text> = [] }
+// What a folder holds, at any depth. Of what isn't read as a sweep, `unjudged` names all that may
+// hold one, and `others` names the rest, with what an interrupted run left behind.
+pub data Listing {
+  sweeps: List<io.WalkEntry> = [],
+  unjudged: List<Text> = [],
+  others: List<Text> = [],
+}
 
 pub fn list(folder: Path) -> Listing {
   var listing = Listing {}
   for entry in io.walk(folder, below => not is_unfinished(below)) {
-    if is_unfinished(entry.name) {
-      listing.others.push(entry.name)
-    } else if entry.stat.kind is :folder {
-      continue
-    } else if entry.name.lower_ascii().ends_with(".sweep") {
-      listing.sweeps.push(entry)
+    if not is_unfinished(entry.name) {
+      if entry.stat.kind is :folder { continue }
+      if entry.name.lower_ascii().ends_with(".sweep") {
+        listing.sweeps.push(entry)
+        continue
+      }
+    }
+
+    if may_hold_sweeps(entry) {
+      listing.unjudged.push(entry.name)
     } else {
       listing.others.push(entry.name)
     }
   }
 
   listing
+}
+
+// An interrupted run leaves no link, so a link counts whatever its name. So does an entry of
+// unknown kind, which may be one.
+fn may_hold_sweeps(entry: io.WalkEntry) -> Bool {
+  match entry.stat.kind {
+    :link | :unknown => true
+    :file => not is_unfinished(entry.name) and may_be_sweep(entry.path)
+    :folder | :pipe | :socket | :char_device | :block_device => false
+  }
+}
+
+// Whether the file begins with a sweep's signature, or can't be read to tell.
+fn may_be_sweep(path: Path) -> Bool {
+  start = io.open(path).read_exact(0, sweeps.signature.size) catch _ { return true }
+  start is some(bytes) and bytes == sweeps.signature
 }
 
 fn is_unfinished(below: Str) -> Bool {

@@ -143,7 +143,7 @@ pub fn undo_restores_levels(sweep: Sweep, calibration: Calibration) -> Bool {
   }
 }
 
-const signature: [u8; 8] = [0x89, 'S', 'W', 'E', 'E', 'P', '\r', '\n']
+pub const signature: [u8; 8] = [0x89, 'S', 'W', 'E', 'E', 'P', '\r', '\n']
 const checksum_size = 4
 
 pub table Damage | message: Str {

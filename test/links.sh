@@ -21,14 +21,16 @@ replace revised 1
 test ! -L revised/latest.sweep
 cmp revised/latest.sweep revised/week1/kettle.sweep
 test ! -e revised/this-week
-tail -n 6 printed > ending
-diff ending - <<'END'
+{ head -n 5 printed; tail -n 3 printed; } > ends
+diff ends - <<'END'
+cable:C17: replaced 2026-10 with 2026-11 in 2 bands, in 2 of 2 sweeps
+
+Not judged or copied, but may hold sweeps:
+  this-week
+
 Bands through cable:C17:
   latest.sweep, low: replaced
   week1/kettle.sweep, low: replaced
-
-Not read or copied:
-  this-week
 END
 
 # Expects a sweep that links to $1 to stop the run, for the reason $2.
