@@ -44,6 +44,13 @@ pub fn revise_folder(folder: Path, recall: Recall, line: LimitLine, out: Path) -
       }
   }
 
+  // Nor is anything that was passed over left out of the report, or put in its other list.
+  claim before reports.report(_, _, unjudged, unread) {
+    last storage.list(folder) returned listing
+      and unjudged == listing.unjudged
+      and unread == listing.others
+  }
+
   // The report that's saved is the one that's returned, and was made from those findings.
   claim if succeeds {
     last reports.report returned text

@@ -171,8 +171,8 @@ pub proof fn uncalibrated_never_passes(
   claim any spot in traces.join(all_bands) {
     spot.frequency == all_bands[at].frequencies[i]
       and spot.is_unknown
-      and spot.verdict(line) is not :pass
+      and if spot.verdict(line) returns verdict { verdict is not :pass }
   }
 
-  claim traces.verdict_of(all_bands, line) is not :pass
+  claim if traces.verdict_of(all_bands, line) returns verdict { verdict is not :pass }
 }

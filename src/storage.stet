@@ -48,6 +48,22 @@ pub data Listing {
 }
 
 pub fn list(folder: Path) -> Listing {
+  // No link is overlooked, and no file unless it was seen not to begin like a sweep, or was left by
+  // an interrupted run.
+  claim if succeeds {
+    last io.walk(from, _, _) returned entries and from == folder and every entry in entries {
+      is_harmless = match entry.stat.kind {
+        :link | :unknown => false
+        :file => is_unfinished(entry.name) or may_be_sweep(entry.path) returned false
+        else => true
+      }
+
+      is_harmless
+        or result.unjudged.has(entry.name)
+        or any sweep in result.sweeps { sweep.path == entry.path }
+    }
+  }
+
   var listing = Listing {}
   for entry in io.walk(folder, below => not is_unfinished(below)) {
     if not is_unfinished(entry.name) {
@@ -71,6 +87,9 @@ pub fn list(folder: Path) -> Listing {
 // An interrupted run leaves no link, so a link counts whatever its name. So does an entry of
 // unknown kind, which may be one.
 fn may_hold_sweeps(entry: io.WalkEntry) -> Bool {
+  // Nothing but an ordinary file is opened to tell.
+  claim before io.open(path) { path == entry.path and entry.stat.kind is :file }
+
   match entry.stat.kind {
     :link | :unknown => true
     :file => not is_unfinished(entry.name) and may_be_sweep(entry.path)
@@ -80,6 +99,15 @@ fn may_hold_sweeps(entry: io.WalkEntry) -> Bool {
 
 // Whether the file begins with a sweep's signature, or can't be read to tell.
 fn may_be_sweep(path: Path) -> Bool {
+  claim every contents: List<u8> {
+    if io.holds(path.display(), contents) and contents.starts_with(sweeps.signature) { result }
+  }
+
+  // However large the file is, only its start is read.
+  claim never uses files except [io.open, io.File.read_exact]
+  claim io.File.read_exact.calls.size <= 1
+  claim before io.File.read_exact(_, at, size) { at == 0 and size == sweeps.signature.size }
+
   start = io.open(path).read_exact(0, sweeps.signature.size) catch _ { return true }
   start is some(bytes) and bytes == sweeps.signature
 }

@@ -95,26 +95,26 @@ fn stretches_for(cause: Cause, trace: [Spot], line: LimitLine) -> List<Stretch> 
     stretch.describes(between(trace, stretch.low, stretch.high), line)
   }
 
-  proof runs_divide_trace(trace, spot => cause.applies_to(spot, line))
-  runs = trace.chunks_by(spot => cause.applies_to(spot, line))
-  var found = List<Stretch>()
-  for done, run in runs {
+  // A run ends at a spot that the cause doesn't apply to, or at the end of the trace.
+  var found = List<Stretch>(), start = 0
+  for end in 0..trace.size + 1 {
+    invariant 0 <= start <= end
     invariant every stretch in found {
       stretch.describes(between(trace, stretch.low, stretch.high), line)
     }
 
-    invariant every earlier in 0..done {
-      every spot in runs[earlier] {
-        if cause.applies_to(spot, line) { is_reported(spot.frequency, cause, found) }
-      }
+    invariant every i in start..end { i < trace.size and cause.applies_to(trace[i], line) }
+    invariant every i in 0..min(start, trace.size) {
+      if cause.applies_to(trace[i], line) { is_reported(trace[i].frequency, cause, found) }
     }
 
-    prove run == between(trace, run[0].frequency, run[run.size - 1].frequency)
-    prove every spot in run {
-      run[0].frequency <= spot.frequency <= run[run.size - 1].frequency
+    if end < trace.size and cause.applies_to(trace[end], line) { continue }
+    if start < end {
+      proof run_is_between_its_ends(trace, start, end)
+      found.push(summarize(cause, trace[start..end], line))
     }
 
-    if cause.applies_to(run[0], line) { found.push(summarize(cause, run, line)) }
+    start = end + 1
   }
 
   found
@@ -140,35 +140,14 @@ fn excess(spot: Spot, line: LimitLine) -> Int? {
   Int(try spot.highest) - try line.at(spot.frequency)
 }
 
-// Every spot is in a run that shares its key, and a run is all of the trace between its two ends.
-proof fn runs_divide_trace(trace: [Spot], key: fn(Spot) -> Bool) {
-  require rises(trace)
-  claim every spot in trace {
-    any run in trace.chunks_by(key) { run.has(spot) }
-  }
+proof fn run_is_between_its_ends(trace: [Spot], start: Int, end: Int) {
+  require rises(trace), 0 <= start < end <= trace.size
+  claim trace[start..end] == between(trace, trace[start].frequency, trace[end - 1].frequency)
 
-  claim every run in trace.chunks_by(key) {
-    every spot in run { key(spot) == key(run[0]) }
-  }
-
-  claim every run in trace.chunks_by(key) {
-    run == between(trace, run[0].frequency, run[run.size - 1].frequency)
-  }
-
-  if trace.size > 0 {
-    end = trace.chunks_by(key)[0].size
-    first = trace[..end]
-    rest = trace[end..]
-    prove trace.chunks_by(key) == [first] + rest.chunks_by(key)
-    prove every spot in first { key(spot) == key(first[0]) }
-    runs_divide_trace(rest, key)
-    prove trace == first + rest
-    prove between(first, first[0].frequency, first[end - 1].frequency) == first
-    prove every run in rest.chunks_by(key) {
-      run == between(trace, run[0].frequency, run[run.size - 1].frequency)
-    } by {
-      prove rest.has(run[0])
-      prove between(first, run[0].frequency, run[run.size - 1].frequency).size == 0
-    }
-  }
+  low = trace[start].frequency
+  high = trace[end - 1].frequency
+  prove trace == trace[..start] + trace[start..end] + trace[end..]
+  prove between(trace[..start], low, high).size == 0
+  prove between(trace[start..end], low, high) == trace[start..end]
+  prove between(trace[end..], low, high).size == 0
 }

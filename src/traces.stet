@@ -177,17 +177,21 @@ pub spec fn is_within(band: Band, i: Int, line: LimitLine) -> Bool {
 // exactly when every band that measured it is known and within the limit.
 pub proof fn rows_follow_from_bands(bands: [Band], line: LimitLine) {
   claim every spot in join(bands) {
-    (spot.verdict(line) is :over) == any band in bands {
-      any i, frequency in band.frequencies {
-        frequency == spot.frequency and is_over(band, i, line)
+    if spot.verdict(line) returns verdict {
+      (verdict is :over) == any band in bands {
+        any i, frequency in band.frequencies {
+          frequency == spot.frequency and is_over(band, i, line)
+        }
       }
     }
   }
 
   claim every spot in join(bands) {
-    (spot.verdict(line) is :pass) == every band in bands {
-      every i, frequency in band.frequencies {
-        frequency != spot.frequency or is_within(band, i, line)
+    if spot.verdict(line) returns verdict {
+      (verdict is :pass) == every band in bands {
+        every i, frequency in band.frequencies {
+          frequency != spot.frequency or is_within(band, i, line)
+        }
       }
     }
   }
