@@ -146,7 +146,6 @@ proof fn run_is_between_its_ends(trace: [Spot], start: Int, end: Int) {
 
   low = trace[start].frequency
   high = trace[end - 1].frequency
-  prove trace == trace[..start] + trace[start..end] + trace[end..]
   prove between(trace[..start], low, high).size == 0
   prove between(trace[start..end], low, high) == trace[start..end]
   prove between(trace[end..], low, high).size == 0
