@@ -45,3 +45,18 @@ test "$(grep -c ',pass$' trace.csv)" = 895000
 "$PROGRAM" apply undone wrong.cal --out redone > /dev/null
 "$PROGRAM" show month/large.sweep --levels > expected
 "$PROGRAM" show redone --levels | sed 's/ (undone: .*)//' | cmp expected -
+
+# The lower band's levels reach 40.01 dB, and the upper band's stay under 33. Where the lower one
+# ends, at 530 MHz, this slope is at 41.75 dB on a linear scale, and at 36.89 on a log scale.
+for scale in linear log; do
+  printf 'scale %s\n30 50\n1000 34\n' $scale > slope.txt
+  code=0
+  "$PROGRAM" replace month --equipment cable:C17 --faulty OCT --replacement right.cal \
+    --limit slope.txt --out $scale > report || code=$?
+  echo "$scale $code $(grep '^Over the limit' report)"
+  rm -r $scale
+done > results
+diff results - <<'END'
+linear 0 Over the limit: 0 products
+log 1 Over the limit: 2 products
+END
