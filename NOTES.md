@@ -50,8 +50,10 @@ None.
 - Of those other things, these may hold sweeps: every link, which isn't followed, and an ordinary file
   that begins with a sweep's signature or can't be read to tell. They're listed after the report's first
   line, under "Not judged or copied, but may hold sweeps", and `replace` then exits with 1.
-- The rest are listed under "Not read or copied", and don't affect the exit code. Pipes and devices
-  among them are never opened, and of an ordinary file no more is read than a signature's length.
+- What an interrupted run left is told by its name, and doesn't count even if it begins like a sweep.
+  No run leaves a link, so a link with such a name does count.
+- All else that's passed over is listed under "Not read or copied", and doesn't affect the exit code.
+  Pipes and devices are never opened to tell, and only the start of an ordinary file is read.
 - An interrupted `replace` leaves a hidden folder, .partial-tree-of-NAME, beside its output, until the
   next run with that output. It's listed under "Not read or copied", and never read.
 - `replace` refuses a folder whose sweeps are over 128 levels deep, or in a subfolder named report.txt.
