@@ -9,13 +9,19 @@ None.
 2. Undoing a correction restores the earlier stored integers exactly.
 3. Only bands measured through the named cable are changed.
 4. A frequency outside the replacement's calibrated range is reported as unknown, and never passes.
-5. Every product with a result over the limit line is listed, and no other is listed as failing.
+5. Every product with a result over a limit line that judges it is listed, and no other is listed as
+   failing.
 6. The laboratory's files are never overwritten, a damaged one is never trusted, and a run writes
    all of its revised files or none.
 7. `replace` exits with 0 only if every product passes and nothing that may hold a sweep went unjudged.
 8. Between two rows, a limit on either scale is never above the higher row or below the lower.
 9. A limit line with no scale line gives the limits of `scale linear`: straight over frequency, and
    rounded down to a hundredth of a dB.
+10. With a plan, a band is judged by every limit that its product's standard gives it, and by no other.
+    A band with none never passes.
+11. A margin is negative exactly when the sweep is over that limit.
+12. A plan never changes the revised sweeps: they're the same bytes as with `--limit`.
+13. Judging against linear limit lines always reaches a verdict.
 
 ## Other rules
 - A level is also unknown if any cable or antenna in its band's chain has no correction. `replace`
@@ -33,7 +39,24 @@ None.
 - Only measured frequencies are judged, so a product needn't be measured over the whole limit line.
 - A measured frequency beyond the limit line is unknown, and can't pass.
 - Where bands measured the same frequency, the higher level counts. If either is unknown the frequency
-  can't pass, and it fails if the other is over the limit.
+  can't pass, and it fails if the other is over the limit. With a plan, that goes only for bands that
+  the same limit names.
+- `replace` and `trace` take exactly one of `--limit` and `--plan`. The earlier result uses it too.
+- A plan is refused, with its file and line, for a line out of place, a product or standard named twice,
+  a limit's name that's repeated in its standard or holds a comma or double quote, a standard with no
+  limit, a limit with no band, or anything that a limit file refuses. An empty plan is refused too.
+- A band's name in a plan can't contain `cable:` or `antenna:`, as in readings. A standard may have no
+  products, and a limit that names a band twice judges it once.
+- A limit that names none of a sweep's bands is skipped, so a product can pass without being measured
+  for it. A band that no limit names is unknown, as is a product that isn't in the plan. Over still
+  outranks unknown.
+- A margin is the smallest value of limit minus level, wherever there's a limit and one of its bands has
+  a known level, at the lowest such frequency. It's "at most" that if any of those bands' frequencies is
+  uncalibrated or outside the line, and "unknown" if there's no value.
+- With a plan, the report gives each sweep's margins under every product, in the plan's order, and then
+  each name of a band with no limit, once, in the sweep's order. No ranges are listed for such a band.
+- With a plan, `trace` gives each limit's rows in the plan's order, and then the bands with no limit,
+  joined. If the product isn't in the plan, that's all of its bands, and `trace` still exits with 0.
 - Products that were already over the limit are listed too. Every product is listed with its earlier
   result, and those whose result changed come first.
 - A sweep that an earlier build packed from a band line with no name is still read, and can pass without
