@@ -1,9 +1,11 @@
-// Reads the text files that a laboratory supplies: readings, calibrations and limit lines. A row is
-// a frequency in MHz and a level in dB. Blank lines, and lines that start with #, are skipped.
+// Reads the text files that a laboratory supplies: readings, calibrations, limit lines and plans. A
+// row is a frequency in MHz and a level in dB. Blank lines, and lines that start with #, are
+// skipped.
 import time
 import ./bands { Band, Calibration }
 import ./curves { CalibrationCurve, LimitLine, Point, Scale }
-import ./names { Equipment, Name }
+import ./names { Equipment, LimitName, Name }
+import ./plans { Limit, Plan, Standard }
 import ./sweeps { Sweep }
 import ./units
 
@@ -78,8 +80,15 @@ pub fn read_calibration(text: Str) -> Calibration {
 //   0.15 66
 // Without a scale line, the scale is linear.
 pub fn read_limit_line(text: Str) -> LimitLine {
+  (scale, rows) = read_scale_and_rows(lines_of(text))
+  LimitLine.of(rows, scale) else fail mistake(expected_limit_rows)
+}
+
+const expected_limit_rows = "expected at least one row, with rising frequencies (twice for a step)"
+
+fn read_scale_and_rows(lines: [Line]) -> (Scale, List<Point>) {
   var scale = Scale.linear, rows = List<Point>()
-  for at, line in lines_of(text) {
+  for at, line in lines {
     if line.words[0] == "scale" {
       if at > 0 {
         fail line.mistake("expected at most one scale line, before the first row")
@@ -97,8 +106,95 @@ pub fn read_limit_line(text: Str) -> LimitLine {
     }
   }
 
-  LimitLine.of(rows, scale)
-    else fail mistake("expected at least one row, with rising frequencies (twice for a step)")
+  (scale, rows)
+}
+
+//   standard Class B
+//   product Fan F1
+//   limit average avg-live avg-neutral
+//   0.15 56
+pub fn read_plan(text: Str) -> Plan {
+  lines = lines_of(text)
+  if lines.is_empty() { fail mistake("expected a standard line") }
+
+  var plan = Plan { standards: Map() }, standard_names = Set<Name>(), products = Set<Name>()
+  for section in sections(lines, "standard") {
+    heading = section[0]
+    name = heading.name(heading.after("standard").join(" "))
+    if not standard_names.add(name) { fail heading.mistake("standard {name} is named twice") }
+
+    body = section[1..]
+    first_limit = body.find_where(line => line.words[0] != "product") else body.size
+    var own_products = List<Name>()
+    for line in body[..first_limit] {
+      product = line.name(line.after("product").join(" "))
+      if not products.add(product) { fail line.mistake("product {product} is named twice") }
+      own_products.push(product)
+    }
+
+    limits = read_limits(body[first_limit..])
+    if limits.is_empty() { fail heading.mistake("standard {name} has no limit") }
+
+    standard = Frozen.of(Standard { name, limits })
+    for product in own_products { plan.standards[product] = standard }
+  }
+
+  plan
+}
+
+// Reads the limits of one standard.
+fn read_limits(lines: [Line]) -> List<Limit> {
+  var limits = List<Limit>(), limit_names = Set<Name>()
+  for section in sections(lines, "limit") {
+    heading = section[0]
+    words = heading.after("limit")
+    name = LimitName.of(heading.name(words[0]))
+      else fail heading.mistake("a limit's name can't have a comma or a double quote")
+    if not limit_names.add(name) {
+      fail heading.mistake("limit {name} is named twice in its standard")
+    }
+
+    if words.size == 1 { fail heading.mistake("limit {name} has no band") }
+    if words[1..].any(names.mentions_equipment) {
+      fail heading.mistake("expected the names of bands, and not cables or antennas")
+    }
+
+    judged = Set.of(words[1..].map(word => heading.name(word)))
+    limits.push(Limit { name, bands: judged, line: read_line_under(heading, section[1..]) })
+  }
+
+  limits
+}
+
+// Reads what a limit file would hold. A plan has many limit lines, so every mistake names a line.
+fn read_line_under(heading: Line, lines: [Line]) -> LimitLine {
+  if lines.first_where(line => line.words[0] == "product") is some(line) {
+    fail line.mistake("expected a standard's products before its limits")
+  }
+
+  (scale, rows) = read_scale_and_rows(lines)
+
+  // Whether a row is in order depends only on the two before it.
+  for at, line in lines.last_items(rows.size) {
+    if LimitLine.of(rows[..at + 1].last_items(3), scale) is none {
+      fail line.mistake("expected rising frequencies (twice for a step)")
+    }
+  }
+
+  LimitLine.of(rows, scale) else fail heading.mistake(expected_limit_rows)
+}
+
+// Cuts the lines before each one that begins with the keyword. No section is empty.
+fn sections(lines: [Line], keyword: Str) -> List<[Line]> {
+  var found = List<[Line]>(), start = 0
+  for end in 1..=lines.size {
+    if end == lines.size or lines[end].words[0] == keyword {
+      found.push(lines[start..end])
+      start = end
+    }
+  }
+
+  found
 }
 
 type Line { number: Int, words: List<Str> } where words.size > 0

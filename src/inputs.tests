@@ -1,4 +1,4 @@
-import ./samples { calibration, limit_line, october, points }
+import ./samples { calibration, limit, limit_line, october, points }
 import ./units { Hertz, Level }
 
 const heading = "product Kettle  K2\ndate 2026-10-05\n"
@@ -171,6 +171,123 @@ test "a table that's empty or out of order is refused" {
   ) fails Mistake { line_number: none, .. }
   expect read_calibration(each("1 0", "calibration A\n1 0")) fails Mistake { line_number: 1, .. }
   expect read_limit_line(each("", "2 0\n1 0")) fails Mistake { line_number: none, .. }
+}
+
+const two_standards = """
+  # A peak scan is held to both limits.
+  standard Class  B
+  product Fan\tF1
+  product Lamp
+  limit quasi-peak qp peak
+  scale log
+  1 66
+  2 56
+
+  limit average avg peak avg
+  1 56
+  1 46
+  standard Unused
+  limit field probe
+  0 40
+  standard Class A
+  product Drill
+  limit average avg
+  3 60
+  """
+
+test "a plan gives each product its own standard, whose limits each have their own scale" {
+  class_b = Frozen.of(Standard {
+    name: "Class B",
+    limits: [
+      limit("quasi-peak", ["qp", "peak"], limit_line([(1_000_000, 6600), (2_000_000, 5600)], :log)),
+      limit("average", ["avg", "peak"], limit_line([(1_000_000, 5600), (1_000_000, 4600)])),
+    ],
+  })
+
+  class_a = Frozen.of(Standard {
+    name: "Class A",
+    limits: [limit("average", ["avg"], limit_line([(3_000_000, 6000)]))],
+  })
+
+  expect read_plan(two_standards.replace("\n", each(Ending.all).written)).standards
+    == Map.of_pairs([("Fan F1", class_b), ("Lamp", class_b), ("Drill", class_a)])
+}
+
+// The plan has a line for each part between semicolons.
+fn plan_mistake_in(lines: Str) -> Text {
+  _ = read_plan(lines.replace("; ", "\n")) catch e { return "{e}" }
+  "none"
+}
+
+test "a plan is refused if it's empty, or has a line out of place" {
+  expect plan_mistake_in(each("", "# Later; ")) == "expected a standard line"
+  expect plan_mistake_in("{each("product P", "limit a b", "scale log", "1 40")}; standard A")
+    == "line 1: expected a standard line"
+  expect plan_mistake_in("standard A; product P; {each("scale log", "1 40", "band b")}; limit a b")
+    == "line 3: expected a limit line"
+  expect plan_mistake_in("standard A; limit a b; {each("#", "scale log", "1 40")}; product P; 2 40")
+    == "line 4: expected a standard's products before its limits"
+}
+
+test "a plan is refused if it repeats a name" {
+  start = "standard A; product P 1; limit a b; 1 40"
+  expect plan_mistake_in("{start}; standard A; limit a b; 1 40")
+    == "line 5: standard A is named twice"
+  expect plan_mistake_in("{start}; standard B; product P  1; limit a b; 1 40")
+    == "line 6: product P 1 is named twice"
+  expect plan_mistake_in("standard A; product P; product P; limit a b; 1 40")
+    == "line 3: product P is named twice"
+  expect plan_mistake_in("{start}; limit c b; 1 40; limit a d; 1 40")
+    == "line 7: limit a is named twice in its standard"
+  expect plan_mistake_in("{start}; limit A b; 1 40; standard a; product A; limit a a; 1 40")
+    == "none"
+}
+
+test "a plan is refused if a name is missing, or can't be used" {
+  expect plan_mistake_in("standard") == "line 1: expected something after standard"
+  expect plan_mistake_in("standard A; product") == "line 2: expected something after product"
+  expect plan_mistake_in("standard A; limit; 1 40") == "line 2: expected something after limit"
+  expect plan_mistake_in("standard A; limit {each("a,b", "\"a")} b; 1 40")
+    == "line 2: a limit's name can't have a comma or a double quote"
+  expect plan_mistake_in("standard A; limit a b {each("cable:C17", "Antenna:A1")}; 1 40")
+    == "line 2: expected the names of bands, and not cables or antennas"
+
+  line = each("standard \u{7}", "product \u{7}", "limit \u{7} b", "limit a b \u{7}")
+  expect plan_mistake_in("{if line.starts_with("standard") { "#" } else { "standard A" }}; {line}")
+    == "line 2: a name can't have control characters"
+}
+
+test "a plan is refused if a standard has no limit, or a limit has no band or no row" {
+  rest = each("", "; standard B; limit a b; 1 40")
+  expect plan_mistake_in("standard A{each("", "; product P")}{rest}")
+    == "line 1: standard A has no limit"
+  expect plan_mistake_in("standard A; limit a; 1 40{rest}") == "line 2: limit a has no band"
+  expect plan_mistake_in("standard A; limit a b{each("", "; scale log", "; limit c d")}{rest}")
+    == "line 2: expected at least one row, with rising frequencies (twice for a step)"
+}
+
+test "a plan names the row that's out of order" {
+  rows = each("1 40; 3 40; 2 40", "2 40; 2 41; 2 42", "scale log; 2 40; 1 40")
+  expect plan_mistake_in("standard A; limit a b; {rows}; 9 40")
+    == "line 5: expected rising frequencies (twice for a step)"
+}
+
+test "a limit in a plan is read or refused just as a limit file is" {
+  choices = ["#", "scale log", "scale ln", "0 40", "1 41", "2 42", "3 loud"]
+  text = List.filled_by(4, _ => each(choices)).join("\n")
+  in_plan = "standard A\nproduct P\nlimit a b\n{text}"
+  line = read_limit_line(text) catch _ {
+    expect read_plan(in_plan) fails Mistake { line_number: some(_), .. }
+    return
+  }
+
+  expect read_plan(in_plan).standards["P"].limits == [limit("a", ["b"], line)]
+}
+
+test "no change to one byte makes the reader of plans panic" (position: u16, byte: u8) {
+  var file = copy two_standards.bytes
+  file[Int(position) % file.size] = byte
+  _ = read_plan(file.utf8_lossy()) catch _ {}
 }
 
 test "no change to one byte makes a reader panic" (position: u16, byte: u8) {

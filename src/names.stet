@@ -1,7 +1,10 @@
 // Names are compared exactly as they're spelled, and are safe to print.
 
-// The name of a product, a band or a calibration.
+// The name of a product, a band, a calibration or a standard.
 pub type Name = Text where is_name(it), "must be printable, with single spaces between its words"
+
+// The name of a limit in a plan, which needs no quotes as a cell of CSV.
+pub type LimitName = Name where not it.has(',') and not it.has('"')
 
 // One physical cable or antenna.
 pub type Equipment = Text where is_equipment(it), "must look like cable:C17 or antenna:BC1"

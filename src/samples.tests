@@ -2,7 +2,8 @@
 import time
 import ./bands { Band, Calibration }
 import ./curves { CalibrationCurve, LimitLine, Point, Scale }
-import ./names { Equipment, Name }
+import ./names { Equipment, LimitName, Name }
+import ./plans { Limit }
 import ./sweeps { Sweep }
 import ./units { Hertz, Level }
 
@@ -16,6 +17,10 @@ pub fn curve(rows: [(Hertz, Level)]) -> CalibrationCurve {
 
 pub fn limit_line(rows: [(Hertz, Level)], scale: Scale = :linear) -> LimitLine {
   LimitLine.of(points(rows), scale) else panic("a test's limit line is out of order")
+}
+
+pub fn limit(name: LimitName, bands: [Name], line: LimitLine) -> Limit {
+  Limit { name, bands: Set.of(bands), line }
 }
 
 pub fn calibration(name: Name, equipment: Equipment, rows: [(Hertz, Level)]) -> Calibration {
