@@ -3,7 +3,7 @@ import time
 import ./bands { Band, Calibration }
 import ./curves { CalibrationCurve, LimitLine, Point, Scale }
 import ./names { Equipment, LimitName, Name }
-import ./plans { Limit }
+import ./plans { Limit, Plan, Standard }
 import ./sweeps { Sweep }
 import ./units { Hertz, Level }
 
@@ -21,6 +21,11 @@ pub fn limit_line(rows: [(Hertz, Level)], scale: Scale = :linear) -> LimitLine {
 
 pub fn limit(name: LimitName, bands: [Name], line: LimitLine) -> Limit {
   Limit { name, bands: Set.of(bands), line }
+}
+
+// Returns a plan whose one standard is Class B.
+pub fn plan_of(product: Name, limits: [Limit]) -> Plan {
+  Plan { standards: Map.of_pairs([(product, Frozen.of(Standard { name: "Class B", limits }))]) }
 }
 
 pub fn calibration(name: Name, equipment: Equipment, rows: [(Hertz, Level)]) -> Calibration {
