@@ -5,6 +5,7 @@ import system
 import time
 import ./batches
 import ./names { Equipment, Name }
+import ./plans { Criteria }
 import ./revisions { Recall }
 import ./storage { Problem }
 import ./sweeps
@@ -16,7 +17,7 @@ type Command =
   | show(sweep: cli.File, Show)  // list the corrections that a sweep includes
   | apply(sweep: cli.File, calibrations: Files, Output)  // add the corrections that a sweep lacks
   | undo(sweep: cli.File, equipment: Equipment, Output)  // take a correction out of a sweep
-  | trace(sweep: cli.File, Trace)  // print the joined bands as CSV, against a limit line
+  | trace(sweep: cli.File, Trace)  // print the joined bands as CSV, against their limits
   | replace(folder: cli.File, Replace)  // replace a faulty calibration in a folder of sweeps
 
 type Files = List<cli.File> where it.size > 0
@@ -30,8 +31,9 @@ data Show {
 }
 
 data Trace {
-  limit: cli.File,  // the limit line
-}
+  limit: cli.File?,  // the limit line, for every band
+  plan: cli.File?,   // the test plan, in place of --limit
+} where (limit is none) != (plan is none), "give either --limit or --plan, and not both"
 
 data Replace {
   equipment: Equipment,   // the cable or antenna, such as cable:C17
@@ -80,8 +82,8 @@ fn run(command: Command) -> u8 {
     :apply(file, calibrations, options) => apply(file.path(), calibrations, options.out.path())
     :undo(file, equipment, options) => undo(file.path(), equipment, options.out.path())
     :trace(file, options) => {
-      line = storage.read_limit_line(options.limit.path())
-      print(views.trace_table(storage.read_sweep(file.path()), line))
+      criteria = read_criteria(options.limit?.path(), options.plan?.path())
+      print(views.trace_table(storage.read_sweep(file.path()), criteria))
     }
     :replace(folder, options) => return replace_calibration(folder.path(), options)
   }
@@ -196,6 +198,13 @@ fn read_recall(options: Replace) -> Recall {
   }
 
   Recall { faulty: options.faulty, replacement, from: options.from, through: options.through }
+}
+
+fn read_criteria(limit: Path?, plan: Path?) -> Criteria {
+  require (limit is none) != (plan is none)
+
+  if limit is some(path) { return :line(storage.read_limit_line(path)) }
+  :plan(storage.read_plan(plan else panic("one of the two is given")))
 }
 
 fn print(text: Str) { io.with_stdout(add => add(text)) }

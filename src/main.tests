@@ -482,6 +482,108 @@ test "two runs with the same output act as if one ran after the other" with scen
   with_passing_products(() => check_concurrent(first.arguments, second.arguments, reads: written))
 }
 
+// ## With a plan
+const fan_in_four_bands = """
+  product Fan F1
+  date 2026-10-02
+  band qp cable:C17
+  0.15 60.00
+  1 52.00
+  10 56.00
+  band avg-live cable:C17
+  0.15 50.00
+  1 45.00
+  10 44.00
+  band avg-neutral cable:C17
+  0.28 48.00
+  1 43.00
+  band probe cable:C17
+  50 30.00
+  100 31.00
+  """
+
+const partial_plan = """
+  standard Class B
+  product Fan F1
+  limit field probe
+  30 40.00
+  75 40.00
+  limit average avg-live
+  scale log
+  0.15 56.00
+  0.5 46.00
+  5 46.00
+  5 50.00
+  30 50.00
+  """
+
+// Runs a test's commands on a machine that has oct/fan.sweep and oct/drill.sweep.
+fn with_plans(scene: fn()) {
+  files: List<(Str, [u8])> = [
+    ("fan.txt", fan_in_four_bands),
+    (
+      "drill.txt",
+      "product Drill D4\ndate 2026-10-06\nband peak cable:C17\n0.15 62.00\n1 58.50\n10 55.00\n",
+    ),
+    ("old.cal", "calibration OCT cable:C17\n0.1 0.20\n600 0.20\n"),
+    ("new.cal", "calibration NOV cable:C17\n0.1 1.50\n600 1.50\n"),
+    ("short.cal", "calibration DEC cable:C17\n0.1 1.50\n5 1.50\n"),
+    ("part.txt", partial_plan),
+    ("oct/notes.txt", "Cable C17 was sent away.\n"),
+  ]
+  scenarios.run(main, autostart: false, files: files, () => {
+    expect run_command("pack fan.txt --out fan.raw") == CommandResult {}
+    expect run_command("apply fan.raw old.cal --out oct/fan.sweep")
+      == printed("cable:C17 OCT: added to 4 bands")
+    expect run_command("pack drill.txt --out drill.raw") == CommandResult {}
+    expect run_command("apply drill.raw old.cal --out oct/drill.sweep")
+      == printed("cable:C17 OCT: added to 1 band")
+    scene()
+  })
+}
+
+const fan_by_partial_plan = """
+  limit,mhz,level_db,limit_db,result
+  field,50,31.50,40.00,pass
+  field,100,32.50,none,unknown
+  average,0.15,51.50,56.00,pass
+  average,1,46.50,46.00,over
+  average,10,45.50,50.00,pass
+  ,0.15,61.50,none,unknown
+  ,0.28,49.50,none,unknown
+  ,1,53.50,none,unknown
+  ,10,57.50,none,unknown
+  """
+
+test "trace gives each limit's rows in the plan's order, and then the other bands" with scenarios {
+  with_plans(() => {
+    _ = run_command("apply fan.raw new.cal --out a")
+    expect run_command("trace a --plan part.txt") == printed(fan_by_partial_plan)
+  })
+}
+
+test "trace gives no limit to a product that isn't in the plan" with scenarios {
+  expected = """
+    limit,mhz,level_db,limit_db,result
+    ,0.15,63.50,none,unknown
+    ,1,60.00,none,unknown
+    ,10,unknown,none,unknown
+    """
+  with_plans(() => {
+    _ = run_command("apply drill.raw short.cal --out a")
+    expect run_command("trace a --plan part.txt") == printed(expected)
+  })
+}
+
+test "a limit line and a plan are refused together, and so is neither" with scenarios {
+  options = each("", "--limit limit.txt --plan part.txt")
+  with_plans(() => {
+    write_file("limit.txt", "0 99\n999 99")
+    expect run_command("trace oct/fan.sweep {options}")
+      == refused("give either --limit or --plan, and not both (see --help)")
+  })
+}
+
 // ## Against the model
 // Writes the laboratory's calibrations, and makes its sweeps in the folder v0.
 fn set_up(laboratory: model.Laboratory) {

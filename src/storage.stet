@@ -6,6 +6,7 @@ import system
 import ./bands { Calibration }
 import ./curves { LimitLine }
 import ./inputs
+import ./plans { Plan }
 import ./sweeps { Sweep }
 
 // Why a command can't go on.
@@ -26,6 +27,8 @@ pub fn read_readings(path: Path) -> Sweep { read_input(path, inputs.read_sweep) 
 pub fn read_calibration(path: Path) -> Calibration { read_input(path, inputs.read_calibration) }
 
 pub fn read_limit_line(path: Path) -> LimitLine { read_input(path, inputs.read_limit_line) }
+
+pub fn read_plan(path: Path) -> Plan { read_input(path, inputs.read_plan) }
 
 fn read_input<T: Owned>(path: Path, parse: fn(Str) -> T fails inputs.Mistake) -> T {
   text = io.read_text(path)

@@ -83,7 +83,7 @@ test "a damaged file with a good checksum is refused, or can be shown and judged
 
   expect views.ledger(sweep, true).starts_with(sweep.product)
   frequencies = Set.of(sweep.bands.flat_map(band => copy band.frequencies))
-  expect views.trace_table(sweep, samples.limit_line([(0, 0), (500, 4000)])).lines().size
+  expect views.trace_table(sweep, :line(samples.limit_line([(0, 0), (500, 4000)]))).lines().size
     == 1 + frequencies.size
 }
 

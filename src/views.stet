@@ -2,6 +2,7 @@
 import unicode
 import ./bands { Applied, Band, Calibration, Stage }
 import ./curves { LimitLine }
+import ./plans { Criteria }
 import ./sweeps { Sweep }
 import ./traces { Spot }
 import ./units { decibels, megahertz }
@@ -68,14 +69,31 @@ pub fn applied(calibration: Calibration, outcomes: [Applied]) -> Text {
 pub fn band_count(count: Int) -> Text { count.with_noun("band", "bands") }
 
 // Returns the joined trace as CSV. No cell needs quotes.
-pub fn trace_table(sweep: Sweep, line: LimitLine) -> Text {
+pub fn trace_table(sweep: Sweep, criteria: Criteria) -> Text {
   var text = "mhz,level_db,limit_db,result\n"
-  for spot in traces.join(sweep.bands) {
-    limit = line.at(spot.frequency).map(level => decibels(level)) else "none"
-    text.add("{megahertz(spot.frequency)},{level_cell(spot)},{limit},{spot.verdict(line).name}\n")
+  match criteria {
+    :line(line) => for spot in traces.join(sweep.bands) { text.add("{judged_cells(spot, line)}\n") }
+    :plan(plan) => {
+      text.insert(0, "limit,")
+      limits = plan.limits_for(sweep.product)
+      for limit in limits {
+        for spot in traces.join(limit.bands_in(sweep)) {
+          text.add("{limit.name},{judged_cells(spot, limit.line)}\n")
+        }
+      }
+
+      for spot in traces.join(plans.bands_without_limit(sweep, limits)) {
+        text.add(",{megahertz(spot.frequency)},{level_cell(spot)},none,unknown\n")
+      }
+    }
   }
 
   text
+}
+
+fn judged_cells(spot: Spot, line: LimitLine) -> Text {
+  limit = line.at(spot.frequency).map(level => decibels(level)) else "none"
+  "{megahertz(spot.frequency)},{level_cell(spot)},{limit},{spot.verdict(line).name}"
 }
 
 fn level_cell(spot: Spot) -> Text {
