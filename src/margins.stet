@@ -1,0 +1,78 @@
+// How far some bands are below a limit line, where they come closest to it or go furthest over.
+import ./bands { Band }
+import ./curves { LimitLine }
+import ./traces
+import ./units { Hertz }
+
+pub data Margin {
+  amount: Int,  // The limit less the level, in hundredths of a decibel.
+  frequency: Hertz,
+  is_upper_bound: Bool,  // Whether some level couldn't be compared, and so might leave less.
+}
+
+// Whether the band's level at `i` is known, and has a limit.
+pub spec fn is_comparable(band: Band, i: Int, line: LimitLine) -> Bool {
+  traces.is_over(band, i, line) or traces.is_within(band, i, line)
+}
+
+// Whether the level at `i` is just this far below the limit, and at this frequency.
+spec fn is_reached_at(amount: Int, frequency: Int, band: Band, i: Int, line: LimitLine) -> Bool {
+  is_comparable(band, i, line)
+    and band.frequencies[i] == frequency
+    and line.at(band.frequencies[i]) is some(limit)
+    and limit - band.levels[i] == amount
+}
+
+// Whether the level at `i` leaves less than this, or as much at a lower frequency.
+spec fn is_undercut_at(amount: Int, frequency: Int, band: Band, i: Int, line: LimitLine) -> Bool {
+  is_comparable(band, i, line)
+    and line.at(band.frequencies[i]) is some(limit)
+    and (limit - band.levels[i] < amount
+      or (limit - band.levels[i] == amount and band.frequencies[i] < frequency))
+}
+
+// Whether this is the bands' margin, where none says that no level can be compared.
+pub spec fn is_margin_of(found: Margin?, bands: [Band], line: LimitLine) -> Bool {
+  margin = found else return every band in bands {
+    every i in 0..band.levels.size { not is_comparable(band, i, line) }
+  }
+
+  (any band in bands {
+    any i in 0..band.levels.size {
+      is_reached_at(margin.amount, margin.frequency, band, i, line)
+    }
+  })
+    and (every band in bands {
+      every i in 0..band.levels.size {
+        not is_undercut_at(margin.amount, margin.frequency, band, i, line)
+      }
+    })
+    and margin.is_upper_bound == any band in bands {
+      any i in 0..band.levels.size { not is_comparable(band, i, line) }
+    }
+}
+
+pub spec fn is_negative(found: Margin?) -> Bool { found is some(margin) and margin.amount < 0 }
+
+// Returns none if no known level has a limit.
+pub fn margin_of(bands: [Band], line: LimitLine) -> Margin? {
+  claim is_margin_of(result, bands, line)
+  claim is_negative(result) == any band in bands {
+    any i in 0..band.levels.size { traces.is_over(band, i, line) }
+  }
+
+  var least: (Int, Hertz)? = none, is_upper_bound = false
+  for band in bands {
+    for i, frequency in band.frequencies {
+      if band.is_known(i) and line.at(frequency) is some(limit) {
+        here = (Int(limit) - band.levels[i], frequency)
+        if least is not some(earlier) or here < earlier { least = here }
+      } else {
+        is_upper_bound = true
+      }
+    }
+  }
+
+  (amount, frequency) = try least
+  Margin { amount, frequency, is_upper_bound }
+}
