@@ -28,6 +28,12 @@ pub fn Plan.limits_for(self, product: Name) -> [Limit] {
   standard.limits
 }
 
+pub fn Limit.applies_to(self, sweep: Sweep) -> Bool {
+  claim result == not @bands_in(sweep).is_empty()
+
+  sweep.bands.any(band => @bands.has(band.name))
+}
+
 // Returns the sweep's bands that this limit judges.
 pub fn Limit.bands_in(self, sweep: Sweep) -> List<Band> {
   claim every band in result { sweep.bands.has(band) and @bands.has(band.name) }
