@@ -1,19 +1,18 @@
 // Revises a folder of sweeps into a new folder, one sweep at a time.
 import io
-import ./curves { LimitLine }
 import ./findings { Finding }
+import ./plans { Criteria }
 import ./reports
 import ./revisions { Recall }
 import ./storage { Problem }
 import ./sweeps
-import ./traces
 
 // It's all clear if every product passes, and nothing that may hold a sweep went unjudged.
 pub data Batch { report: Text, is_all_clear: Bool }
 
 // `out` gets every sweep, so that it can stand in for `folder`, and the report. If anything fails,
 // it isn't made.
-pub fn revise_folder(folder: Path, recall: Recall, line: LimitLine, out: Path) -> Batch {
+pub fn revise_folder(folder: Path, recall: Recall, criteria: Criteria, out: Path) -> Batch {
   // Each sweep is written under its own name, with the bytes that were judged.
   claim before storage.add_file(_, name, bytes) {
     name == "report.txt"
@@ -28,7 +27,9 @@ pub fn revise_folder(folder: Path, recall: Recall, line: LimitLine, out: Path) -
     }
   }
 
-  claim before revise_file(_, its_recall, its_line) { its_recall == recall and its_line == line }
+  claim before revise_file(_, its_recall, its_criteria) {
+    its_recall == recall and identical(its_criteria, criteria)
+  }
 
   // No sweep that was found is left out of the report or the overall result.
   claim if succeeds {
@@ -73,7 +74,7 @@ pub fn revise_folder(folder: Path, recall: Recall, line: LimitLine, out: Path) -
   var all = List<Finding>(), report = ""
   storage.save_folder(out, (edit tree) => {
     for entry in listing.sweeps {
-      RevisedFile { bytes, finding } = revise_file(entry, recall, line)
+      RevisedFile { bytes, finding } = revise_file(entry, recall, criteria)
       storage.add_file(edit tree, entry.name, bytes)
       all.push(finding)
     }
@@ -92,15 +93,15 @@ pub fn revise_folder(folder: Path, recall: Recall, line: LimitLine, out: Path) -
 // The bytes to write for one sweep, and what the report says about them.
 data RevisedFile { bytes: List<u8>, finding: Finding }
 
-fn revise_file(entry: io.WalkEntry, recall: Recall, line: LimitLine) -> RevisedFile {
+fn revise_file(entry: io.WalkEntry, recall: Recall, criteria: Criteria) -> RevisedFile {
   claim if succeeds {
     any io.read(path, _) returned file {
-      path == entry.path and result == revise_bytes(entry.name, file, recall, line)
+      path == entry.path and result == revise_bytes(entry.name, file, recall, criteria)
     }
   }
 
   file = io.read(entry.path)
-  revise_bytes(entry.name, file, recall, line) catch failure {
+  revise_bytes(entry.name, file, recall, criteria) catch failure {
     reason = match failure {
       sweeps.Damage(damage) => "{damage.message}"
       sweeps.BandRefused(refused) => "{refused}"
@@ -110,7 +111,7 @@ fn revise_file(entry: io.WalkEntry, recall: Recall, line: LimitLine) -> RevisedF
   }
 }
 
-fn revise_bytes(name: Str, take file: List<u8>, recall: Recall, line: LimitLine) -> RevisedFile {
+fn revise_bytes(name: Str, take file: List<u8>, recall: Recall, criteria: Criteria) -> RevisedFile {
   claim succeeds
     == (sweeps.decode(file) returns original
       and every band in original.bands { revisions.can_revise(band, original.date, recall) })
@@ -118,13 +119,13 @@ fn revise_bytes(name: Str, take file: List<u8>, recall: Recall, line: LimitLine)
     sweeps.decode(file) returns original
       and revisions.revise(original, recall) returns revision
       and sweeps.decode(result.bytes) == revision.sweep
-      and result.finding == Finding(name, original, revision, line)
+      and result.finding == Finding(name, original, revision, criteria)
   }
 
   // The verdicts are those of the very bytes that were read, and that are to be written.
   claim if succeeds {
-    result.finding.before == traces.verdict_of(sweeps.decode(file).bands, line)
-      and result.finding.after == traces.verdict_of(sweeps.decode(result.bytes).bands, line)
+    result.finding.before == criteria.verdict(sweeps.decode(file))
+      and result.finding.after == criteria.verdict(sweeps.decode(result.bytes))
   }
 
   // A sweep with no recalled band is copied byte for byte.
@@ -135,7 +136,7 @@ fn revise_bytes(name: Str, take file: List<u8>, recall: Recall, line: LimitLine)
 
   original = sweeps.decode(file)
   revision = revisions.revise(original, recall)
-  finding = Finding(name, original, revision, line)
+  finding = Finding(name, original, revision, criteria)
   bytes = if finding.replaced_bands() == 0 { file } else { sweeps.encode(revision.sweep) }
   RevisedFile { bytes, finding }
 }

@@ -11,7 +11,7 @@ test "a file is rewritten whichever of its bands is recalled, and copied if none
   })))
 
   recall = Recall { faulty: "OCT", replacement: calibration("NOV", "cable:C17", [(100, 7)]) }
-  revised = revise_bytes("a.sweep", file, recall, limit_line([(100, 6)]))
+  revised = revise_bytes("a.sweep", file, recall, :line(limit_line([(100, 6)])))
   expect (revised.bytes == file) == (recalled == 3)
   expect revised.finding.after == if recalled == 3 { :pass } else { :over }
   for at, band in sweeps.decode(revised.bytes).bands {

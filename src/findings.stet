@@ -1,7 +1,9 @@
 // What a revision means for each sweep, and for each product. A finding keeps no levels, so that a
 // run needs room for only one sweep at a time.
-import ./curves { LimitLine }
+import ./assessments { Assessment }
+import ./margins
 import ./names { Name }
+import ./plans { Criteria }
 import ./revisions { Outcome, Revision }
 import ./stretches { Stretch, stretches_of }
 import ./sweeps { Sweep }
@@ -13,40 +15,70 @@ pub data Finding {
   before: Verdict,
   after: Verdict,
   bands: List<(Name, Outcome)>,
-  stretches: List<Stretch>,
+  grounds: Grounds,
 }
 
-pub fn Finding.new(file: Str, original: Sweep, revision: Revision, line: LimitLine) -> Finding {
+// Why the revised sweep has its verdict, by one limit line or by a plan.
+pub type Grounds = line(List<Stretch>) | standard(Assessment) | not_in_plan
+
+pub fn Finding.new(file: Str, original: Sweep, revision: Revision, criteria: Criteria) -> Finding {
   require revision.outcomes.size == revision.sweep.bands.size
   claim result.file == file and result.product == original.product
-  claim result.before == traces.verdict_of(original.bands, line)
-  claim result.after == traces.verdict_of(revision.sweep.bands, line)
+  claim result.before == criteria.verdict(original)
+  claim result.after == criteria.verdict(revision.sweep)
   claim result.bands.size == revision.outcomes.size and every at, band in revision.sweep.bands {
     result.bands[at].0 == band.name and result.bands[at].1 == revision.outcomes[at]
   }
 
   claim result.replaced_bands() == revision.outcomes.count(outcome => outcome is :replaced)
 
-  claim stretches.are_exact(result.stretches, traces.join(revision.sweep.bands), line)
+  claim if criteria is :line(line) {
+    result.grounds is :line(found)
+      and stretches.are_exact(found, traces.join(revision.sweep.bands), line)
+  }
 
   // No band's unknown or excessive level goes unreported, whatever the other bands measured.
-  claim every band in revision.sweep.bands {
-    every i, frequency in band.frequencies {
-      (band.is_known(i) or stretches.is_reported(frequency, :uncalibrated, result.stretches))
-        and if traces.is_over(band, i, line) {
-          stretches.is_reported(frequency, :over, result.stretches)
-        }
+  claim if criteria is :line(line) and result.grounds is :line(found) {
+    every band in revision.sweep.bands {
+      every i, frequency in band.frequencies {
+        (band.is_known(i) or stretches.is_reported(frequency, :uncalibrated, found))
+          and if traces.is_over(band, i, line) { stretches.is_reported(frequency, :over, found) }
+      }
     }
+  }
+
+  claim if criteria is :plan(plan) {
+    if plan.standards.get(revision.sweep.product) is some(standard) {
+      result.grounds is :standard(assessment)
+        and assessment == Assessment(standard, original, revision.sweep)
+    } else {
+      result.grounds is :not_in_plan
+    }
+  }
+
+  // The margins agree with the verdict: the sweep is over exactly when one of them is negative.
+  claim if result.grounds is :standard(assessment) {
+    (result.after is :over) == any found in assessment.limits { margins.is_negative(found.after) }
   }
 
   revised = revision.sweep.bands
   Finding {
     file,
     product: original.product,
-    before: traces.verdict_of(original.bands, line),
-    after: traces.verdict_of(revised, line),
+    before: criteria.verdict(original),
+    after: criteria.verdict(revision.sweep),
     bands: List.filled_by(revised.size, at => (copy revised[at].name, copy revision.outcomes[at])),
-    stretches: stretches_of(traces.join(revised), line),
+    grounds: grounds_of(original, revision.sweep, criteria),
+  }
+}
+
+fn grounds_of(original: Sweep, revised: Sweep, criteria: Criteria) -> Grounds {
+  match criteria {
+    :line(line) => :line(stretches_of(traces.join(revised.bands), line))
+    :plan(plan) => {
+      standard = plan.standards.get(revised.product) else return :not_in_plan
+      :standard(Assessment(standard, original, revised))
+    }
   }
 }
 

@@ -1,5 +1,5 @@
 fn finding(product: Name, before: Verdict, after: Verdict) -> Finding {
-  Finding { file: "a", product, before, after, bands: [], stretches: [] }
+  Finding { file: "a", product, before, after, bands: [], grounds: :line([]) }
 }
 
 test "a product is judged by its worst sweep, before and after" {

@@ -33,13 +33,14 @@ data Show {
 data Trace {
   limit: cli.File?,  // the limit line, for every band
   plan: cli.File?,   // the test plan, in place of --limit
-} where (limit is none) != (plan is none), "give either --limit or --plan, and not both"
+}
 
 data Replace {
   equipment: Equipment,   // the cable or antenna, such as cable:C17
   faulty: Name,           // the name of its wrong calibration
   replacement: cli.File,  // its right calibration
-  limit: cli.File,        // the limit line
+  limit: cli.File?,       // the limit line, for every band
+  plan: cli.File?,        // the test plan, in place of --limit
   out: cli.File,          // the folder for the revised sweeps, which mustn't exist
   from: time.Date?,       // leave alone what was measured before this day
   through: time.Date?,    // leave alone what was measured after this day
@@ -162,8 +163,8 @@ fn replace_calibration(folder: Path, options: Replace) -> u8 {
     last batches.revise_folder returned batch and result == if batch.is_all_clear { 0 } else { 1 }
   }
 
-  // The recall, the limit line and the folders are the ones that the user named.
-  claim before batches.revise_folder(from, its_recall, its_line, to) {
+  // The recall, the limit line or plan, and the folders are the ones that the user named.
+  claim before batches.revise_folder(from, its_recall, its_criteria, to) {
     from == folder
       and to == options.out.path()
       and its_recall.replacement.equipment == options.equipment
@@ -173,14 +174,19 @@ fn replace_calibration(folder: Path, options: Replace) -> u8 {
       and (any storage.read_calibration(path) returned calibration {
         path == options.replacement.path() and calibration == its_recall.replacement
       })
-      and any storage.read_limit_line(path) returned limit {
-        path == options.limit.path() and limit == its_line
+      and match its_criteria {
+        :line(its_line) => any storage.read_limit_line(path) returned line {
+          options.limit is some(file) and path == file.path() and line == its_line
+        }
+        :plan(its_plan) => any storage.read_plan(path) returned plan {
+          options.plan is some(file) and path == file.path() and identical(plan, its_plan)
+        }
       }
   }
 
   recall = read_recall(options)
-  line = storage.read_limit_line(options.limit.path())
-  batch = batches.revise_folder(folder, recall, line, options.out.path())
+  criteria = read_criteria(options.limit?.path(), options.plan?.path())
+  batch = batches.revise_folder(folder, recall, criteria, options.out.path())
   print(batch.report)
   if batch.is_all_clear { success } else { not_all_clear }
 }
@@ -201,10 +207,13 @@ fn read_recall(options: Replace) -> Recall {
 }
 
 fn read_criteria(limit: Path?, plan: Path?) -> Criteria {
-  require (limit is none) != (plan is none)
+  claim if succeeds { (limit is none) != (plan is none) }
 
-  if limit is some(path) { return :line(storage.read_limit_line(path)) }
-  :plan(storage.read_plan(plan else panic("one of the two is given")))
+  match (limit, plan) {
+    (some(path), none) => :line(storage.read_limit_line(path))
+    (none, some(path)) => :plan(storage.read_plan(path))
+    else => fail Problem { message: "give either --limit or --plan, and not both" }
+  }
 }
 
 fn print(text: Str) { io.with_stdout(add => add(text)) }

@@ -502,6 +502,46 @@ const fan_in_four_bands = """
   100 31.00
   """
 
+const whole_plan = """
+  # A peak scan is held to both limits.
+  standard Class B
+  product Fan F1
+  product Lamp L5
+  limit quasi-peak qp peak
+  scale log
+  0.15 66.00
+  0.5 56.00
+  5 56.00
+  5 60.00
+  30 60.00
+  limit average avg-live avg-neutral peak
+  scale log
+  0.15 56.00
+  0.5 46.00
+  5 46.00
+  5 50.00
+  30 50.00
+  limit field probe
+  30 40.00
+  230 40.00
+
+  standard Class A
+  product Drill D4
+  limit quasi-peak qp peak
+  0.15 79.00
+  0.5 79.00
+  0.5 73.00
+  30 73.00
+  limit average avg-live peak
+  0.15 66.00
+  0.5 66.00
+  0.5 60.00
+  30 60.00
+  limit field probe
+  30 50.00
+  230 50.00
+  """
+
 const partial_plan = """
   standard Class B
   product Fan F1
@@ -528,6 +568,7 @@ fn with_plans(scene: fn()) {
     ("old.cal", "calibration OCT cable:C17\n0.1 0.20\n600 0.20\n"),
     ("new.cal", "calibration NOV cable:C17\n0.1 1.50\n600 1.50\n"),
     ("short.cal", "calibration DEC cable:C17\n0.1 1.50\n5 1.50\n"),
+    ("plan.txt", whole_plan),
     ("part.txt", partial_plan),
     ("oct/notes.txt", "Cable C17 was sent away.\n"),
   ]
@@ -579,8 +620,121 @@ test "a limit line and a plan are refused together, and so is neither" with scen
   options = each("", "--limit limit.txt --plan part.txt")
   with_plans(() => {
     write_file("limit.txt", "0 99\n999 99")
-    expect run_command("trace oct/fan.sweep {options}")
-      == refused("give either --limit or --plan, and not both (see --help)")
+    expect run_command("{each("trace oct/fan.sweep", "{fan_recall} --out new")} {options}")
+      == refused("give either --limit or --plan, and not both")
+    expect run_command("show new") == refused("new: no such file or folder")
+  })
+}
+
+test "replace judges each band by its own limit, and gives every margin" with scenarios {
+  report = """
+    cable:C17: replaced OCT with NOV in 5 bands, in 2 of 2 sweeps
+
+    Over the limit: 1 product
+      Fan F1 (passed before)
+        fan.sweep, Class B quasi-peak: margin 2.50 dB at 1 MHz (was 3.80)
+        fan.sweep, Class B average: margin -0.50 dB at 1 MHz (was 0.80)
+          1 MHz: 0.50 dB over
+        fan.sweep, Class B field: margin 7.50 dB at 100 MHz (was 8.80)
+
+    Unknown, and so can't pass: 0 products
+
+    Pass: 1 product
+      Drill D4 (as before)
+        drill.sweep, Class A quasi-peak: margin 13.00 dB at 1 MHz (was 14.30)
+        drill.sweep, Class A average: margin 0.00 dB at 1 MHz (was 1.30)
+
+    Bands through cable:C17:
+      drill.sweep, peak: replaced
+      fan.sweep, qp: replaced
+      fan.sweep, avg-live: replaced
+      fan.sweep, avg-neutral: replaced
+      fan.sweep, probe: replaced
+
+    Not read or copied:
+      notes.txt
+    """
+  with_plans(() => {
+    expect run_command("{fan_recall} --plan plan.txt --out whole")
+      == CommandResult { exit_code: 1, stdout: "{report}\n" }
+    expect read_file("whole/report.txt") == "{report}\n"
+    expect run_command("trace whole/fan.sweep --plan part.txt") == printed(fan_by_partial_plan)
+  })
+}
+
+test "replace says what a plan or a calibration leaves unknown" with scenarios {
+  report = """
+    cable:C17: replaced OCT with DEC in 5 bands, in 2 of 2 sweeps
+
+    Over the limit: 1 product
+      Fan F1 (was unknown)
+        fan.sweep, Class B field: margin unknown (was at most 9.80)
+          50 to 100 MHz (2 points): unknown, not calibrated
+          100 MHz: unknown, outside the limit line
+        fan.sweep, Class B average: margin at most -0.50 dB at 1 MHz (was 0.80)
+          1 MHz: 0.50 dB over
+          10 MHz: unknown, not calibrated
+        fan.sweep, band qp: unknown, no limit in the plan
+        fan.sweep, band avg-neutral: unknown, no limit in the plan
+
+    Unknown, and so can't pass: 1 product
+      Drill D4 (as before)
+        drill.sweep: unknown, product not in the plan
+
+    Pass: 0 products
+
+    Bands through cable:C17:
+      drill.sweep, peak: replaced
+      fan.sweep, qp: replaced
+      fan.sweep, avg-live: replaced
+      fan.sweep, avg-neutral: replaced
+      fan.sweep, probe: replaced
+
+    Not read or copied:
+      notes.txt
+    """
+  with_plans(() => {
+    expect run_command("{fan_recall.replace("new.cal", "short.cal")} --plan part.txt --out partial")
+      == CommandResult { exit_code: 1, stdout: "{report}\n" }
+  })
+}
+
+test "a plan never changes the revised sweeps, though it changes the exit code" with scenarios {
+  (plan, exit_code) =
+    each((whole_plan, 1), (partial_plan, 1), (whole_plan.replace(" 46.00", " 46.50"), 0))
+  with_plans(() => {
+    write_file("limit.txt", "0 99\n999 99")
+    write_file("plan.txt", plan)
+    expect run_command("{fan_recall} --limit limit.txt --out a").exit_code == 0
+    expect run_command("{fan_recall} --plan plan.txt --out b").exit_code == exit_code
+    for name in ["fan.sweep", "drill.sweep"] {
+      expect read_file_bytes("b/{name}") == (read_file_bytes("a/{name}") else panic("it's made"))
+    }
+  })
+}
+
+test "a mistake in a plan names the file and the line, and nothing is written" with scenarios {
+  twice = """
+    standard Class B
+    product Fan F1
+    limit field probe
+    30 40
+    230 40
+    standard Class A
+    product Fan F1
+    limit field probe
+    30 50
+    230 50
+    """
+  (text, mistake) = each(
+    (twice, "line 7: product Fan F1 is named twice"),
+    ("# Nothing yet.\n", "expected a standard line"),
+  )
+  with_plans(() => {
+    write_file("twice.txt", text)
+    command = each("trace oct/fan.sweep", "{fan_recall} --out refused")
+    expect run_command("{command} --plan twice.txt") == refused("twice.txt: {mistake}")
+    expect run_command("show refused") == refused("refused: no such file or folder")
   })
 }
 

@@ -1,6 +1,8 @@
 // The report on a replacement, for people to read.
 import printf
+import ./assessments { Assessment }
 import ./findings { Finding, Standing }
+import ./margins { Margin }
 import ./revisions { Outcome, Recall }
 import ./stretches { Stretch }
 import ./traces { Verdict }
@@ -38,13 +40,39 @@ fn products(title: Str, verdict: Verdict, standings: [Standing]) -> Text {
     change = if standing.before == verdict { "as before" } else { past(standing.before) }
     text.add("  {standing.product} ({change})\n")
     for finding in standing.findings {
-      for stretch in finding.stretches {
-        text.add("    {file_name(finding)}: {describe(stretch)}\n")
+      file = file_name(finding)
+      match finding.grounds {
+        :line(stretches) => for stretch in stretches {
+          text.add("    {file}: {describe(stretch)}\n")
+        }
+        :standard(assessment) => text.add(assessment_lines(file, assessment))
+        :not_in_plan => text.add("    {file}: unknown, product not in the plan\n")
       }
     }
   }
 
   text
+}
+
+fn assessment_lines(file: Str, assessment: Assessment) -> Text {
+  var text = ""
+  for limit in assessment.limits {
+    place = limit.after.map(margin => " dB at {megahertz(margin.frequency)} MHz") else ""
+    text.add("    {file}, {assessment.standard} {limit.name}: ")
+    text.add("margin {amount(limit.after)}{place} (was {amount(limit.before)})\n")
+    for stretch in limit.stretches { text.add("      {describe(stretch)}\n") }
+  }
+
+  for band in assessment.bands_without_limit {
+    text.add("    {file}, band {band}: unknown, no limit in the plan\n")
+  }
+
+  text
+}
+
+fn amount(found: Margin?) -> Text {
+  margin = found else return "unknown"
+  if margin.is_upper_bound { "at most {decibels(margin.amount)}" } else { decibels(margin.amount) }
 }
 
 table past(verdict: Verdict) -> Str {

@@ -2,7 +2,7 @@ import ./names { Name }
 import ./samples { calibration }
 
 fn finding(file: Str, product: Name, before: Verdict, after: Verdict) -> Finding {
-  Finding { file, product, before, after, bands: [], stretches: [] }
+  Finding { file, product, before, after, bands: [], grounds: :line([]) }
 }
 
 test "the report lists every product, and new failures first" {
@@ -11,15 +11,15 @@ test "the report lists every product, and new failures first" {
     Finding {
       ..finding("drill.sweep", "Drill", :over, :over),
       bands: [("low", :other_calibration("SEP")), ("mid", :outside_dates), ("high", :not_in_chain)],
-      stretches: [Stretch { reason: :over(5), low: 150_000, high: 150_000, points: 1 }],
+      grounds: :line([Stretch { reason: :over(5), low: 150_000, high: 150_000, points: 1 }]),
     },
     Finding {
       ..finding("kettle\n.sweep", "Kettle", :pass, :over),
       bands: [("low", :replaced), ("mid", :replaced), ("high", :already_replaced)],
-      stretches: [
+      grounds: :line([
         Stretch { reason: :over(120), low: 1_000_000, high: 2_000_000, points: 3 },
         Stretch { reason: :no_limit, low: 9_000_000, high: 9_000_000, points: 1 },
-      ],
+      ]),
     },
     Finding { ..finding("lamp.sweep", "Lamp", :over, :unknown), bands: [("low", :uncorrected)] },
   ]
