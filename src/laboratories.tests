@@ -2,7 +2,8 @@
 // cover every frequency. In arbitrary ones nearly every product is unknown, which hides mistakes.
 import random { Rng }
 import ./model {
-  Band, Day, Gear, Issue, Laboratory, Limit, Mhz, Product, Rows, Run, Scale, Small, Sweep, Tables,
+  Band, BandName, Clause, Day, Gear, Issue, Laboratory, Limit, Mhz, Plan, Product, Rows, Run, Scale,
+  Small, Standard, Sweep, Tables,
 }
 
 // How many seeds the comparison with the model tries.
@@ -21,6 +22,17 @@ pub fn typical(seed: Int) -> Laboratory {
   }
 
   Laboratory { tables, sweeps, runs }
+}
+
+// A typical laboratory whose runs have plans, and whose bands may share a name.
+pub fn planned(seed: Int) -> Laboratory {
+  var rng = random.new(seeds + seed), laboratory = typical(seed)
+  for edit sweep in laboratory.sweeps {
+    for edit band in sweep.bands { band.name = pick(edit rng, BandName.all) }
+  }
+
+  for edit run in laboratory.runs { run.plan = draw_plan(edit rng) }
+  laboratory
 }
 
 fn pick<T: Copy>(edit rng: Rng, choices: [T]) -> T { copy choices[rng.below(choices.size)] }
@@ -45,9 +57,9 @@ fn issues(edit rng: Rng) -> [Rows; 3] {
   [draw_rows(edit rng, -4, 4), draw_rows(edit rng, -4, 4), draw_rows(edit rng, -4, 4)]
 }
 
-fn draw_band(edit rng: Rng) -> Band {
+fn draw_band(edit rng: Rng, name: BandName) -> Band {
   chain = List.filled_by(1 + rng.below(4), _ => pick(edit rng, Gear.all))
-  Band { chain: Set.of(chain), readings: draw_rows(edit rng, -4, 2) }
+  Band { name, chain: Set.of(chain), readings: draw_rows(edit rng, -4, 2) }
 }
 
 fn draw_sweep(edit rng: Rng) -> Sweep {
@@ -58,7 +70,7 @@ fn draw_sweep(edit rng: Rng) -> Sweep {
     }
   }
 
-  bands = List.filled_by(1 + rng.below(3), _ => draw_band(edit rng))
+  bands = List.filled_by(1 + rng.below(3), at => draw_band(edit rng, BandName.all[at]))
   Sweep { product: pick(edit rng, Product.all), day: 1 + rng.below(3), bands, applied }
 }
 
@@ -76,18 +88,40 @@ fn draw_run(edit rng: Rng, sweeps: [Sweep]) -> Run {
     replacement: pick(edit rng, Issue.all.filter(issue => issue != faulty)),
     from: draw_bound(edit rng),
     through: draw_bound(edit rng),
-    limit: Limit {
-      scale: pick(edit rng, Scale.all),
-      rows: draw_rows(edit rng, 1, 9),
-      steps: draw_rows(edit rng, 1, 9),
-    },
+    limit: draw_limit(edit rng),
   }
 }
 
+fn draw_limit(edit rng: Rng) -> Limit {
+  Limit {
+    scale: pick(edit rng, Scale.all),
+    rows: draw_rows(edit rng, 1, 9),
+    steps: draw_rows(edit rng, 1, 9),
+  }
+}
+
+fn draw_standard(edit rng: Rng) -> Standard {
+  List.filled_by(1 + rng.below(3), _ => {
+    names = List.filled_by(1 + rng.below(4), _ => pick(edit rng, BandName.all))
+    Clause { bands: Set.of(names), limit: draw_limit(edit rng) }
+  })
+}
+
+// One time in eight, a product is left out.
+fn draw_plan(edit rng: Rng) -> Plan {
+  var plan = Plan { standards: [draw_standard(edit rng), draw_standard(edit rng)], products: Map() }
+  for product in Product.all {
+    if rng.below(8) > 0 { plan.products[product] = rng.below(2) }
+  }
+
+  plan
+}
+
 test "the seeds reach every change of result, and every kind of line in a report" {
+  has_plans = each(false, true)
   var reports = "", exit_codes = Set<u8>()
   for seed in 0..seeds {
-    Laboratory { tables, sweeps, runs } = typical(seed)
+    Laboratory { tables, sweeps, runs } = if has_plans { planned(seed) } else { typical(seed) }
     var now: List<Sweep> = copy sweeps
     for run in runs {
       exit_code = run.exit_code(now, tables)
@@ -101,8 +135,9 @@ test "the seeds reach every change of result, and every kind of line in a report
   sections = reports.split_text("\n\n").list()
   for title in ["Over the limit", "Unknown", "Pass"] {
     listed = sections.filter(section => section.starts_with(title)).join("")
+    headings = listed.lines().filter(line => not line.starts_with("    ")).join("\n")
     expect ["(as before)", "(passed before)", "(was unknown)", "(was over)"].count(
-      change => listed.contains(change)
+      change => headings.contains(change)
     ) == 3
   }
 
@@ -114,6 +149,13 @@ test "the seeds reach every change of result, and every kind of line in a report
   for note in ["already includes", "measured outside the dates", "includes", "not corrected"] {
     expect reports.contains("unchanged, {note}")
   }
+
+  if not has_plans { return }
+  for margin in ["0.00", "0.01", "-0.01", "at most 0.01", "at most -0.01", "unknown"] {
+    expect reports.contains("margin {margin} ") and reports.contains("(was {margin})")
+  }
+
+  expect reports.contains("no limit in the plan") and reports.contains("product not in the plan")
 }
 
 test "the seeds reach limits that depend on their scale, on each scale" {

@@ -768,8 +768,9 @@ fn sweep_file(version: Int, i: Int) -> List<u8> {
 fn check_run(run: model.Run, version: Int, all: [model.Sweep], tables: model.Tables) -> Bool {
   out = "v{version + 1}"
   originals = List.filled_by(all.size, i => sweep_file(version, i))
-  write_file("limit", run.limit.file())
-  ran = run_command("replace v{version} {run.options()} --limit limit --out {out}")
+  write_file("criteria", run.criteria_file())
+  criteria = "{run.criteria_option()} criteria"
+  ran = run_command("replace v{version} {run.options()} {criteria} --out {out}")
   for i, original in originals { expect sweep_file(version, i) == original }
 
   exit_code = run.exit_code(all, tables)
@@ -788,8 +789,8 @@ fn check_run(run: model.Run, version: Int, all: [model.Sweep], tables: model.Tab
     expect (file == originals[i]) == (run.replaced_bands(sweep) == 0)
     expect sweeps.decode(file).bands.map(band => band.levels.map(level => Int(level)))
       == revised.stored_levels(tables)
-    expect run_command("trace {out}/{i}.sweep --limit limit")
-      == CommandResult { stdout: revised.trace(tables, run.limit) }
+    expect run_command("trace {out}/{i}.sweep {criteria}")
+      == CommandResult { stdout: run.trace(revised, tables) }
   }
 
   true
@@ -806,20 +807,36 @@ fn check_against_model(laboratory: model.Laboratory) {
   })
 }
 
-test "replace agrees with correcting the readings rightly in the first place" (
-  generated: model.Laboratory,
-) with scenarios {
-  // The first run always has a band to replace.
-  var laboratory = copy generated
+// Gives the first run a band to replace.
+fn with_recalled_band(take laboratory: model.Laboratory) -> model.Laboratory {
   edit first = laboratory.runs[0]
   edit sweep = laboratory.sweeps[0]
   first.gear = sweep.bands[0].chain.keys()[0]
   first.from = first.from.map(day => min(day, sweep.day))
   first.through = first.through.map(day => max(day, sweep.day))
   sweep.applied[first.gear] = first.faulty
+  laboratory
+}
+
+test "replace agrees with correcting the readings rightly in the first place" (
+  generated: model.Laboratory,
+) with scenarios {
+  var laboratory = with_recalled_band(generated)
+  for edit run in laboratory.runs { run.plan = none }
+  check_against_model(laboratory)
+}
+
+test "replace agrees with the model on any plan" (generated: model.Laboratory, plan: model.Plan)
+    with scenarios {
+  var laboratory = with_recalled_band(generated)
+  laboratory.runs[0].plan = plan
   check_against_model(laboratory)
 }
 
 test "three recalls in a row agree with the model, in typical laboratories" with scenarios {
   check_against_model(laboratories.typical(each(0..laboratories.seeds)))
+}
+
+test "three recalls in a row agree with the model, under typical plans" with scenarios {
+  check_against_model(laboratories.planned(each(0..laboratories.seeds)))
 }

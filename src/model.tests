@@ -23,7 +23,8 @@ pub data Tables { rows: [[Rows; 3]; 3] }
 pub fn Tables.get(self, gear: Gear, issue: Issue) -> read Rows { @rows[Int(gear)][Int(issue)] }
 
 pub type Chain = Set<Gear> where it.size > 0
-pub data Band { chain: Chain, readings: Rows }
+pub type BandName = qp | avg | peak
+pub data Band { name: BandName, chain: Chain, readings: Rows }
 pub type Bands = List<Band> where 1 <= it.size <= 3
 pub data Sweep { product: Product, day: Day, bands: Bands, applied: Map<Gear, Issue> }
 
@@ -36,7 +37,14 @@ pub table Scale | line: Str {
 // A row's frequency is given for a second time if it's in `steps`.
 pub data Limit { scale: Scale, rows: Rows, steps: Map<Mhz, Small> }
 
-// One run of `replace`.
+// A plan's standards and limits are named by their places.
+pub data Clause { bands: BandNames, limit: Limit }
+pub type BandNames = Set<BandName> where it.size > 0
+pub type Standard = List<Clause> where 1 <= it.size <= 3
+pub type StandardNumber = Int where 0 <= it <= 1
+pub data Plan { standards: [Standard; 2], products: Map<Product, StandardNumber> }
+
+// One run of `replace`. It uses the plan if there is one, and otherwise the limit.
 pub data Run {
   gear: Gear,
   faulty: Issue,
@@ -44,6 +52,7 @@ pub data Run {
   from: Day?,
   through: Day?,
   limit: Limit,
+  plan: Plan? = none,
 } where faulty != replacement
 
 // Each run reads the folder that was written last.
@@ -67,10 +76,9 @@ pub fn Tables.file(self, gear: Gear, issue: Issue) -> Text {
 
 pub fn Sweep.file(self) -> Text {
   var text = "product {@product.name}\ndate {date(@day)}\n"
-  for at, band in @bands {
-    text.add(
-      "band b{at} {band.chain.keys().map(gear => gear.label).join(" ")}\n{rows_text(band.readings)}"
-    )
+  for band in @bands {
+    chain = band.chain.keys().map(gear => gear.label).join(" ")
+    text.add("band {band.name.name} {chain}\n{rows_text(band.readings)}")
   }
 
   text
@@ -86,8 +94,31 @@ fn Limit.points(self) -> List<(Int, Int)> {
   points
 }
 
-pub fn Limit.file(self) -> Text {
+fn Limit.file(self) -> Text {
   @scale.line + @points().map(((mhz, level)) => "{mhz} {db(level)}\n").join("")
+}
+
+fn Plan.file(self) -> Text {
+  var text = ""
+  for number, standard in @standards {
+    text.add("standard Class {number}\n")
+    for product, own in @products {
+      if own == number { text.add("product {product.name}\n") }
+    }
+
+    for at, clause in standard {
+      text.add("limit L{at} {clause.bands.keys().map(band => band.name).join(" ")}\n")
+      text.add(clause.limit.file())
+    }
+  }
+
+  text
+}
+
+pub fn Run.criteria_file(self) -> Text { @plan?.file() else @limit.file() }
+
+pub fn Run.criteria_option(self) -> Str {
+  if @plan is none { "--limit" } else { "--plan" }
 }
 
 pub fn table_name(gear: Gear, issue: Issue) -> Text { "{gear.name}.{issue.name}" }
@@ -157,17 +188,37 @@ pub fn Sweep.stored_levels(self, tables: Tables) -> List<List<Int>> {
 
 data Row { mhz: Int, highest: Int?, is_unknown: Bool, limit: Int? }
 
-fn Sweep.rows(self, tables: Tables, limit: Limit) -> List<Row> {
+fn Sweep.rows(self, bands: [Band], tables: Tables, limit: Limit?) -> List<Row> {
   var rows = List<Row>()
   for mhz in 1..=6 {
-    measured = @bands.filter(band => band.readings.has(mhz))
+    measured = bands.filter(band => band.readings.has(mhz))
     if measured.is_empty() { continue }
     known = measured.filter(band => @amounts(band, tables, mhz).all(amount => amount is not none))
     highest = known.map(band => @level(band, tables, mhz)).max()
-    rows.push(Row { mhz, highest, is_unknown: known.size < measured.size, limit: limit.at(mhz) })
+    rows.push(Row { mhz, highest, is_unknown: known.size < measured.size, limit: limit?.at(mhz) })
   }
 
   rows
+}
+
+// Returns the limits of the product's standard.
+fn Plan.clauses(self, sweep: Sweep) -> [Clause] {
+  @standards[@products.get(sweep.product) else return []]
+}
+
+fn Clause.rows(self, sweep: Sweep, tables: Tables) -> List<Row> {
+  sweep.rows(sweep.bands.filter(band => @bands.has(band.name)), tables, @limit)
+}
+
+fn Plan.left_out(self, sweep: Sweep) -> List<Band> {
+  sweep.bands.filter(band => @clauses(sweep).all(clause => not clause.bands.has(band.name)))
+}
+
+// Returns every row that the run judges the sweep by.
+fn Run.rows(self, sweep: Sweep, tables: Tables) -> List<Row> {
+  plan = @plan else return sweep.rows(sweep.bands, tables, @limit)
+  plan.clauses(sweep).flat_map(clause => clause.rows(sweep, tables))
+    + sweep.rows(plan.left_out(sweep), tables, none)
 }
 
 // Returns 0 if the row isn't over the limit.
@@ -187,9 +238,16 @@ fn grade(rows: [Row]) -> Grade {
 }
 
 // Returns what `trace` prints.
-pub fn Sweep.trace(self, tables: Tables, limit: Limit) -> Text {
-  var text = "mhz,level_db,limit_db,result\n"
-  for row in @rows(tables, limit) {
+pub fn Run.trace(self, sweep: Sweep, tables: Tables) -> Text {
+  plan = @plan else return "mhz,level_db,limit_db,result\n" + csv("", @rows(sweep, tables))
+  var text = "limit,mhz,level_db,limit_db,result\n"
+  for at, clause in plan.clauses(sweep) { text.add(csv("L{at},", clause.rows(sweep, tables))) }
+  text + csv(",", sweep.rows(plan.left_out(sweep), tables, none))
+}
+
+fn csv(start: Str, rows: [Row]) -> Text {
+  var text = ""
+  for row in rows {
     level = match row.highest {
       none => "unknown"
       some(highest) if row.is_unknown => "unknown (at least {db(highest)})"
@@ -197,7 +255,7 @@ pub fn Sweep.trace(self, tables: Tables, limit: Limit) -> Text {
     }
 
     allowed = row.limit.map(hundredths => db(hundredths)) else "none"
-    text.add("{row.mhz},{level},{allowed},{grade([row]).name}\n")
+    text.add("{start}{row.mhz},{level},{allowed},{grade([row]).name}\n")
   }
 
   text
@@ -224,7 +282,7 @@ pub fn Run.revised(self, take sweep: Sweep) -> Sweep {
 
 pub fn Run.exit_code(self, sweeps: [Sweep], tables: Tables) -> u8 {
   if sweeps.all(sweep => @replaced_bands(sweep) == 0) { return 2 }
-  if grade(sweeps.flat_map(sweep => @revised(sweep).rows(tables, @limit))) is :pass { 0 } else { 1 }
+  if grade(sweeps.flat_map(sweep => @rows(@revised(sweep), tables))) is :pass { 0 } else { 1 }
 }
 
 pub fn Run.refusal(self) -> Text {
@@ -264,14 +322,54 @@ fn range_lines(rows: [Row]) -> List<Text> {
     + unlimited.map(run => "{range(run)}: unknown, outside the limit line")
 }
 
+// Tries every margin from the smallest up. Returns how it's written, and then where it falls.
+fn margin(rows: [Row]) -> (Text, Text) {
+  is_partial = rows.any(row => row.is_unknown or row.limit is none)
+  for amount in -45..=45 {
+    for row in rows {
+      if row.highest is some(level) and row.limit == level + amount {
+        return ("{if is_partial { "at most " } else { "" }}{db(amount)}", " dB at {row.mhz} MHz")
+      }
+    }
+  }
+
+  ("unknown", "")
+}
+
+// Returns the sweep's lines in the report.
+fn Plan.lines(self, file: Str, was: Sweep, now: Sweep, tables: Tables) -> Text {
+  number = @products.get(now.product) else return "    {file}: unknown, product not in the plan\n"
+  var text = ""
+  for at, clause in @clauses(now) {
+    rows = clause.rows(now, tables)
+    if rows.is_empty() { continue }
+    (amount, place) = margin(rows)
+    (earlier, _) = margin(clause.rows(was, tables))
+    text.add("    {file}, Class {number} L{at}: margin {amount}{place} (was {earlier})\n")
+    for line in range_lines(rows) { text.add("      {line}\n") }
+  }
+
+  for band in @left_out(now) {
+    line = "    {file}, band {band.name.name}: unknown, no limit in the plan\n"
+    if not text.contains(line) { text.add(line) }
+  }
+
+  text
+}
+
 // Returns the product's lines in the report, or none if it doesn't belong in this section.
 fn Run.entry(self, product: Product, section: Grade, sweeps: [Sweep], tables: Tables) -> Text? {
   var before = List<Row>(), after = List<Row>(), ranges = ""
   for i, sweep in sweeps {
     if sweep.product != product { continue }
-    rows = @revised(sweep).rows(tables, @limit)
-    for line in range_lines(rows) { ranges.add("    {i}.sweep: {line}\n") }
-    before.append(sweep.rows(tables, @limit))
+    rows = @rows(@revised(sweep), tables)
+    if @plan is some(plan) {
+      ranges.add(plan.lines("{i}.sweep", sweep, @revised(sweep), tables))
+    } else {
+      for line in range_lines(rows) { ranges.add("    {i}.sweep: {line}\n") }
+    }
+
+    before.append(@rows(sweep, tables))
     after.append(rows)
   }
 
@@ -295,8 +393,8 @@ pub fn Run.report(self, sweeps: [Sweep], tables: Tables, other_file: Str) -> Tex
 
   text.add("\nBands through {@gear.label}:\n")
   for i, sweep in sweeps {
-    for at, band in sweep.bands {
-      if band.chain.has(@gear) { text.add("  {i}.sweep, b{at}: {@note(sweep)}\n") }
+    for band in sweep.bands {
+      if band.chain.has(@gear) { text.add("  {i}.sweep, {band.name.name}: {@note(sweep)}\n") }
     }
   }
 
