@@ -31,27 +31,57 @@ pub fn LimitFinding.new(limit: Limit, original: Sweep, revised: Sweep) -> LimitF
 pub data Assessment { standard: Name, limits: List<LimitFinding>, bands_without_limit: List<Name> }
 
 pub fn Assessment.new(standard: Standard, original: Sweep, revised: Sweep) -> Assessment {
-  claim result.standard == standard.name
-
-  // Each limit that names one of the bands has its finding, in the plan's order, and no other does.
-  spec judging = standard.limits.filter(limit => limit.applies_to(revised))
-  claim result.limits.size == judging.size
-  claim every at, limit in judging { result.limits[at] == LimitFinding(limit, original, revised) }
-
-  // The bands that are said to have no limit are just those that have none.
-  claim every band in revised.bands {
-    result.bands_without_limit.has(band.name) != plans.is_named(band, standard.limits)
-  }
-
-  claim every name in result.bands_without_limit {
-    any band in revised.bands { band.name == name }
-  }
-
-  limits = standard.limits.filter(limit => limit.applies_to(revised))
-  unjudged = plans.bands_without_limit(revised, standard.limits)
   Assessment {
     standard: standard.name,
-    limits: limits.map(limit => LimitFinding(limit, original, revised)),
-    bands_without_limit: Set.of(unjudged.map(band => copy band.name)).keys(),
+    limits: findings_by(standard.limits, original, revised),
+    bands_without_limit: names_without_limit(revised, standard.limits),
   }
+}
+
+fn findings_by(limits: [Limit], original: Sweep, revised: Sweep) -> List<LimitFinding> {
+  // Each limit that names one of the bands has its finding, in the plan's order, and no other does.
+  spec expected = limits.filter(limit => limit.applies_to(revised))
+  claim result.size == expected.size
+  claim every at, limit in expected { result[at] == LimitFinding(limit, original, revised) }
+
+  // No excess is lost by skipping a limit.
+  claim (any finding in result { margins.is_negative(finding.after) })
+    == any limit in limits { limit.is_exceeded_by(revised) }
+
+  judging = limits.filter(limit => limit.applies_to(revised))
+  found = judging.map(limit => LimitFinding(limit, original, revised))
+  prove every at, finding in found {
+    limits.has(judging[at])
+      and margins.is_negative(finding.after) == judging[at].is_exceeded_by(revised)
+  }
+
+  prove every limit in limits {
+    if limit.is_exceeded_by(revised) { judging.has(limit) }
+  }
+
+  prove every limit in judging {
+    if limit.is_exceeded_by(revised) {
+      any finding in found { margins.is_negative(finding.after) }
+    }
+  }
+
+  found
+}
+
+// Returns each name once, in the sweep's order.
+fn names_without_limit(sweep: Sweep, limits: [Limit]) -> List<Name> {
+  claim every band in sweep.bands { plans.is_named(band, limits) or result.has(band.name) }
+  claim every name in result {
+    any band in sweep.bands { band.name == name and not plans.is_named(band, limits) }
+  }
+
+  unjudged = plans.bands_without_limit(sweep, limits)
+  var found = Set<Name>()
+  for done, band in unjudged {
+    invariant every earlier in unjudged[..done] { found.has(earlier.name) }
+
+    _ = found.add(band.name)
+  }
+
+  found.keys()
 }

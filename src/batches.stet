@@ -141,6 +141,20 @@ fn revise_bytes(name: Str, take file: List<u8>, recall: Recall, criteria: Criter
   RevisedFile { bytes, finding }
 }
 
+// Whatever the sweeps are judged by, the same bytes are written.
+pub proof fn criteria_never_change_bytes(
+  name: Str,
+  file: List<u8>,
+  recall: Recall,
+  one: Criteria,
+  other: Criteria,
+) {
+  claim if revise_bytes(name, file, recall, one) returns first
+      and revise_bytes(name, file, recall, other) returns second {
+    first.bytes == second.bytes
+  }
+}
+
 fn nothing_to_replace(recall: Recall) -> Problem {
   bands = if recall.from is none and recall.through is none {
     "band"

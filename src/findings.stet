@@ -31,30 +31,7 @@ pub fn Finding.new(file: Str, original: Sweep, revision: Revision, criteria: Cri
   }
 
   claim result.replaced_bands() == revision.outcomes.count(outcome => outcome is :replaced)
-
-  claim if criteria is :line(line) {
-    result.grounds is :line(found)
-      and stretches.are_exact(found, traces.join(revision.sweep.bands), line)
-  }
-
-  // No band's unknown or excessive level goes unreported, whatever the other bands measured.
-  claim if criteria is :line(line) and result.grounds is :line(found) {
-    every band in revision.sweep.bands {
-      every i, frequency in band.frequencies {
-        (band.is_known(i) or stretches.is_reported(frequency, :uncalibrated, found))
-          and if traces.is_over(band, i, line) { stretches.is_reported(frequency, :over, found) }
-      }
-    }
-  }
-
-  claim if criteria is :plan(plan) {
-    if plan.standards.get(revision.sweep.product) is some(standard) {
-      result.grounds is :standard(assessment)
-        and assessment == Assessment(standard, original, revision.sweep)
-    } else {
-      result.grounds is :not_in_plan
-    }
-  }
+  claim result.grounds == Grounds(original, revision.sweep, criteria)
 
   // The margins agree with the verdict: the sweep is over exactly when one of them is negative.
   claim if result.grounds is :standard(assessment) {
@@ -68,11 +45,33 @@ pub fn Finding.new(file: Str, original: Sweep, revision: Revision, criteria: Cri
     before: criteria.verdict(original),
     after: criteria.verdict(revision.sweep),
     bands: List.filled_by(revised.size, at => (copy revised[at].name, copy revision.outcomes[at])),
-    grounds: grounds_of(original, revision.sweep, criteria),
+    grounds: Grounds(original, revision.sweep, criteria),
   }
 }
 
-fn grounds_of(original: Sweep, revised: Sweep, criteria: Criteria) -> Grounds {
+pub fn Grounds.new(original: Sweep, revised: Sweep, criteria: Criteria) -> Grounds {
+  claim if criteria is :line(line) {
+    result is :line(found) and stretches.are_exact(found, traces.join(revised.bands), line)
+  }
+
+  // No band's unknown or excessive level goes unreported, whatever the other bands measured.
+  claim if criteria is :line(line) and result is :line(found) {
+    every band in revised.bands {
+      every i, frequency in band.frequencies {
+        (band.is_known(i) or stretches.is_reported(frequency, :uncalibrated, found))
+          and if traces.is_over(band, i, line) { stretches.is_reported(frequency, :over, found) }
+      }
+    }
+  }
+
+  claim if criteria is :plan(plan) {
+    if plan.standards.get(revised.product) is some(standard) {
+      result is :standard(assessment) and assessment == Assessment(standard, original, revised)
+    } else {
+      result is :not_in_plan
+    }
+  }
+
   match criteria {
     :line(line) => :line(stretches_of(traces.join(revised.bands), line))
     :plan(plan) => {

@@ -61,18 +61,38 @@ pub fn margin_of(bands: [Band], line: LimitLine) -> Margin? {
     any i in 0..band.levels.size { traces.is_over(band, i, line) }
   }
 
-  var least: (Int, Hertz)? = none, is_upper_bound = false
-  for band in bands {
-    for i, frequency in band.frequencies {
-      if band.is_known(i) and line.at(frequency) is some(limit) {
-        here = (Int(limit) - band.levels[i], frequency)
-        if least is not some(earlier) or here < earlier { least = here }
-      } else {
-        is_upper_bound = true
-      }
+  all = all_rooms(bands, line)
+  (amount, frequency) = try all.filter_map(room => room).min()
+  Margin { amount, frequency, is_upper_bound: all.has(none) }
+}
+
+// How far one level is below its limit, and then its frequency, which breaks a tie.
+type Room = (Int, Hertz)
+
+fn all_rooms(bands: [Band], line: LimitLine) -> List<Room?> {
+  claim every band in bands {
+    every i in 0..band.levels.size { result.has(room_at(band, i, line)) }
+  }
+
+  claim every room in result {
+    any band in bands {
+      any i in 0..band.levels.size { room == room_at(band, i, line) }
     }
   }
 
-  (amount, frequency) = try least
-  Margin { amount, frequency, is_upper_bound }
+  var rooms = List<Room?>()
+  for band in bands {
+    rooms.append(List.filled_by(band.levels.size, i => room_at(band, i, line)))
+  }
+
+  rooms
+}
+
+// Returns none if the level is unknown, or has no limit.
+fn room_at(band: Band, i: Int, line: LimitLine) -> Room? {
+  require 0 <= i < band.levels.size
+
+  if not band.is_known(i) { return none }
+  frequency = band.frequencies[i]
+  (Int(try line.at(frequency)) - band.levels[i], frequency)
 }

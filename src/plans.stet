@@ -103,10 +103,8 @@ pub fn Plan.verdict(self, sweep: Sweep) -> Verdict {
 }
 
 pub fn Criteria.verdict(self, sweep: Sweep) -> Verdict {
-  claim result == match self {
-    :line(line) => traces.verdict_of(sweep.bands, line)
-    :plan(plan) => plan.verdict(sweep)
-  }
+  claim if self is :line(line) { result == traces.verdict_of(sweep.bands, line) }
+  claim if self is :plan(plan) { result == plan.verdict(sweep) }
 
   match self {
     :line(line) => traces.verdict_of(sweep.bands, line)
