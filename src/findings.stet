@@ -81,6 +81,21 @@ pub fn Grounds.new(original: Sweep, revised: Sweep, criteria: Criteria) -> Groun
   }
 }
 
+// Judging by linear limit lines always reaches both verdicts, with their margins and ranges.
+pub fn linear_finding(
+  file: Str,
+  original: Sweep,
+  revision: Revision,
+  criteria: Criteria,
+) -> Finding {
+  require revision.outcomes.size == revision.sweep.bands.size
+  require revision.sweep.product == original.product, criteria.are_linear_for(original.product)
+  claim never panics
+  claim terminates
+
+  Finding(file, original, revision, criteria)
+}
+
 pub fn Finding.replaced_bands(self) -> Int { @bands.count(((_, outcome)) => outcome is :replaced) }
 
 // A product's verdict is the worst of its sweeps'.

@@ -111,3 +111,11 @@ pub fn Criteria.verdict(self, sweep: Sweep) -> Verdict {
     :plan(plan) => plan.verdict(sweep)
   }
 }
+
+// Whether every limit line that could judge the product is on a linear scale.
+pub fn Criteria.are_linear_for(self, product: Name) -> Bool {
+  match self {
+    :line(line) => line.scale is :linear
+    :plan(plan) => plan.limits_for(product).all(limit => limit.line.scale is :linear)
+  }
+}

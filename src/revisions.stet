@@ -175,4 +175,5 @@ pub proof fn uncalibrated_never_passes(
   }
 
   claim if traces.verdict_of(all_bands, line) returns verdict { verdict is not :pass }
+  claim if line.scale is :linear { traces.linear_verdict_of(all_bands, line) is not :pass }
 }

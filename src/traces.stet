@@ -176,6 +176,12 @@ pub spec fn is_within(band: Band, i: Int, line: LimitLine) -> Bool {
 // Each row of a trace is over the limit exactly when some band is at that frequency, and passes
 // exactly when every band that measured it is known and within the limit.
 pub proof fn rows_follow_from_bands(bands: [Band], line: LimitLine) {
+  // The prover can't follow a logarithm, so only a linear line is known to give every row a
+  // verdict.
+  claim if line.scale is :linear {
+    every spot in join(bands) { spot.verdict(line) returns _ }
+  }
+
   claim every spot in join(bands) {
     if spot.verdict(line) returns verdict {
       (verdict is :over) == any band in bands {
@@ -236,4 +242,13 @@ pub fn verdict_of(bands: [Band], line: LimitLine) -> Verdict {
   }
 
   worst(verdicts)
+}
+
+// A linear limit line always gives a verdict.
+pub fn linear_verdict_of(bands: [Band], line: LimitLine) -> Verdict {
+  require line.scale is :linear
+  claim never panics
+  claim terminates
+
+  verdict_of(bands, line)
 }
