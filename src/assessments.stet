@@ -31,6 +31,10 @@ pub fn LimitFinding.new(limit: Limit, original: Sweep, revised: Sweep) -> LimitF
 pub data Assessment { standard: Name, limits: List<LimitFinding>, bands_without_limit: List<Name> }
 
 pub fn Assessment.new(standard: Standard, original: Sweep, revised: Sweep) -> Assessment {
+  claim result.standard == standard.name
+    and result.limits == findings_by(standard.limits, original, revised)
+    and result.bands_without_limit == names_without_limit(revised, standard.limits)
+
   Assessment {
     standard: standard.name,
     limits: findings_by(standard.limits, original, revised),
