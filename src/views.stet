@@ -68,18 +68,16 @@ pub fn applied(calibration: Calibration, outcomes: [Applied]) -> Text {
 
 pub fn band_count(count: Int) -> Text { count.with_noun("band", "bands") }
 
-// Returns the joined trace as CSV. No cell needs quotes.
+// Returns the joined trace as CSV, or with a plan, one for each limit. No cell needs quotes.
 pub fn trace_table(sweep: Sweep, criteria: Criteria) -> Text {
   var text = "mhz,level_db,limit_db,result\n"
   match criteria {
-    :line(line) => for spot in traces.join(sweep.bands) { text.add("{judged_cells(spot, line)}\n") }
+    :line(line) => add_rows(edit text, "", sweep.bands, line)
     :plan(plan) => {
       text.insert(0, "limit,")
       limits = plan.limits_for(sweep.product)
       for limit in limits {
-        for spot in traces.join(limit.bands_in(sweep)) {
-          text.add("{limit.name},{judged_cells(spot, limit.line)}\n")
-        }
+        add_rows(edit text, "{limit.name},", limit.bands_in(sweep), limit.line)
       }
 
       for spot in traces.join(plans.bands_without_limit(sweep, limits)) {
@@ -91,9 +89,12 @@ pub fn trace_table(sweep: Sweep, criteria: Criteria) -> Text {
   text
 }
 
-fn judged_cells(spot: Spot, line: LimitLine) -> Text {
-  limit = line.at(spot.frequency).map(level => decibels(level)) else "none"
-  "{megahertz(spot.frequency)},{level_cell(spot)},{limit},{spot.verdict(line).name}"
+fn add_rows(edit text: Text, prefix: Str, joined: [Band], line: LimitLine) {
+  for spot in traces.join(joined) {
+    limit = line.at(spot.frequency).map(level => decibels(level)) else "none"
+    verdict = spot.verdict(line)
+    text.add("{prefix}{megahertz(spot.frequency)},{level_cell(spot)},{limit},{verdict.name}\n")
+  }
 }
 
 fn level_cell(spot: Spot) -> Text {
