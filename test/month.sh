@@ -60,3 +60,40 @@ diff results - <<'END'
 linear 0 Over the limit: 0 products
 log 1 Over the limit: 2 products
 END
+
+# With a plan, each band has its own limit, and both have a third. Only Large's is over.
+cat > plan.txt <<'END'
+standard Class A
+product Small
+limit lower 0
+30 41
+1000 41
+limit upper 1
+30 33
+1000 33
+limit both 0 1
+scale log
+30 50
+1000 45
+standard Class B
+product Large
+limit lower 0
+30 40
+1000 40
+END
+code=0
+"$PROGRAM" replace month --equipment cable:C17 --faulty OCT --replacement right.cal \
+  --plan plan.txt --out planned > report || code=$?
+test $code = 1
+grep -qx 'Over the limit: 1 product' report
+grep -qx 'Pass: 1 product' report
+test "$(grep -c ', Class A lower: margin 0.99 dB at 32.97 MHz (was 8.52)$' report)" = 300
+test "$(grep -c ', Class A .*: margin ' report)" = 900
+grep -qx '    large.sweep, Class B lower: margin -0.01 dB at 30.099 MHz (was 7.49)' report
+grep -qx '    large.sweep, band 1: unknown, no limit in the plan' report
+test "$(grep -c '^      [0-9.]* MHz: 0.01 dB over$' report)" = 5000
+diff -r -x report.txt revised planned
+"$PROGRAM" trace planned/large.sweep --plan plan.txt > trace.csv
+test "$(grep -c '^lower,.*,over$' trace.csv)" = 5000
+test "$(grep -c '^lower,.*,pass$' trace.csv)" = 495000
+test "$(grep -c '^,.*,none,unknown$' trace.csv)" = 500000
