@@ -43,12 +43,12 @@ pub spec fn Stretch.describes(self, run: [Spot], line: LimitLine) -> Bool {
     and @high == run[run.size - 1].frequency
     and (every spot in run { @reason.cause().applies_to(spot, line) })
     and if @reason is :over(most) {
-      (every spot in run { margin(spot, line) <= most })
-        and any spot in run { margin(spot, line) == most }
+      (every spot in run { overshoot(spot, line) <= most })
+        and any spot in run { overshoot(spot, line) == most }
     }
 }
 
-pub spec fn margin(spot: Spot, line: LimitLine) -> Int {
+pub spec fn overshoot(spot: Spot, line: LimitLine) -> Int {
   (spot.highest else 0) - (line.at(spot.frequency) else 0)
 }
 
@@ -146,6 +146,8 @@ proof fn run_is_between_its_ends(trace: [Spot], start: Int, end: Int) {
 
   low = trace[start].frequency
   high = trace[end - 1].frequency
+
+  // Nothing before or after the run is between its ends, and all of the run is.
   prove between(trace[..start], low, high).size == 0
   prove between(trace[start..end], low, high) == trace[start..end]
   prove between(trace[end..], low, high).size == 0
