@@ -1,16 +1,20 @@
 # Notes
 
 ## Open questions about the spec
-None.
+- Should `--ambient` excuse a frequency that's outside the replacement's calibrated range? Its ticket says
+  that an ambient frequency doesn't count against its product, but SPEC.md says that such a frequency is
+  reported as unknown and can never pass (rule 4). The ticket doesn't name that rule, so it stands. It goes
+  for any calibration that a band includes, since a sweep doesn't say which of them came as replacements.
 
 ## Rules that must always hold
 1. No correction is included twice: a stored level is the receiver's reading plus at most one
    correction for each cable and antenna that it was measured through.
 2. Undoing a correction restores the earlier stored integers exactly.
 3. Only bands measured through the named cable are changed.
-4. A frequency outside the replacement's calibrated range is reported as unknown, and never passes.
-5. Every product with a result over a limit line that judges it is listed, and no other is listed as
-   failing.
+4. A frequency outside the replacement's calibrated range is reported as unknown, and never passes, even
+   if it's ambient.
+5. Every product with a result over a limit line that judges it, outside the ambient ranges, is listed as
+   over, and no other is.
 6. The laboratory's files are never overwritten, a damaged one is never trusted, and a run writes
    all of its revised files or none.
 7. `replace` exits with 0 only if every product passes and nothing that may hold a sweep went unjudged.
@@ -22,6 +26,8 @@ None.
 11. A margin is negative exactly when the sweep is over that limit.
 12. A plan never changes the revised sweeps: they're the same bytes as with `--limit`.
 13. Judging against linear limit lines always reaches a verdict.
+14. Ambient ranges never change the revised sweeps: they're the same bytes as without them.
+15. Without `--ambient`, no frequency is left out, and no answer mentions ambient ranges.
 
 ## Other rules
 - A level is also unknown if any cable or antenna in its band's chain has no correction. `replace`
@@ -37,11 +43,23 @@ None.
 - Calibrations are straight over frequency, and take no scale line. An interpolated amount that's
   halfway between two hundredths goes up.
 - Only measured frequencies are judged, so a product needn't be measured over the whole limit line.
-- A measured frequency beyond the limit line is unknown, and can't pass.
+- A measured frequency beyond the limit line is unknown, and can't pass, unless it's ambient.
 - Where bands measured the same frequency, the higher level counts. If either is unknown the frequency
   can't pass, and it fails if the other is over the limit. With a plan, that goes only for bands that
   the same limit names.
 - `replace` and `trace` take exactly one of `--limit` and `--plan`. The earlier result uses it too.
+- They also take any number of `--ambient LOW-HIGH`, in MHz as in a row. Both ends are included, they may be
+  equal, and ranges may overlap. Anything else exits with 2, names the option and writes nothing. The report's
+  second line gives the ranges in the order typed, with any repeats.
+- A measured frequency in such a range is left out of the judging, before and after, even if it's over the
+  limit, outside the line, or in a band that lacks a correction. It's in no range in the report, and it ends
+  the ranges on either side. An ambient range with no measured frequency in it ends none.
+- An ambient frequency outside an included calibration's range is listed as "unknown, not calibrated", and
+  keeps its product from passing. It's still never over, and isn't listed as outside the line.
+- If all of a sweep's frequencies are ambient, or with a plan all of one limit's, the sweep is unknown. They're
+  listed as one range, "unknown, all ambient", and in no other, even if some aren't calibrated.
+- `trace` keeps an ambient row's level and limit. Its result is `ambient`, or `unknown` if it's outside a
+  calibration's range. Ambient ranges make no difference to a band with no limit in the plan.
 - A plan is refused, with its file and line, for a line out of place, a product or standard named twice,
   a limit's name that's repeated in its standard or holds a comma or double quote, a standard with no
   limit, a limit with no band, or anything that a limit file refuses. An empty plan is refused too.
@@ -52,7 +70,8 @@ None.
   outranks unknown.
 - A margin is the smallest value of limit minus level, wherever there's a limit and one of its bands has
   a known level, at the lowest such frequency. It's "at most" that if any of those bands' frequencies is
-  uncalibrated or outside the line, and "unknown" if there's no value.
+  uncalibrated or outside the line, and "unknown" if there's no value. Ambient frequencies count toward
+  none of that, calibrated or not.
 - With a plan, the report gives each sweep's margins under every product, in the plan's order, and then
   each name of a band with no limit, once, in the sweep's order. No ranges are listed for such a band.
 - With a plan, `trace` gives each limit's rows in the plan's order, and then the bands with no limit,
