@@ -1,5 +1,6 @@
 // Short ways to build values in tests.
 import time
+import ./ambients { Ambient, Range }
 import ./bands { Band, Calibration }
 import ./curves { CalibrationCurve, LimitLine, Point, Scale }
 import ./names { Equipment, LimitName, Name }
@@ -21,6 +22,10 @@ pub fn limit_line(rows: [(Hertz, Level)], scale: Scale = :linear) -> LimitLine {
 
 pub fn limit(name: LimitName, bands: [Name], line: LimitLine) -> Limit {
   Limit { name, bands: Set.of(bands), line }
+}
+
+pub fn ambient(ranges: [(Hertz, Hertz)]) -> Ambient {
+  Ambient { ranges: ranges.map(((low, high)) => Range { low, high }) }
 }
 
 // Returns a plan whose one standard is Class B.
