@@ -152,6 +152,15 @@ pub fn Band.is_known(self, i: Int) -> Bool {
   @chain.all(stage => stage.correction is some(correction) and correction.amounts[i] is not none)
 }
 
+// Whether the level at `i` is outside the calibrated range of a correction that the band includes.
+pub fn Band.is_out_of_range(self, i: Int) -> Bool {
+  require 0 <= i < @levels.size
+  claim result
+    == any stage in @chain { stage.correction is not none and stage.is_uncalibrated_at(i) }
+
+  @chain.any(stage => stage.correction is some(correction) and correction.amounts[i] is none)
+}
+
 pub type Applied = added | already_included | not_in_chain
 
 pub spec fn is_storable(level: Int) -> Bool { i32.min_value() <= level <= i32.max_value() }

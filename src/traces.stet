@@ -7,14 +7,16 @@ import ./units { Hertz, Level }
 // All that the bands say about one frequency.
 pub data Spot {
   frequency: Hertz,
-  highest: Level?,   // The highest of the known levels.
-  is_unknown: Bool,  // Whether any band's level is unknown.
+  highest: Level?,                // The highest of the known levels.
+  is_unknown: Bool,               // Whether any band's level is unknown.
+  is_out_of_range: Bool = false,  // Whether any is unknown because a calibration doesn't reach it.
 }
 
 // Whether the spot takes in the band's level at `i`.
 pub spec fn Spot.covers(self, band: Band, i: Int) -> Bool {
   0 <= i < band.levels.size
     and @frequency == band.frequencies[i]
+    and (@is_out_of_range or not band.is_out_of_range(i))
     and if band.is_known(i) {
       @highest is some(level) and level >= band.levels[i]
     } else {
@@ -34,7 +36,12 @@ pub spec fn was_measured(bands: [Band], frequency: Int, level: Level?) -> Bool {
 
 pub spec fn Spot.comes_from(self, bands: [Band]) -> Bool {
   was_measured(bands, @frequency, @highest)
-    and if @is_unknown { was_measured(bands, @frequency, none) }
+    and (if @is_unknown { was_measured(bands, @frequency, none) })
+    and if @is_out_of_range {
+      any band in bands {
+        any i, frequency in band.frequencies { frequency == @frequency and band.is_out_of_range(i) }
+      }
+    }
 }
 
 // Returns a spot for each measured frequency, in rising order.
@@ -79,12 +86,14 @@ fn spot_at(band: Band, i: Int) -> Spot {
     frequency: band.frequencies[i],
     highest: if is_known { band.levels[i] } else { none },
     is_unknown: not is_known,
+    is_out_of_range: not is_known and band.is_out_of_range(i),
   }
 }
 
 spec fn absorbs(whole: Spot, part: Spot) -> Bool {
   whole.frequency == part.frequency
     and (whole.is_unknown or not part.is_unknown)
+    and (whole.is_out_of_range or not part.is_out_of_range)
     and if part.highest is some(level) { whole.highest is some(highest) and highest >= level }
 }
 
@@ -92,8 +101,11 @@ spec fn is_made_of(whole: Spot, parts: [Spot]) -> Bool {
   (any part in parts {
     part.frequency == whole.frequency and part.highest == whole.highest
   })
-    and if whole.is_unknown {
+    and (if whole.is_unknown {
       any part in parts { part.frequency == whole.frequency and part.is_unknown }
+    })
+    and if whole.is_out_of_range {
+      any part in parts { part.frequency == whole.frequency and part.is_out_of_range }
     }
 }
 
@@ -132,6 +144,7 @@ fn combined(a: Spot, b: Spot) -> Spot {
       a.highest else b.highest
     },
     is_unknown: a.is_unknown or b.is_unknown,
+    is_out_of_range: a.is_out_of_range or b.is_out_of_range,
   }
 }
 

@@ -15,6 +15,13 @@ test "bands are joined in order of frequency, and the higher level counts where 
   expect trace.filter_map(spot => spot.highest) == [1, 7, 2, 9, 5]
 }
 
+test "a spot is out of range if any band's calibration stops short, but not if one is missing" {
+  wide = corrected("c", [(50, 0), (51, 0)], [calibration("DEC", "cable:C1", [(10, 0), (60, 0)])])
+  bands: List<Band> = [band([(50, 0), (51, 0)]), wide, uncorrected([(50, 0), (52, 0)])]
+  expect join(each(bands, bands.reversed())).map(spot => spot.is_out_of_range)
+    == [false, true, false]
+}
+
 test "a level on the limit passes, and one a hundredth above it doesn't" {
   expect verdict_of([band([(10, 40)])], flat_limit()) == :pass
   expect verdict_of([band([(10, 41)])], flat_limit()) == :over
