@@ -1,4 +1,5 @@
 // How a revised sweep stands against each limit of its product's standard.
+import ./ambients { Ambient }
 import ./margins { Margin }
 import ./names { LimitName, Name }
 import ./plans { Limit, Standard }
@@ -16,8 +17,8 @@ pub fn LimitFinding.new(limit: Limit, original: Sweep, revised: Sweep) -> LimitF
   claim stretches.are_exact(result.stretches, traces.join(limit.bands_in(revised)), limit.line)
 
   // A margin is negative exactly when the sweep is over that limit.
-  claim margins.is_negative(result.before) == limit.is_exceeded_by(original)
-  claim margins.is_negative(result.after) == limit.is_exceeded_by(revised)
+  claim margins.is_negative(result.before) == limit.is_exceeded_by(original, Ambient {})
+  claim margins.is_negative(result.after) == limit.is_exceeded_by(revised, Ambient {})
 
   judged = limit.bands_in(revised)
   LimitFinding {
@@ -50,21 +51,21 @@ fn findings_by(limits: [Limit], original: Sweep, revised: Sweep) -> List<LimitFi
 
   // No excess is lost by skipping a limit.
   claim (any finding in result { margins.is_negative(finding.after) })
-    == any limit in limits { limit.is_exceeded_by(revised) }
+    == any limit in limits { limit.is_exceeded_by(revised, Ambient {}) }
 
   judging = limits.filter(limit => limit.applies_to(revised))
   found = judging.map(limit => LimitFinding(limit, original, revised))
   prove every at, finding in found {
     limits.has(judging[at])
-      and margins.is_negative(finding.after) == judging[at].is_exceeded_by(revised)
+      and margins.is_negative(finding.after) == judging[at].is_exceeded_by(revised, Ambient {})
   }
 
   prove every limit in limits {
-    if limit.is_exceeded_by(revised) { judging.has(limit) }
+    if limit.is_exceeded_by(revised, Ambient {}) { judging.has(limit) }
   }
 
   prove every limit in judging {
-    if limit.is_exceeded_by(revised) {
+    if limit.is_exceeded_by(revised, Ambient {}) {
       any finding in found { margins.is_negative(finding.after) }
     }
   }

@@ -1,4 +1,4 @@
-import ./samples { calibration, corrected, limit_line, sweep_of }
+import ./samples { ambient, calibration, corrected, limit_line, sweep_of }
 
 test "a file is rewritten whichever of its bands is recalled, and copied if none is" {
   recalled = each(0..=3)
@@ -11,7 +11,8 @@ test "a file is rewritten whichever of its bands is recalled, and copied if none
   })))
 
   recall = Recall { faulty: "OCT", replacement: calibration("NOV", "cable:C17", [(100, 7)]) }
-  revised = revise_bytes("a.sweep", file, recall, :line(limit_line([(100, 6)])))
+  criteria = Criteria { limits: :line(limit_line([(100, 6)])), ambient: ambient([]) }
+  revised = revise_bytes("a.sweep", file, recall, criteria)
   expect (revised.bytes == file) == (recalled == 3)
   expect revised.finding.after == if recalled == 3 { :pass } else { :over }
   for at, band in sweeps.decode(revised.bytes).bands {

@@ -50,21 +50,23 @@ pub fn Finding.new(file: Str, original: Sweep, revision: Revision, criteria: Cri
 }
 
 pub fn Grounds.new(original: Sweep, revised: Sweep, criteria: Criteria) -> Grounds {
-  claim if criteria is :line(line) {
+  claim if criteria.limits is :line(line) {
     result is :line(found) and stretches.are_exact(found, traces.join(revised.bands), line)
   }
 
   // No band's unknown or excessive level goes unreported, whatever the other bands measured.
-  claim if criteria is :line(line) and result is :line(found) {
+  claim if criteria.limits is :line(line) and result is :line(found) {
     every band in revised.bands {
       every i, frequency in band.frequencies {
         (band.is_known(i) or stretches.is_reported(frequency, :uncalibrated, found))
-          and if traces.is_over(band, i, line) { stretches.is_reported(frequency, :over, found) }
+          and if traces.is_over(band, i, line, criteria.ambient) {
+            stretches.is_reported(frequency, :over, found)
+          }
       }
     }
   }
 
-  claim if criteria is :plan(plan) {
+  claim if criteria.limits is :plan(plan) {
     if plan.standards.get(revised.product) is some(standard) {
       result is :standard(assessment) and assessment == Assessment(standard, original, revised)
     } else {
@@ -72,7 +74,7 @@ pub fn Grounds.new(original: Sweep, revised: Sweep, criteria: Criteria) -> Groun
     }
   }
 
-  match criteria {
+  match criteria.limits {
     :line(line) => :line(stretches_of(traces.join(revised.bands), line))
     :plan(plan) => {
       standard = plan.standards.get(revised.product) else return :not_in_plan

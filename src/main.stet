@@ -3,9 +3,10 @@ import file_trees
 import io
 import system
 import time
+import ./ambients { Ambient, Range }
 import ./batches
 import ./names { Equipment, Name }
-import ./plans { Criteria }
+import ./plans { Criteria, Limits }
 import ./revisions { Recall }
 import ./storage { Problem }
 import ./sweeps
@@ -31,8 +32,9 @@ data Show {
 }
 
 data Trace {
-  limit: cli.File?,  // the limit line, for every band
-  plan: cli.File?,   // the test plan, in place of --limit
+  limit: cli.File?,      // the limit line, for every band
+  plan: cli.File?,       // the test plan, in place of --limit
+  ambient: List<Range>,  // frequencies to leave out of the judging, in MHz, such as 87.5-108
 }
 
 data Replace {
@@ -47,6 +49,7 @@ data Replace {
 }
 
 Command is cli.Cli
+Trace is cli.Cli { ambient as "--ambient LOW-HIGH" }
 
 // No file is written or removed but by these calls, which refuse a name that's taken.
 claim never uses files except [
@@ -83,7 +86,8 @@ fn run(command: Command) -> u8 {
     :apply(file, calibrations, options) => apply(file.path(), calibrations, options.out.path())
     :undo(file, equipment, options) => undo(file.path(), equipment, options.out.path())
     :trace(file, options) => {
-      criteria = read_criteria(options.limit?.path(), options.plan?.path())
+      limits = read_limits(options.limit?.path(), options.plan?.path())
+      criteria = Criteria { limits, ambient: Ambient { ranges: options.ambient } }
       print(views.trace_table(storage.read_sweep(file.path()), criteria))
     }
     :replace(folder, options) => return replace_calibration(folder.path(), options)
@@ -174,7 +178,7 @@ fn replace_calibration(folder: Path, options: Replace) -> u8 {
       and (any storage.read_calibration(path) returned calibration {
         path == options.replacement.path() and calibration == its_recall.replacement
       })
-      and match its_criteria {
+      and match its_criteria.limits {
         :line(its_line) => any storage.read_limit_line(path) returned line {
           options.limit is some(file) and path == file.path() and line == its_line
         }
@@ -185,7 +189,8 @@ fn replace_calibration(folder: Path, options: Replace) -> u8 {
   }
 
   recall = read_recall(options)
-  criteria = read_criteria(options.limit?.path(), options.plan?.path())
+  limits = read_limits(options.limit?.path(), options.plan?.path())
+  criteria = Criteria { limits, ambient: Ambient {} }
   batch = batches.revise_folder(folder, recall, criteria, options.out.path())
   print(batch.report)
   if batch.is_all_clear { success } else { not_all_clear }
@@ -206,7 +211,7 @@ fn read_recall(options: Replace) -> Recall {
   Recall { faulty: options.faulty, replacement, from: options.from, through: options.through }
 }
 
-fn read_criteria(limit: Path?, plan: Path?) -> Criteria {
+fn read_limits(limit: Path?, plan: Path?) -> Limits {
   claim if succeeds { (limit is none) != (plan is none) }
 
   match (limit, plan) {

@@ -738,6 +738,101 @@ test "a mistake in a plan names the file and the line, and nothing is written" w
   })
 }
 
+// ## With ambient ranges
+const kettle_on_open_site = """
+  product Kettle K2
+  date 2026-10-05
+  band low cable:C17
+  30 30.00
+  87 39.50
+  87.5 58.00
+  98.1 66.00
+  108 55.00
+  108.5 39.00
+  200 35.00
+  band high cable:C17
+  200 36.00
+  500 40.00
+  1100 50.00
+  """
+
+const open_site_plan = """
+  standard Class B
+  product Kettle K2
+  product Lamp L5
+  limit near low
+  30 40.00
+  230 40.00
+  limit far high
+  200 40.00
+  230 40.00
+  230 47.00
+  1000 47.00
+  """
+
+// Runs a test's commands on a machine that has oct/kettle.sweep and oct/lamp.sweep.
+fn with_open_site(scene: fn()) {
+  files: List<(Str, [u8])> = [
+    ("kettle.txt", kettle_on_open_site),
+    (
+      "lamp.txt",
+      "product Lamp L5\ndate 2026-10-06\nband low cable:C17\n95 61.00\n100 33.00\n180 34.00\n",
+    ),
+    ("old.cal", "calibration OCT cable:C17\n20 0.20\n1200 0.20\n"),
+    ("new.cal", "calibration NOV cable:C17\n20 1.50\n1200 1.50\n"),
+    ("limit.txt", "30 40.00\n230 40.00\n230 47.00\n1000 47.00\n"),
+    ("plan.txt", open_site_plan),
+    ("oct/notes.txt", "Measured on the open site.\n"),
+  ]
+  scenarios.run(main, autostart: false, files: files, () => {
+    expect run_command("pack kettle.txt --out kettle.raw") == CommandResult {}
+    expect run_command("apply kettle.raw old.cal --out oct/kettle.sweep")
+      == printed("cable:C17 OCT: added to 2 bands")
+    expect run_command("pack lamp.txt --out lamp.raw") == CommandResult {}
+    expect run_command("apply lamp.raw old.cal --out oct/lamp.sweep")
+      == printed("cable:C17 OCT: added to 1 band")
+    scene()
+  })
+}
+
+const kettle_amid_broadcasts = """
+  mhz,level_db,limit_db,result
+  30,31.50,40.00,pass
+  87,41.00,40.00,over
+  87.5,59.50,40.00,ambient
+  98.1,67.50,40.00,ambient
+  108,56.50,40.00,ambient
+  108.5,40.50,40.00,over
+  200,37.50,40.00,pass
+  500,41.50,47.00,pass
+  1100,51.50,none,ambient
+  """
+
+test "trace keeps an ambient row, with its level and limit" with scenarios {
+  with_open_site(() => {
+    _ = run_command("apply kettle.raw new.cal --out a")
+    expect run_command("trace a --limit limit.txt --ambient 87.5-108 --ambient 1100-1100")
+      == printed(kettle_amid_broadcasts)
+  })
+}
+
+test "trace calls no row ambient that's out of a calibration's range, or has no limit in the plan"
+    with scenarios {
+  expected = """
+    limit,mhz,level_db,limit_db,result
+    far,200,37.50,40.00,ambient
+    far,500,41.50,40.00,ambient
+    far,1100,unknown,none,unknown
+    ,30,31.50,none,unknown
+    """
+  with_open_site(() => {
+    write_file("new.cal", "calibration NOV cable:C17\n20 1.50\n1000 1.50\n")
+    write_file("plan.txt", "standard B\nproduct Kettle K2\nlimit far high\n200 40\n1000 40")
+    _ = run_command("apply kettle.raw new.cal --out a")
+    expect run_command("trace a --plan plan.txt --ambient 0-2000").stdout.starts_with(expected)
+  })
+}
+
 // ## Against the model
 // Writes the laboratory's calibrations, and makes its sweeps in the folder v0.
 fn set_up(laboratory: model.Laboratory) {

@@ -1,4 +1,5 @@
 // How far some bands are below a limit line, where they come closest to it or go furthest over.
+import ./ambients { Ambient }
 import ./bands { Band }
 import ./curves { LimitLine }
 import ./traces
@@ -12,7 +13,7 @@ pub data Margin {
 
 // Whether the band's level at `i` is known, and has a limit.
 pub spec fn is_comparable(band: Band, i: Int, line: LimitLine) -> Bool {
-  traces.is_over(band, i, line) or traces.is_within(band, i, line)
+  traces.is_over(band, i, line, Ambient {}) or traces.is_within(band, i, line, Ambient {})
 }
 
 // Whether the level at `i` is just this far below the limit, and at this frequency.
@@ -58,7 +59,7 @@ pub spec fn is_negative(found: Margin?) -> Bool { found is some(margin) and marg
 pub fn margin_of(bands: [Band], line: LimitLine) -> Margin? {
   claim is_margin_of(result, bands, line)
   claim is_negative(result) == any band in bands {
-    any i in 0..band.levels.size { traces.is_over(band, i, line) }
+    any i in 0..band.levels.size { traces.is_over(band, i, line, Ambient {}) }
   }
 
   all = all_rooms(bands, line)

@@ -1,4 +1,5 @@
 // A test plan, which says which limit lines judge which of a product's bands.
+import ./ambients { Ambient }
 import ./bands { Band }
 import ./curves { LimitLine }
 import ./names { LimitName, Name }
@@ -13,8 +14,11 @@ pub data Standard { name: Name, limits: List<Limit> }
 // Each product's standard, so no product can have two.
 pub data Plan { standards: Map<Name, Frozen<Standard>> }
 
-// What sweeps are judged by: one limit line for every band, or a plan.
-pub type Criteria = line(LimitLine) | plan(Plan)
+// One limit line for every band, or a plan.
+pub type Limits = line(LimitLine) | plan(Plan)
+
+// What sweeps are judged by, and what's left out of the judging.
+pub data Criteria { limits: Limits, ambient: Ambient }
 
 // A product that isn't in the plan has no limits.
 pub fn Plan.limits_for(self, product: Name) -> [Limit] {
@@ -55,46 +59,57 @@ pub spec fn is_named(band: Band, limits: [Limit]) -> Bool {
   any limit in limits { limit.bands.has(band.name) }
 }
 
-// Whether some band that the limit names has a known level over it.
-pub spec fn Limit.is_exceeded_by(self, sweep: Sweep) -> Bool {
+// Whether some band that the limit names has a known level over it that isn't ambient.
+pub spec fn Limit.is_exceeded_by(self, sweep: Sweep, ambient: Ambient) -> Bool {
   any band in sweep.bands {
-    @bands.has(band.name) and any i in 0..band.levels.size { traces.is_over(band, i, @line) }
+    @bands.has(band.name)
+      and any i in 0..band.levels.size { traces.is_over(band, i, @line, ambient) }
   }
 }
 
-// Whether every level of every band that the limit names is known, and within it.
-pub spec fn Limit.is_met_by(self, sweep: Sweep) -> Bool {
-  every band in sweep.bands {
-    not @bands.has(band.name) or every i in 0..band.levels.size { traces.is_within(band, i, @line) }
+// Whether no level of a band that the limit names counts against it, and they aren't all ambient.
+pub spec fn Limit.is_met_by(self, sweep: Sweep, ambient: Ambient) -> Bool {
+  not @finds_only_ambient(sweep, ambient) and every band in sweep.bands {
+    not @bands.has(band.name)
+      or every i in 0..band.levels.size { traces.is_clear(band, i, @line, ambient) }
+  }
+}
+
+// Whether the limit names some of the sweep's bands, and all of their frequencies are ambient.
+pub spec fn Limit.finds_only_ambient(self, sweep: Sweep, ambient: Ambient) -> Bool {
+  (any band in sweep.bands { @bands.has(band.name) }) and every band in sweep.bands {
+    not @bands.has(band.name) or every frequency in band.frequencies { ambient.has(frequency) }
   }
 }
 
 // A limit that names none of the sweep's bands finds nothing against it.
-pub fn Limit.verdict(self, sweep: Sweep) -> Verdict {
-  claim (result is :over) == @is_exceeded_by(sweep)
-  claim (result is :pass) == @is_met_by(sweep)
+pub fn Limit.verdict(self, sweep: Sweep, ambient: Ambient) -> Verdict {
+  claim (result is :over) == @is_exceeded_by(sweep, ambient)
+  claim (result is :pass) == @is_met_by(sweep, ambient)
 
-  traces.verdict_of(@bands_in(sweep), @line)
+  traces.verdict_of(@bands_in(sweep), @line, ambient)
 }
 
-pub fn Plan.verdict(self, sweep: Sweep) -> Verdict {
+pub fn Plan.verdict(self, sweep: Sweep, ambient: Ambient) -> Verdict {
   // Each band is judged by every limit that names it in its product's standard, and by no other.
-  claim (result is :over) == any limit in @limits_for(sweep.product) { limit.is_exceeded_by(sweep) }
+  claim (result is :over)
+    == any limit in @limits_for(sweep.product) { limit.is_exceeded_by(sweep, ambient) }
   claim (result is :pass)
-    == ((every limit in @limits_for(sweep.product) { limit.is_met_by(sweep) })
+    == ((every limit in @limits_for(sweep.product) { limit.is_met_by(sweep, ambient) })
       and every band in sweep.bands { is_named(band, @limits_for(sweep.product)) })
 
-  // Whatever the plan says, nothing passes unless each level is known, and was held to a limit.
+  // Whatever the plan says, nothing passes unless each level is left out as ambient, or is known
+  // and was held to a limit.
   claim if result is :pass {
     @standards.get(sweep.product) is some(standard) and every band in sweep.bands {
       any limit in standard.limits {
-        every i in 0..band.levels.size { traces.is_within(band, i, limit.line) }
+        every i in 0..band.levels.size { traces.is_clear(band, i, limit.line, ambient) }
       }
     }
   }
 
   limits = @limits_for(sweep.product)
-  judged = traces.worst(limits.map(limit => limit.verdict(sweep)))
+  judged = traces.worst(limits.map(limit => limit.verdict(sweep, ambient)))
   if judged is :pass and not bands_without_limit(sweep, limits).is_empty() {
     :unknown
   } else {
@@ -103,18 +118,18 @@ pub fn Plan.verdict(self, sweep: Sweep) -> Verdict {
 }
 
 pub fn Criteria.verdict(self, sweep: Sweep) -> Verdict {
-  claim if self is :line(line) { result == traces.verdict_of(sweep.bands, line) }
-  claim if self is :plan(plan) { result == plan.verdict(sweep) }
+  claim if @limits is :line(line) { result == traces.verdict_of(sweep.bands, line, @ambient) }
+  claim if @limits is :plan(plan) { result == plan.verdict(sweep, @ambient) }
 
-  match self {
-    :line(line) => traces.verdict_of(sweep.bands, line)
-    :plan(plan) => plan.verdict(sweep)
+  match @limits {
+    :line(line) => traces.verdict_of(sweep.bands, line, @ambient)
+    :plan(plan) => plan.verdict(sweep, @ambient)
   }
 }
 
 // Whether every limit line that could judge the product is on a linear scale.
 pub fn Criteria.are_linear_for(self, product: Name) -> Bool {
-  match self {
+  match @limits {
     :line(line) => line.scale is :linear
     :plan(plan) => plan.limits_for(product).all(limit => limit.line.scale is :linear)
   }

@@ -1,4 +1,4 @@
-import ./samples { calibration, corrected, limit, limit_line, plan_of, sweep_of }
+import ./samples { ambient, calibration, corrected, limit, limit_line, plan_of, sweep_of }
 import ./units { Level }
 
 // The band has one level, which is unknown if it's none.
@@ -14,7 +14,7 @@ fn class_b() -> Plan {
   ])
 }
 
-fn verdict(bands: [Band]) -> Verdict { class_b().verdict(sweep_of(bands)) }
+fn verdict(bands: [Band]) -> Verdict { class_b().verdict(sweep_of(bands), Ambient {}) }
 
 test "a band is held to its own limit, and to no other" {
   expect verdict([band("qp", 56), band("avg", 46)]) == :pass
@@ -46,5 +46,16 @@ test "over outranks unknown" {
 
 test "a product that isn't in the plan is unknown, and isn't held to another's standard" {
   sweep = Sweep { ..sweep_of([band("qp", each(0, 99))]), product: each("Lamp", "kettle") }
-  expect class_b().verdict(sweep) == :unknown
+  expect class_b().verdict(sweep, Ambient {}) == :unknown
+}
+
+test "a limit whose bands are all ambient is unknown, though another is met" {
+  plan = plan_of("Kettle", [
+    limit("near", ["low", "wide"], limit_line([(10, 40), (20, 40)])),
+    limit("far", ["high"], limit_line([(20, 40)])),
+  ])
+  name: Name = each("high", "wide")
+  other = corrected(name, [(20, 0)], [calibration("NOV", "cable:C17", [(20, 0)])])
+  expected: Verdict = if name == "high" { :unknown } else { :pass }
+  expect plan.verdict(sweep_of([band("low", 99), other]), ambient([(10, 10)])) == expected
 }

@@ -1,5 +1,6 @@
 // Replaces a faulty calibration in the bands that include it.
 import time
+import ./ambients { Ambient }
 import ./bands { Band, Calibration }
 import ./curves { LimitLine }
 import ./names { Name }
@@ -157,13 +158,14 @@ fn revise_band(edit band: Band, date: time.Date, recall: Recall) -> Outcome {
 }
 
 // If a band that includes a calibration has a frequency outside its range, the joined trace is
-// unknown there, and the sweep doesn't pass any limit line.
+// unknown there, and the sweep doesn't pass any limit line, whatever is ambient.
 pub proof fn uncalibrated_never_passes(
   all_bands: [Band],
   at: Int,
   i: Int,
   calibration: Calibration,
   line: LimitLine,
+  ambient: Ambient,
 ) {
   require 0 <= at < all_bands.size, 0 <= i < all_bands[at].frequencies.size
   require all_bands[at].includes(calibration)
@@ -171,9 +173,11 @@ pub proof fn uncalibrated_never_passes(
   claim any spot in traces.join(all_bands) {
     spot.frequency == all_bands[at].frequencies[i]
       and spot.is_unknown
-      and if spot.verdict(line) returns verdict { verdict is not :pass }
+      and if spot.verdict(line, ambient) returns verdict { verdict is some(:unknown | :over) }
   }
 
-  claim if traces.verdict_of(all_bands, line) returns verdict { verdict is not :pass }
-  claim if line.scale is :linear { traces.linear_verdict_of(all_bands, line) is not :pass }
+  claim if traces.verdict_of(all_bands, line, ambient) returns verdict { verdict is not :pass }
+  claim if line.scale is :linear {
+    traces.linear_verdict_of(all_bands, line, ambient) is not :pass
+  }
 }

@@ -1,4 +1,5 @@
 // The ranges of frequencies that keep a trace from passing, as the report lists them.
+import ./ambients { Ambient }
 import ./curves { LimitLine }
 import ./traces { Spot }
 import ./units { Hertz }
@@ -14,7 +15,7 @@ pub type Cause = over | uncalibrated | no_limit
 
 pub fn Cause.applies_to(self, spot: Spot, line: LimitLine) -> Bool {
   match self {
-    :over => spot.verdict(line) is :over
+    :over => spot.verdict(line, Ambient {}) is some(:over)
     :uncalibrated => spot.is_unknown
     :no_limit => line.at(spot.frequency) is none
   }

@@ -1,6 +1,7 @@
 import codec
 import ./bands { Correction, Stage }
 import ./names
+import ./plans { Criteria }
 import ./samples { calibration, corrected, october, sweep_of }
 import ./views
 
@@ -83,7 +84,9 @@ test "a damaged file with a good checksum is refused, or can be shown and judged
 
   expect views.ledger(sweep, true).starts_with(sweep.product)
   frequencies = Set.of(sweep.bands.flat_map(band => copy band.frequencies))
-  expect views.trace_table(sweep, :line(samples.limit_line([(0, 0), (500, 4000)]))).lines().size
+  line = samples.limit_line([(0, 0), (500, 4000)])
+  expect views.trace_table(sweep, Criteria { limits: :line(line), ambient: samples.ambient([]) })
+      .lines().size
     == 1 + frequencies.size
 }
 

@@ -1,5 +1,6 @@
 // What the commands print about one sweep.
 import unicode
+import ./ambients { Ambient }
 import ./bands { Applied, Band, Calibration, Stage }
 import ./curves { LimitLine }
 import ./plans { Criteria }
@@ -71,13 +72,13 @@ pub fn band_count(count: Int) -> Text { count.with_noun("band", "bands") }
 // Returns the joined trace as CSV, or with a plan, one for each limit. No cell needs quotes.
 pub fn trace_table(sweep: Sweep, criteria: Criteria) -> Text {
   var text = "mhz,level_db,limit_db,result\n"
-  match criteria {
-    :line(line) => add_rows(edit text, "", sweep.bands, line)
+  match criteria.limits {
+    :line(line) => add_rows(edit text, "", sweep.bands, line, criteria.ambient)
     :plan(plan) => {
       text.insert(0, "limit,")
       limits = plan.limits_for(sweep.product)
       for limit in limits {
-        add_rows(edit text, "{limit.name},", limit.bands_in(sweep), limit.line)
+        add_rows(edit text, "{limit.name},", limit.bands_in(sweep), limit.line, criteria.ambient)
       }
 
       for spot in traces.join(plans.bands_without_limit(sweep, limits)) {
@@ -89,11 +90,11 @@ pub fn trace_table(sweep: Sweep, criteria: Criteria) -> Text {
   text
 }
 
-fn add_rows(edit text: Text, prefix: Str, joined: [Band], line: LimitLine) {
+fn add_rows(edit text: Text, prefix: Str, joined: [Band], line: LimitLine, ambient: Ambient) {
   for spot in traces.join(joined) {
     limit = line.at(spot.frequency).map(level => decibels(level)) else "none"
-    verdict = spot.verdict(line)
-    text.add("{prefix}{megahertz(spot.frequency)},{level_cell(spot)},{limit},{verdict.name}\n")
+    verdict = spot.verdict(line, ambient)?.name else "ambient"
+    text.add("{prefix}{megahertz(spot.frequency)},{level_cell(spot)},{limit},{verdict}\n")
   }
 }
 
