@@ -10,62 +10,84 @@ import ./traces
 // What one limit finds in the bands that it names. The stretches are the revised sweep's.
 pub data LimitFinding { name: LimitName, before: Margin?, after: Margin?, stretches: List<Stretch> }
 
-pub fn LimitFinding.new(limit: Limit, original: Sweep, revised: Sweep) -> LimitFinding {
+pub fn LimitFinding.new(
+  limit: Limit,
+  original: Sweep,
+  revised: Sweep,
+  ambient: Ambient,
+) -> LimitFinding {
   claim result.name == limit.name
-  claim margins.is_margin_of(result.before, limit.bands_in(original), limit.line)
-  claim margins.is_margin_of(result.after, limit.bands_in(revised), limit.line)
-  claim stretches.are_exact(result.stretches, traces.join(limit.bands_in(revised)), limit.line)
+  claim margins.is_margin_of(result.before, limit.bands_in(original), limit.line, ambient)
+  claim margins.is_margin_of(result.after, limit.bands_in(revised), limit.line, ambient)
+  claim stretches.are_exact(
+    result.stretches,
+    traces.join(limit.bands_in(revised)),
+    limit.line,
+    ambient,
+  )
 
   // A margin is negative exactly when the sweep is over that limit.
-  claim margins.is_negative(result.before) == limit.is_exceeded_by(original, Ambient {})
-  claim margins.is_negative(result.after) == limit.is_exceeded_by(revised, Ambient {})
+  claim margins.is_negative(result.before) == limit.is_exceeded_by(original, ambient)
+  claim margins.is_negative(result.after) == limit.is_exceeded_by(revised, ambient)
 
   judged = limit.bands_in(revised)
   LimitFinding {
     name: limit.name,
-    before: margins.margin_of(limit.bands_in(original), limit.line),
-    after: margins.margin_of(judged, limit.line),
-    stretches: stretches_of(traces.join(judged), limit.line),
+    before: margins.margin_of(limit.bands_in(original), limit.line, ambient),
+    after: margins.margin_of(judged, limit.line, ambient),
+    stretches: stretches_of(traces.join(judged), limit.line, ambient),
   }
 }
 
 pub data Assessment { standard: Name, limits: List<LimitFinding>, bands_without_limit: List<Name> }
 
-pub fn Assessment.new(standard: Standard, original: Sweep, revised: Sweep) -> Assessment {
+pub fn Assessment.new(
+  standard: Standard,
+  original: Sweep,
+  revised: Sweep,
+  ambient: Ambient,
+) -> Assessment {
   claim result.standard == standard.name
-    and result.limits == findings_by(standard.limits, original, revised)
+    and result.limits == findings_by(standard.limits, original, revised, ambient)
     and result.bands_without_limit == names_without_limit(revised, standard.limits)
 
   Assessment {
     standard: standard.name,
-    limits: findings_by(standard.limits, original, revised),
+    limits: findings_by(standard.limits, original, revised, ambient),
     bands_without_limit: names_without_limit(revised, standard.limits),
   }
 }
 
-fn findings_by(limits: [Limit], original: Sweep, revised: Sweep) -> List<LimitFinding> {
+fn findings_by(
+  limits: [Limit],
+  original: Sweep,
+  revised: Sweep,
+  ambient: Ambient,
+) -> List<LimitFinding> {
   // Each limit that names one of the bands has its finding, in the plan's order, and no other does.
   spec expected = limits.filter(limit => limit.applies_to(revised))
   claim result.size == expected.size
-  claim every at, limit in expected { result[at] == LimitFinding(limit, original, revised) }
+  claim every at, limit in expected {
+    result[at] == LimitFinding(limit, original, revised, ambient)
+  }
 
   // No excess is lost by skipping a limit.
   claim (any finding in result { margins.is_negative(finding.after) })
-    == any limit in limits { limit.is_exceeded_by(revised, Ambient {}) }
+    == any limit in limits { limit.is_exceeded_by(revised, ambient) }
 
   judging = limits.filter(limit => limit.applies_to(revised))
-  found = judging.map(limit => LimitFinding(limit, original, revised))
+  found = judging.map(limit => LimitFinding(limit, original, revised, ambient))
   prove every at, finding in found {
     limits.has(judging[at])
-      and margins.is_negative(finding.after) == judging[at].is_exceeded_by(revised, Ambient {})
+      and margins.is_negative(finding.after) == judging[at].is_exceeded_by(revised, ambient)
   }
 
   prove every limit in limits {
-    if limit.is_exceeded_by(revised, Ambient {}) { judging.has(limit) }
+    if limit.is_exceeded_by(revised, ambient) { judging.has(limit) }
   }
 
   prove every limit in judging {
-    if limit.is_exceeded_by(revised, Ambient {}) {
+    if limit.is_exceeded_by(revised, ambient) {
       any finding in found { margins.is_negative(finding.after) }
     }
   }

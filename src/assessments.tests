@@ -9,7 +9,12 @@ fn band(name: Name, rows: [(Hertz, Level)]) -> Band {
 fn assess(original: [Band], revised: [Band]) -> Assessment {
   line = limit_line([(10, 40), (50, 40)])
   limits: List<Limit> = [limit("first", ["a"], line), limit("second", ["b", "c"], line)]
-  Assessment(Standard { name: "Class B", limits }, sweep_of(original), sweep_of(revised))
+  Assessment(
+    Standard { name: "Class B", limits },
+    sweep_of(original),
+    sweep_of(revised),
+    Ambient {},
+  )
 }
 
 test "limits come in the plan's order, and other bands in the sweep's, once for each name" {

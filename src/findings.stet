@@ -51,14 +51,18 @@ pub fn Finding.new(file: Str, original: Sweep, revision: Revision, criteria: Cri
 
 pub fn Grounds.new(original: Sweep, revised: Sweep, criteria: Criteria) -> Grounds {
   claim if criteria.limits is :line(line) {
-    result is :line(found) and stretches.are_exact(found, traces.join(revised.bands), line)
+    result is :line(found)
+      and stretches.are_exact(found, traces.join(revised.bands), line, criteria.ambient)
   }
 
-  // No band's unknown or excessive level goes unreported, whatever the other bands measured.
+  // No band's unknown or excessive level goes unreported, whatever the other bands measured,
+  // unless it's ambient.
   claim if criteria.limits is :line(line) and result is :line(found) {
     every band in revised.bands {
       every i, frequency in band.frequencies {
-        (band.is_known(i) or stretches.is_reported(frequency, :uncalibrated, found))
+        (band.is_known(i)
+            or criteria.ambient.has(frequency)
+            or stretches.is_reported(frequency, :uncalibrated, found))
           and if traces.is_over(band, i, line, criteria.ambient) {
             stretches.is_reported(frequency, :over, found)
           }
@@ -66,19 +70,31 @@ pub fn Grounds.new(original: Sweep, revised: Sweep, criteria: Criteria) -> Groun
     }
   }
 
+  // Ambient or not, a frequency that a calibration doesn't reach is reported as unknown.
+  claim if result is :line(found) {
+    every band in revised.bands {
+      every i, frequency in band.frequencies {
+        not band.is_out_of_range(i)
+          or stretches.is_reported(frequency, :uncalibrated, found)
+          or stretches.is_reported(frequency, :all_ambient, found)
+      }
+    }
+  }
+
   claim if criteria.limits is :plan(plan) {
     if plan.standards.get(revised.product) is some(standard) {
-      result is :standard(assessment) and assessment == Assessment(standard, original, revised)
+      result is :standard(assessment)
+        and assessment == Assessment(standard, original, revised, criteria.ambient)
     } else {
       result is :not_in_plan
     }
   }
 
   match criteria.limits {
-    :line(line) => :line(stretches_of(traces.join(revised.bands), line))
+    :line(line) => :line(stretches_of(traces.join(revised.bands), line, criteria.ambient))
     :plan(plan) => {
       standard = plan.standards.get(revised.product) else return :not_in_plan
-      :standard(Assessment(standard, original, revised))
+      :standard(Assessment(standard, original, revised, criteria.ambient))
     }
   }
 }

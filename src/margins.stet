@@ -11,58 +11,74 @@ pub data Margin {
   is_upper_bound: Bool,  // Whether some level couldn't be compared, and so might leave less.
 }
 
-// Whether the band's level at `i` is known, and has a limit.
-pub spec fn is_comparable(band: Band, i: Int, line: LimitLine) -> Bool {
-  traces.is_over(band, i, line, Ambient {}) or traces.is_within(band, i, line, Ambient {})
+// Whether the band's level at `i` is known, has a limit and isn't ambient.
+pub spec fn is_comparable(band: Band, i: Int, line: LimitLine, ambient: Ambient) -> Bool {
+  traces.is_over(band, i, line, ambient) or traces.is_within(band, i, line, ambient)
 }
 
 // Whether the level at `i` is just this far below the limit, and at this frequency.
-spec fn is_reached_at(amount: Int, frequency: Int, band: Band, i: Int, line: LimitLine) -> Bool {
-  is_comparable(band, i, line)
+spec fn is_reached_at(
+  amount: Int,
+  frequency: Int,
+  band: Band,
+  i: Int,
+  line: LimitLine,
+  ambient: Ambient,
+) -> Bool {
+  is_comparable(band, i, line, ambient)
     and band.frequencies[i] == frequency
     and line.at(band.frequencies[i]) is some(limit)
     and limit - band.levels[i] == amount
 }
 
 // Whether the level at `i` leaves less than this, or as much at a lower frequency.
-spec fn is_undercut_at(amount: Int, frequency: Int, band: Band, i: Int, line: LimitLine) -> Bool {
-  is_comparable(band, i, line)
+spec fn is_undercut_at(
+  amount: Int,
+  frequency: Int,
+  band: Band,
+  i: Int,
+  line: LimitLine,
+  ambient: Ambient,
+) -> Bool {
+  is_comparable(band, i, line, ambient)
     and line.at(band.frequencies[i]) is some(limit)
     and (limit - band.levels[i] < amount
       or (limit - band.levels[i] == amount and band.frequencies[i] < frequency))
 }
 
 // Whether this is the bands' margin, where none says that no level can be compared.
-pub spec fn is_margin_of(found: Margin?, bands: [Band], line: LimitLine) -> Bool {
+pub spec fn is_margin_of(found: Margin?, bands: [Band], line: LimitLine, ambient: Ambient) -> Bool {
   margin = found else return every band in bands {
-    every i in 0..band.levels.size { not is_comparable(band, i, line) }
+    every i in 0..band.levels.size { not is_comparable(band, i, line, ambient) }
   }
 
   (any band in bands {
     any i in 0..band.levels.size {
-      is_reached_at(margin.amount, margin.frequency, band, i, line)
+      is_reached_at(margin.amount, margin.frequency, band, i, line, ambient)
     }
   })
     and (every band in bands {
       every i in 0..band.levels.size {
-        not is_undercut_at(margin.amount, margin.frequency, band, i, line)
+        not is_undercut_at(margin.amount, margin.frequency, band, i, line, ambient)
       }
     })
     and margin.is_upper_bound == any band in bands {
-      any i in 0..band.levels.size { not is_comparable(band, i, line) }
+      any i, frequency in band.frequencies {
+        not ambient.has(frequency) and not is_comparable(band, i, line, ambient)
+      }
     }
 }
 
 pub spec fn is_negative(found: Margin?) -> Bool { found is some(margin) and margin.amount < 0 }
 
-// Returns none if no known level has a limit.
-pub fn margin_of(bands: [Band], line: LimitLine) -> Margin? {
-  claim is_margin_of(result, bands, line)
+// Ambient levels are left out. Returns none if no other known level has a limit.
+pub fn margin_of(bands: [Band], line: LimitLine, ambient: Ambient) -> Margin? {
+  claim is_margin_of(result, bands, line, ambient)
   claim is_negative(result) == any band in bands {
-    any i in 0..band.levels.size { traces.is_over(band, i, line, Ambient {}) }
+    any i in 0..band.levels.size { traces.is_over(band, i, line, ambient) }
   }
 
-  all = all_rooms(bands, line)
+  all = all_rooms(bands, line, ambient)
   (amount, frequency) = try all.filter_map(room => room).min()
   Margin { amount, frequency, is_upper_bound: all.has(none) }
 }
@@ -70,20 +86,26 @@ pub fn margin_of(bands: [Band], line: LimitLine) -> Margin? {
 // How far one level is below its limit, and then its frequency, which breaks a tie.
 type Room = (Int, Hertz)
 
-fn all_rooms(bands: [Band], line: LimitLine) -> List<Room?> {
+fn all_rooms(bands: [Band], line: LimitLine, ambient: Ambient) -> List<Room?> {
   claim every band in bands {
-    every i in 0..band.levels.size { result.has(room_at(band, i, line)) }
+    every i, frequency in band.frequencies {
+      ambient.has(frequency) or result.has(room_at(band, i, line))
+    }
   }
 
   claim every room in result {
     any band in bands {
-      any i in 0..band.levels.size { room == room_at(band, i, line) }
+      any i, frequency in band.frequencies {
+        not ambient.has(frequency) and room == room_at(band, i, line)
+      }
     }
   }
 
   var rooms = List<Room?>()
   for band in bands {
-    rooms.append(List.filled_by(band.levels.size, i => room_at(band, i, line)))
+    for i, frequency in band.frequencies {
+      if not ambient.has(frequency) { rooms.push(room_at(band, i, line)) }
+    }
   }
 
   rooms

@@ -1,4 +1,4 @@
-import ./samples { calibration, corrected, limit_line }
+import ./samples { ambient, calibration, corrected, limit_line }
 import ./units { Level }
 
 // The band's cable has no loss, and is calibrated from 10 to 50 Hz.
@@ -7,7 +7,9 @@ fn band(rows: [(Hertz, Level)]) -> Band {
 }
 
 // Between 20 and 60 Hz, the limit is the same number as the frequency.
-fn margin_for(bands: [Band]) -> Margin? { margin_of(bands, limit_line([(20, 20), (60, 60)])) }
+fn margin_for(bands: [Band], ranges: [(Hertz, Hertz)] = []) -> Margin? {
+  margin_of(bands, limit_line([(20, 20), (60, 60)]), ambient(ranges))
+}
 
 fn exactly(amount: Int, frequency: Hertz) -> Margin {
   Margin { amount, frequency, is_upper_bound: false }
@@ -38,9 +40,21 @@ test "there's no margin if no known level has a limit" {
   expect margin_for([band([(15, 0), (55, 0)])]) is none
 }
 
+test "an ambient level doesn't count, though it's over, uncalibrated or outside the line" {
+  frequency: Hertz = each(15, 40, 55)
+  expect margin_for([band([(30, 28)]), band([(frequency, 99)])], [(frequency, frequency)])
+    == exactly(2, 30)
+}
+
+test "there's no margin if every level is ambient" {
+  expect margin_for([band([(30, 0), (40, 99)])], [(30, 40)]) is none
+}
+
 test "the farthest levels don't overflow" {
   low = i32.min_value()
   high = i32.max_value()
-  expect margin_of([band([(10, low)])], limit_line([(10, high)])) == exactly(4_294_967_295, 10)
-  expect margin_of([band([(10, high)])], limit_line([(10, low)])) == exactly(-4_294_967_295, 10)
+  expect margin_of([band([(10, low)])], limit_line([(10, high)]), Ambient {})
+    == exactly(4_294_967_295, 10)
+  expect margin_of([band([(10, high)])], limit_line([(10, low)]), Ambient {})
+    == exactly(-4_294_967_295, 10)
 }

@@ -92,6 +92,7 @@ fn describe(stretch: Stretch) -> Text {
     :over(most) => "{range}: up to {decibels(most)} dB over"
     :uncalibrated => "{range}: unknown, not calibrated"
     :no_limit => "{range}: unknown, outside the limit line"
+    :all_ambient => "{range}: unknown, all ambient"
   }
 }
 

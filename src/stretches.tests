@@ -1,4 +1,4 @@
-import ./samples { limit_line }
+import ./samples { ambient, limit_line }
 
 fn spot(frequency: Hertz, highest: i32?, is_unknown: Bool = false) -> Spot {
   Spot { frequency, highest, is_unknown }
@@ -15,7 +15,7 @@ test "each reason has its own stretches, which end where a frequency doesn't sha
     spot(7, 99),
     spot(8, none, true),
   ]
-  expect stretches_of(trace, limit_line([(1, 40), (6, 40)])) == [
+  expect stretches_of(trace, limit_line([(1, 40), (6, 40)]), Ambient {}) == [
     Stretch { reason: :over(7), low: 2, high: 3, points: 2 },
     Stretch { reason: :over(2), low: 6, high: 6, points: 1 },
     Stretch { reason: :uncalibrated, low: 1, high: 1, points: 1 },
@@ -26,6 +26,38 @@ test "each reason has its own stretches, which end where a frequency doesn't sha
 }
 
 test "the largest excess is measured from the limit, and needn't be at the highest level" {
-  expect stretches_of([spot(0, 45), spot(5, 47), spot(10, 50)], limit_line([(0, 40), (10, 50)]))
-    == [Stretch { reason: :over(5), low: 0, high: 5, points: 2 }]
+  expect stretches_of(
+    [spot(0, 45), spot(5, 47), spot(10, 50)],
+    limit_line([(0, 40), (10, 50)]),
+    Ambient {},
+  ) == [Stretch { reason: :over(5), low: 0, high: 5, points: 2 }]
+}
+
+test "an ambient frequency is in no stretch, and ends those on either side" {
+  (level, is_unknown, limit_ends) = each((41, false, 9), (0, true, 9), (0, false, 0))
+  trace = List.filled_by(3, i => spot(i + 1, i32(level), is_unknown))
+  expect stretches_of(trace, limit_line([(0, 40), (limit_ends, 40)]), ambient([(2, 2)]))
+      .map(stretch => (stretch.low, stretch.high))
+    == [(1, 1), (3, 3)]
+}
+
+test "an ambient range that holds no measured frequency ends no stretch" {
+  expect stretches_of([spot(1, 41), spot(3, 42)], limit_line([(1, 40), (3, 40)]), ambient([(2, 2)]))
+    == [Stretch { reason: :over(2), low: 1, high: 3, points: 2 }]
+}
+
+fn out_of_range(frequency: Hertz) -> Spot {
+  Spot { ..spot(frequency, 99, true), is_out_of_range: true }
+}
+
+test "an ambient frequency that a calibration doesn't reach is listed for that alone" {
+  trace = [spot(1, 0), out_of_range(2), out_of_range(3)]
+  expect stretches_of(trace, limit_line([(1, 40), (2, 40)]), ambient([(2, 3)]))
+    == [Stretch { reason: :uncalibrated, low: 2, high: 3, points: 2 }]
+}
+
+test "a trace that's all ambient is one stretch" {
+  trace = [spot(1, 99), spot(5, 0), out_of_range(9)]
+  expect stretches_of(trace, limit_line([(1, 40)]), ambient([(5, 9), (0, 1)]))
+    == [Stretch { reason: :all_ambient, low: 1, high: 9, points: 3 }]
 }
