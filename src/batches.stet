@@ -31,6 +31,8 @@ pub fn revise_folder(folder: Path, recall: Recall, criteria: Criteria, out: Path
     its_recall == recall and identical(its_criteria, criteria)
   }
 
+  claim before reports.report(_, ambient, _, _, _) { ambient == criteria.ambient }
+
   // No sweep that was found is left out of the report or the overall result.
   claim if succeeds {
     last storage.list(folder) returned listing and every entry in listing.sweeps {
@@ -38,7 +40,7 @@ pub fn revise_folder(folder: Path, recall: Recall, criteria: Criteria, out: Path
     }
   }
 
-  claim before reports.report(_, reported, _, _) {
+  claim before reports.report(_, _, reported, _, _) {
     (every revise_file(_, _, _) returned revised { reported.has(revised.finding) })
       and every finding in reported {
         any revise_file(_, _, _) returned revised { revised.finding == finding }
@@ -46,7 +48,7 @@ pub fn revise_folder(folder: Path, recall: Recall, criteria: Criteria, out: Path
   }
 
   // Nor is anything that was passed over left out of the report, or put in its other list.
-  claim before reports.report(_, _, unjudged, unread) {
+  claim before reports.report(_, _, _, unjudged, unread) {
     last storage.list(folder) returned listing
       and unjudged == listing.unjudged
       and unread == listing.others
@@ -82,7 +84,7 @@ pub fn revise_folder(folder: Path, recall: Recall, criteria: Criteria, out: Path
     // A mistyped name would otherwise look like good news.
     if all.all(finding => finding.replaced_bands() == 0) { fail nothing_to_replace(recall) }
 
-    report = reports.report(recall, all, listing.unjudged, listing.others)
+    report = reports.report(recall, criteria.ambient, all, listing.unjudged, listing.others)
     storage.add_file(edit tree, "report.txt", report)
   })
 
@@ -141,7 +143,7 @@ fn revise_bytes(name: Str, take file: List<u8>, recall: Recall, criteria: Criter
   RevisedFile { bytes, finding }
 }
 
-// Whatever the sweeps are judged by, the same bytes are written.
+// Whatever the sweeps are judged by, and whatever is ambient, the same bytes are written.
 pub proof fn criteria_never_change_bytes(
   name: Str,
   file: List<u8>,

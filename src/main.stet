@@ -34,7 +34,7 @@ data Show {
 data Trace {
   limit: cli.File?,      // the limit line, for every band
   plan: cli.File?,       // the test plan, in place of --limit
-  ambient: List<Range>,  // frequencies to leave out of the judging, in MHz, such as 87.5-108
+  ambient: List<Range>,  // a range of MHz to leave out of the judging, such as 87.5-108
 }
 
 data Replace {
@@ -43,6 +43,7 @@ data Replace {
   replacement: cli.File,  // its right calibration
   limit: cli.File?,       // the limit line, for every band
   plan: cli.File?,        // the test plan, in place of --limit
+  ambient: List<Range>,   // a range of MHz to leave out of the judging, such as 87.5-108
   out: cli.File,          // the folder for the revised sweeps, which mustn't exist
   from: time.Date?,       // leave alone what was measured before this day
   through: time.Date?,    // leave alone what was measured after this day
@@ -50,6 +51,7 @@ data Replace {
 
 Command is cli.Cli
 Trace is cli.Cli { ambient as "--ambient LOW-HIGH" }
+Replace is cli.Cli { ambient as "--ambient LOW-HIGH" }
 
 // No file is written or removed but by these calls, which refuse a name that's taken.
 claim never uses files except [
@@ -167,7 +169,8 @@ fn replace_calibration(folder: Path, options: Replace) -> u8 {
     last batches.revise_folder returned batch and result == if batch.is_all_clear { 0 } else { 1 }
   }
 
-  // The recall, the limit line or plan, and the folders are the ones that the user named.
+  // The recall, the limit line or plan, the ambient ranges and the folders are the ones that the
+  // user named.
   claim before batches.revise_folder(from, its_recall, its_criteria, to) {
     from == folder
       and to == options.out.path()
@@ -175,6 +178,7 @@ fn replace_calibration(folder: Path, options: Replace) -> u8 {
       and its_recall.faulty == options.faulty
       and its_recall.from == options.from
       and its_recall.through == options.through
+      and its_criteria.ambient.ranges == options.ambient
       and (any storage.read_calibration(path) returned calibration {
         path == options.replacement.path() and calibration == its_recall.replacement
       })
@@ -190,7 +194,7 @@ fn replace_calibration(folder: Path, options: Replace) -> u8 {
 
   recall = read_recall(options)
   limits = read_limits(options.limit?.path(), options.plan?.path())
-  criteria = Criteria { limits, ambient: Ambient {} }
+  criteria = Criteria { limits, ambient: Ambient { ranges: options.ambient } }
   batch = batches.revise_folder(folder, recall, criteria, options.out.path())
   print(batch.report)
   if batch.is_all_clear { success } else { not_all_clear }

@@ -833,6 +833,111 @@ test "trace calls no row ambient that's out of a calibration's range, or has no 
   })
 }
 
+test "replace leaves ambient frequencies out, before and after" with scenarios {
+  report = """
+    cable:C17: replaced OCT with NOV in 3 bands, in 2 of 2 sweeps
+    Left out as ambient: 87.5 to 108 MHz
+
+    Over the limit: 1 product
+      Kettle K2 (was unknown)
+        kettle.sweep: 87 MHz: 1.00 dB over
+        kettle.sweep: 108.5 MHz: 0.50 dB over
+        kettle.sweep: 1100 MHz: unknown, outside the limit line
+
+    Unknown, and so can't pass: 0 products
+
+    Pass: 1 product
+      Lamp L5 (as before)
+
+    Bands through cable:C17:
+      kettle.sweep, low: replaced
+      kettle.sweep, high: replaced
+      lamp.sweep, low: replaced
+
+    Not read or copied:
+      notes.txt
+    """
+  with_open_site(() => {
+    expect run_command("{fan_recall} --limit limit.txt --ambient 87.5-108 --out fm")
+      == CommandResult { exit_code: 1, stdout: "{report}\n" }
+    expect read_file("fm/report.txt") == "{report}\n"
+  })
+}
+
+test "with a plan, margins leave ambient frequencies out, and are unknown if all are"
+    with scenarios {
+  report = """
+    cable:C17: replaced OCT with NOV in 3 bands, in 2 of 2 sweeps
+    Left out as ambient: 174 to 230 MHz, 87.5 to 108 MHz, 87 to 108.5 MHz, 1100 to 1100 MHz
+
+    Over the limit: 0 products
+
+    Unknown, and so can't pass: 1 product
+      Lamp L5 (as before)
+        lamp.sweep, Class B near: margin unknown (was unknown)
+          95 to 180 MHz (3 points): unknown, all ambient
+
+    Pass: 1 product
+      Kettle K2 (as before)
+        kettle.sweep, Class B near: margin 8.50 dB at 30 MHz (was 9.80)
+        kettle.sweep, Class B far: margin 5.50 dB at 500 MHz (was 6.80)
+
+    Bands through cable:C17:
+      kettle.sweep, low: replaced
+      kettle.sweep, high: replaced
+      lamp.sweep, low: replaced
+
+    Not read or copied:
+      notes.txt
+    """
+  ranges = "--ambient 174-230 --ambient 87.5-108 --ambient 87-108.50 --ambient 1100-1100"
+  with_open_site(() => {
+    expect run_command("{fan_recall} --plan plan.txt {ranges} --out wide")
+      == CommandResult { exit_code: 1, stdout: "{report}\n" }
+    expect run_command(
+      "trace wide/kettle.sweep --limit limit.txt --ambient 87.5-108 --ambient 1100-1100"
+    ) == printed(kettle_amid_broadcasts)
+  })
+}
+
+test "ambient ranges never change the revised sweeps, though they change the exit code"
+    with scenarios {
+  limits = each("--limit limit.txt", "--plan plan.txt")
+  (ranges, exit_code) = each(("87-108.5 --ambient 1100-1100", 0), ("0-2000", 1))
+  with_open_site(() => {
+    expect run_command("{fan_recall} {limits} --out a").exit_code == 1
+    expect run_command("{fan_recall} {limits} --ambient {ranges} --out b").exit_code == exit_code
+    for name in ["kettle.sweep", "lamp.sweep"] {
+      expect read_file_bytes("b/{name}") == (read_file_bytes("a/{name}") else panic("it's made"))
+    }
+  })
+}
+
+test "an ambient frequency outside the replacement's range is still unknown, and can't pass"
+    with scenarios {
+  (limits, lines) = each(
+    ("--limit limit.txt", "    kettle.sweep: "),
+    ("--plan plan.txt", "far: margin 2.50 dB at 200 MHz (was 3.80)\n      "),
+  )
+  with_open_site(() => {
+    write_file("new.cal", "calibration NOV cable:C17\n20 1.50\n1000 1.50\n")
+    ran = run_command("{fan_recall} {limits} --ambient 87-108.5 --ambient 1100-1100 --out a")
+    expect ran.exit_code == 1
+    expect ran.stdout.contains("can't pass: 1 product\n  Kettle K2 (passed before)\n")
+    expect ran.stdout.contains("{lines}1100 MHz: unknown, not calibrated\n\nPass: 1 product\n")
+  })
+}
+
+test "a mistaken ambient range names the option, and nothing is written" with scenarios {
+  range = each("108-87.5", "88", "-1-5", "fm", "''", "")
+  command = each("trace oct/lamp.sweep", "{fan_recall} --out refused")
+  with_open_site(() => {
+    ran = run_command("{command} --limit limit.txt --ambient 1-2 --ambient {range}")
+    expect ran.exit_code == 2 and ran.stdout == "" and ran.stderr.lines()[0].contains("--ambient")
+    expect run_command("show refused") == refused("refused: no such file or folder")
+  })
+}
+
 // ## Against the model
 // Writes the laboratory's calibrations, and makes its sweeps in the folder v0.
 fn set_up(laboratory: model.Laboratory) {

@@ -1,5 +1,6 @@
 // The report on a replacement, for people to read.
 import printf
+import ./ambients { Ambient }
 import ./assessments { Assessment }
 import ./findings { Finding, Standing }
 import ./margins { Margin }
@@ -11,10 +12,16 @@ import ./views { band_count }
 
 // Of what was passed over in the folder, `unjudged` names all that may hold sweeps, and `unread`
 // the rest.
-pub fn report(recall: Recall, all: [Finding], unjudged: [Text], unread: [Text]) -> Text {
+pub fn report(
+  recall: Recall,
+  ambient: Ambient,
+  all: [Finding],
+  unjudged: [Text],
+  unread: [Text],
+) -> Text {
   standings = findings.standings(all)
   sections = [
-    summary(recall, all),
+    summary(recall, all) + ambient_line(ambient),
     file_listing("Not judged or copied, but may hold sweeps", unjudged),
     products("Over the limit", :over, standings),
     products("Unknown, and so can't pass", :unknown, standings),
@@ -30,6 +37,12 @@ fn summary(recall: Recall, all: [Finding]) -> Text {
   revised = all.count(finding => finding.replaced_bands() > 0)
   "{recall.replacement.equipment}: replaced {recall.faulty} with {recall.replacement.name}"
     + " in {bands}, in {revised} of {all.size.with_noun("sweep", "sweeps")}\n"
+}
+
+fn ambient_line(ambient: Ambient) -> Text {
+  if ambient.ranges.is_empty() { return "" }
+  ranges = ambient.ranges.map(range => "{megahertz(range.low)} to {megahertz(range.high)} MHz")
+  "Left out as ambient: {ranges.join(", ")}\n"
 }
 
 // Lists the products that have this verdict, starting with those that didn't have it before.
