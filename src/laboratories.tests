@@ -2,8 +2,8 @@
 // cover every frequency. In arbitrary ones nearly every product is unknown, which hides mistakes.
 import random { Rng }
 import ./model {
-  Band, BandName, Clause, Day, Gear, Issue, Laboratory, Limit, Mhz, Plan, Product, Rows, Run, Scale,
-  Small, Standard, Sweep, Tables,
+  Band, BandName, Clause, Day, Ends, Gear, Issue, Laboratory, Limit, Mhz, Plan, Product, Rows, Run,
+  Scale, Small, Standard, Sweep, Tables,
 }
 
 // How many seeds the comparison with the model tries.
@@ -32,6 +32,17 @@ pub fn planned(seed: Int) -> Laboratory {
   }
 
   for edit run in laboratory.runs { run.plan = draw_plan(edit rng) }
+  laboratory
+}
+
+// A typical laboratory whose runs have ambient ranges. For an odd seed, they have plans too.
+pub fn on_open_site(seed: Int) -> Laboratory {
+  var rng = random.new(2 * seeds + seed)
+  var laboratory = if seed % 2 == 1 { planned(seed) } else { typical(seed) }
+  for edit run in laboratory.runs {
+    run.ambient = List.filled_by(1 + rng.below(3), _ => draw_ends(edit rng))
+  }
+
   laboratory
 }
 
@@ -72,6 +83,13 @@ fn draw_sweep(edit rng: Rng) -> Sweep {
 
   bands = List.filled_by(1 + rng.below(3), at => draw_band(edit rng, BandName.all[at]))
   Sweep { product: pick(edit rng, Product.all), day: 1 + rng.below(3), bands, applied }
+}
+
+// One time in eight, the range covers every frequency.
+fn draw_ends(edit rng: Rng) -> Ends {
+  if rng.below(8) == 0 { return (1, 6) }
+  low = 1 + rng.below(6)
+  (low, min(low + rng.below(3), 6))
 }
 
 fn draw_bound(edit rng: Rng) -> Day? {
@@ -172,4 +190,26 @@ test "the seeds reach limits that depend on their scale, on each scale" {
   }
 
   expect scales.has_all(Set.of(Scale.all))
+}
+
+test "the seeds reach each way that ambient ranges change an answer" {
+  var reports = "", changes = Set<(u8, u8)>()
+  for seed in 0..seeds {
+    Laboratory { tables, sweeps, runs } = on_open_site(seed)
+    var now: List<Sweep> = copy sweeps
+    for run in runs {
+      exit_code = run.exit_code(now, tables)
+      changes.add((Run { ..run, ambient: [] }.exit_code(now, tables), exit_code))
+      if exit_code == 2 { continue }
+      reports.add(run.report(now, tables, ""))
+      now = now.map(sweep => run.revised(sweep))
+      for sweep in now { reports.add(run.trace(sweep, tables)) }
+    }
+  }
+
+  expect changes.has((1, 0)) and changes.has((0, 1))
+  expect reports.contains("points): unknown, all ambient")
+  expect reports.lines().any(line => line.starts_with("      ") and line.ends_with("all ambient"))
+  expect reports.contains("none,ambient")
+  expect reports.lines().any(line => line.contains("unknown") and line.ends_with(",ambient"))
 }

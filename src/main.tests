@@ -969,7 +969,7 @@ fn check_run(run: model.Run, version: Int, all: [model.Sweep], tables: model.Tab
   out = "v{version + 1}"
   originals = List.filled_by(all.size, i => sweep_file(version, i))
   write_file("criteria", run.criteria_file())
-  criteria = "{run.criteria_option()} criteria"
+  criteria = "{run.criteria_option()} criteria{run.ambient_options()}"
   ran = run_command("replace v{version} {run.options()} {criteria} --out {out}")
   for i, original in originals { expect sweep_file(version, i) == original }
 
@@ -1022,7 +1022,11 @@ test "replace agrees with correcting the readings rightly in the first place" (
   generated: model.Laboratory,
 ) with scenarios {
   var laboratory = with_recalled_band(generated)
-  for edit run in laboratory.runs { run.plan = none }
+  for edit run in laboratory.runs {
+    run.plan = none
+    run.ambient = []
+  }
+
   check_against_model(laboratory)
 }
 
@@ -1030,6 +1034,16 @@ test "replace agrees with the model on any plan" (generated: model.Laboratory, p
     with scenarios {
   var laboratory = with_recalled_band(generated)
   laboratory.runs[0].plan = plan
+  for edit run in laboratory.runs { run.ambient = [] }
+  check_against_model(laboratory)
+}
+
+test "replace agrees with the model on any ambient ranges" (
+  generated: model.Laboratory,
+  ends: model.Ends,
+) with scenarios {
+  var laboratory = with_recalled_band(generated)
+  laboratory.runs[0].ambient.push(ends)
   check_against_model(laboratory)
 }
 
@@ -1039,4 +1053,8 @@ test "three recalls in a row agree with the model, in typical laboratories" with
 
 test "three recalls in a row agree with the model, under typical plans" with scenarios {
   check_against_model(laboratories.planned(each(0..laboratories.seeds)))
+}
+
+test "three recalls in a row agree with the model, on an open site" with scenarios {
+  check_against_model(laboratories.on_open_site(each(0..laboratories.seeds)))
 }

@@ -44,6 +44,9 @@ pub type Standard = List<Clause> where 1 <= it.size <= 3
 pub type StandardNumber = Int where 0 <= it <= 1
 pub data Plan { standards: [Standard; 2], products: Map<Product, StandardNumber> }
 
+// An ambient range, whose ends may come in either order here.
+pub type Ends = (Mhz, Mhz)
+
 // One run of `replace`. It uses the plan if there is one, and otherwise the limit.
 pub data Run {
   gear: Gear,
@@ -53,6 +56,7 @@ pub data Run {
   through: Day?,
   limit: Limit,
   plan: Plan? = none,
+  ambient: List<Ends> = [],
 } where faulty != replacement
 
 // Each run reads the folder that was written last.
@@ -121,6 +125,21 @@ pub fn Run.criteria_option(self) -> Str {
   if @plan is none { "--limit" } else { "--plan" }
 }
 
+fn Run.ambient_ranges(self) -> List<Ends> { @ambient.map(((a, b)) => (min(a, b), max(a, b))) }
+
+pub fn Run.ambient_options(self) -> Text {
+  @ambient_ranges().map(((low, high)) => " --ambient {low}-{high}").join("")
+}
+
+fn Run.ambient_mhz(self) -> List<Int> {
+  var all = List<Int>()
+  for (low, high) in @ambient_ranges() {
+    for mhz in low..=high { all.push(mhz) }
+  }
+
+  all
+}
+
 pub fn table_name(gear: Gear, issue: Issue) -> Text { "{gear.name}.{issue.name}" }
 
 pub fn Run.options(self) -> Text {
@@ -186,16 +205,34 @@ pub fn Sweep.stored_levels(self, tables: Tables) -> List<List<Int>> {
   @bands.map(band => band.readings.keys().sorted().map(mhz => @level(band, tables, mhz)))
 }
 
-data Row { mhz: Int, highest: Int?, is_unknown: Bool, limit: Int? }
+data Row {
+  mhz: Int,
+  highest: Int?,
+  is_unknown: Bool,
+  limit: Int?,
+  is_ambient: Bool,
+  is_past_a_table: Bool,
+  is_all_ambient: Bool,  // Whether every row that it's joined with is ambient too.
+}
 
-fn Sweep.rows(self, bands: [Band], tables: Tables, limit: Limit?) -> List<Row> {
+fn Sweep.rows(self, bands: [Band], tables: Tables, limit: Limit?, ambient: [Int]) -> List<Row> {
   var rows = List<Row>()
   for mhz in 1..=6 {
     measured = bands.filter(band => band.readings.has(mhz))
     if measured.is_empty() { continue }
     known = measured.filter(band => @amounts(band, tables, mhz).all(amount => amount is not none))
-    highest = known.map(band => @level(band, tables, mhz)).max()
-    rows.push(Row { mhz, highest, is_unknown: known.size < measured.size, limit: limit?.at(mhz) })
+    rows.push(Row {
+      mhz,
+      highest: known.map(band => @level(band, tables, mhz)).max(),
+      is_unknown: known.size < measured.size,
+      limit: limit?.at(mhz),
+      is_ambient: ambient.has(mhz),
+      is_past_a_table: @applied.any((gear, issue) => {
+        measured.any(band => band.chain.has(gear))
+          and amount_at(tables.get(gear, issue), mhz) is none
+      }),
+      is_all_ambient: bands.all(band => band.readings.keys().all(key => ambient.has(key))),
+    })
   }
 
   rows
@@ -206,8 +243,8 @@ fn Plan.clauses(self, sweep: Sweep) -> [Clause] {
   @standards[@products.get(sweep.product) else return []]
 }
 
-fn Clause.rows(self, sweep: Sweep, tables: Tables) -> List<Row> {
-  sweep.rows(sweep.bands.filter(band => @bands.has(band.name)), tables, @limit)
+fn Clause.rows(self, sweep: Sweep, tables: Tables, ambient: [Int]) -> List<Row> {
+  sweep.rows(sweep.bands.filter(band => @bands.has(band.name)), tables, @limit, ambient)
 }
 
 fn Plan.left_out(self, sweep: Sweep) -> List<Band> {
@@ -216,15 +253,22 @@ fn Plan.left_out(self, sweep: Sweep) -> List<Band> {
 
 // Returns every row that the run judges the sweep by.
 fn Run.rows(self, sweep: Sweep, tables: Tables) -> List<Row> {
-  plan = @plan else return sweep.rows(sweep.bands, tables, @limit)
-  plan.clauses(sweep).flat_map(clause => clause.rows(sweep, tables))
-    + sweep.rows(plan.left_out(sweep), tables, none)
+  plan = @plan else return sweep.rows(sweep.bands, tables, @limit, @ambient_mhz())
+  plan.clauses(sweep).flat_map(clause => clause.rows(sweep, tables, @ambient_mhz()))
+    + sweep.rows(plan.left_out(sweep), tables, none, [])
 }
 
 // Returns 0 if the row isn't over the limit.
 fn Row.excess(self) -> Int {
+  if @is_ambient { return 0 }
   if @highest is some(level) and @limit is some(limit) { max(level - limit, 0) } else { 0 }
 }
+
+fn Row.is_uncalibrated(self) -> Bool {
+  if @is_ambient { @is_past_a_table } else { @is_unknown }
+}
+
+fn Row.is_unlimited(self) -> Bool { not @is_ambient and @limit is none }
 
 table Grade | title: Str                   | past: Str {
   over      | "Over the limit"             | "was over"
@@ -234,15 +278,19 @@ table Grade | title: Str                   | past: Str {
 
 fn grade(rows: [Row]) -> Grade {
   if rows.any(row => row.excess() > 0) { return :over }
-  if rows.any(row => row.is_unknown or row.limit is none) { :unknown } else { :pass }
+  if rows.any(row => row.is_all_ambient) { return :unknown }
+  if rows.any(row => row.is_uncalibrated() or row.is_unlimited()) { :unknown } else { :pass }
 }
 
 // Returns what `trace` prints.
 pub fn Run.trace(self, sweep: Sweep, tables: Tables) -> Text {
   plan = @plan else return "mhz,level_db,limit_db,result\n" + csv("", @rows(sweep, tables))
   var text = "limit,mhz,level_db,limit_db,result\n"
-  for at, clause in plan.clauses(sweep) { text.add(csv("L{at},", clause.rows(sweep, tables))) }
-  text + csv(",", sweep.rows(plan.left_out(sweep), tables, none))
+  for at, clause in plan.clauses(sweep) {
+    text.add(csv("L{at},", clause.rows(sweep, tables, @ambient_mhz())))
+  }
+
+  text + csv(",", sweep.rows(plan.left_out(sweep), tables, none, []))
 }
 
 fn csv(start: Str, rows: [Row]) -> Text {
@@ -255,7 +303,8 @@ fn csv(start: Str, rows: [Row]) -> Text {
     }
 
     allowed = row.limit.map(hundredths => db(hundredths)) else "none"
-    text.add("{start}{row.mhz},{level},{allowed},{grade([row]).name}\n")
+    outcome = if row.is_ambient and not row.is_past_a_table { "ambient" } else { grade([row]).name }
+    text.add("{start}{row.mhz},{level},{allowed},{outcome}\n")
   }
 
   text
@@ -310,20 +359,23 @@ fn range(rows: [Row]) -> Text {
 }
 
 fn range_lines(rows: [Row]) -> List<Text> {
+  if rows.all(row => row.is_ambient) { return ["{range(rows)}: unknown, all ambient"] }
+
   over = runs_where(rows, row => row.excess() > 0).map(run => {
     most = run.map(row => row.excess()).max() else panic("a run has a row")
     "{range(run)}: {if run.size > 1 { "up to " } else { "" }}{db(most)} dB over"
   })
 
-  uncalibrated = runs_where(rows, row => row.is_unknown)
-  unlimited = runs_where(rows, row => row.limit is none)
+  uncalibrated = runs_where(rows, row => row.is_uncalibrated())
+  unlimited = runs_where(rows, row => row.is_unlimited())
   over
     + uncalibrated.map(run => "{range(run)}: unknown, not calibrated")
     + unlimited.map(run => "{range(run)}: unknown, outside the limit line")
 }
 
 // Tries every margin from the smallest up. Returns how it's written, and then where it falls.
-fn margin(rows: [Row]) -> (Text, Text) {
+fn margin(all: [Row]) -> (Text, Text) {
+  rows = all.filter(row => not row.is_ambient)
   is_partial = rows.any(row => row.is_unknown or row.limit is none)
   for amount in -45..=45 {
     for row in rows {
@@ -337,14 +389,14 @@ fn margin(rows: [Row]) -> (Text, Text) {
 }
 
 // Returns the sweep's lines in the report.
-fn Plan.lines(self, file: Str, was: Sweep, now: Sweep, tables: Tables) -> Text {
+fn Plan.lines(self, file: Str, was: Sweep, now: Sweep, tables: Tables, ambient: [Int]) -> Text {
   number = @products.get(now.product) else return "    {file}: unknown, product not in the plan\n"
   var text = ""
   for at, clause in @clauses(now) {
-    rows = clause.rows(now, tables)
+    rows = clause.rows(now, tables, ambient)
     if rows.is_empty() { continue }
     (amount, place) = margin(rows)
-    (earlier, _) = margin(clause.rows(was, tables))
+    (earlier, _) = margin(clause.rows(was, tables, ambient))
     text.add("    {file}, Class {number} L{at}: margin {amount}{place} (was {earlier})\n")
     for line in range_lines(rows) { text.add("      {line}\n") }
   }
@@ -364,7 +416,7 @@ fn Run.entry(self, product: Product, section: Grade, sweeps: [Sweep], tables: Ta
     if sweep.product != product { continue }
     rows = @rows(@revised(sweep), tables)
     if @plan is some(plan) {
-      ranges.add(plan.lines("{i}.sweep", sweep, @revised(sweep), tables))
+      ranges.add(plan.lines("{i}.sweep", sweep, @revised(sweep), tables, @ambient_mhz()))
     } else {
       for line in range_lines(rows) { ranges.add("    {i}.sweep: {line}\n") }
     }
@@ -384,6 +436,11 @@ pub fn Run.report(self, sweeps: [Sweep], tables: Tables, other_file: Str) -> Tex
   revised = sweeps.count(sweep => @replaced_bands(sweep) > 0)
   var text = "{@gear.label}: replaced {@faulty.name} with {@replacement.name} in {bands}"
   text.add(", in {revised} of {counted(sweeps.size, "sweep")}\n")
+  for at, (low, high) in @ambient_ranges() {
+    text.add("{if at == 0 { "Left out as ambient:" } else { "," }} {low} to {high} MHz")
+    if at == @ambient.size - 1 { text.add("\n") }
+  }
+
   for section in Grade.all {
     entries = Product.all.filter_map(product => @entry(product, section, sweeps, tables))
     text.add("\n{section.title}: {counted(entries.size, "product")}\n")
