@@ -26,11 +26,45 @@ pub Range is FromText {
   }
 }
 
-// The ranges are in the order that they were typed, and may overlap.
-pub data Ambient { ranges: List<Range> = [] }
+pub type Ambient {
+  pub readonly ranges: List<Range>,  // In the order that they were typed. They may overlap.
+  index: List<Range>,
+}
+  claim is_index_of(@index, @ranges)
+
+// An index has just enough of the ranges to cover the rest, with both ends in order, so that a site
+// can list every station and still be searched quickly.
+spec fn is_index_of(index: [Range], ranges: [Range]) -> Bool {
+  (every range in index { ranges.has(range) })
+    and (every range in ranges {
+      any outer in index { outer.low <= range.low and range.high <= outer.high }
+    })
+    and every i in 1..index.size {
+      index[i - 1].low <= index[i].low and index[i - 1].high < index[i].high
+    }
+}
+
+pub fn Ambient.new(ranges: [Range]) -> Ambient {
+  claim result.ranges == ranges
+
+  sorted = ranges.sorted_by(range => range.low)
+  var index = List<Range>()
+  for done, range in sorted {
+    invariant every outer in index { done > 0 and outer.low <= sorted[done - 1].low }
+    invariant every earlier in sorted[..done] {
+      any outer in index { outer.low <= earlier.low and earlier.high <= outer.high }
+    }
+
+    if index.last() is some(last) and range.high <= last.high { continue }
+    index.push(range)
+  }
+
+  Ambient { ranges, index }
+}
 
 pub fn Ambient.has(self, frequency: Hertz) -> Bool {
-  claim (not result) == every range in @ranges { frequency < range.low or frequency > range.high }
+  claim result == any range in @ranges { range.low <= frequency <= range.high }
 
-  @ranges.any(range => range.low <= frequency <= range.high)
+  next = @index.partition_point(range => range.high < frequency)
+  @index.get(next) is some(range) and range.low <= frequency
 }

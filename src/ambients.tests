@@ -17,8 +17,8 @@ test "anything else is refused" {
 test "what's printed reads back" (range: Range) { expect Range.read("{range}") == range }
 
 test "both ends are ambient, and ranges may overlap and come in any order" {
-  site = ambient([(8, 8), (3, 4), (2, 5), (5, 6)])
+  site = ambient([(8, 8), (3, 4), (2, 2), (2, 5), (5, 6), (8, 8)])
   frequency: Hertz = each(0..=9)
   expect site.has(frequency) == (frequency is 2..=6 | 8)
-  expect not Ambient {}.has(frequency)
+  expect not Ambient([]).has(frequency)
 }

@@ -13,7 +13,7 @@ fn assess(original: [Band], revised: [Band]) -> Assessment {
     Standard { name: "Class B", limits },
     sweep_of(original),
     sweep_of(revised),
-    Ambient {},
+    Ambient([]),
   )
 }
 

@@ -89,7 +89,7 @@ fn run(command: Command) -> u8 {
     :undo(file, equipment, options) => undo(file.path(), equipment, options.out.path())
     :trace(file, options) => {
       limits = read_limits(options.limit?.path(), options.plan?.path())
-      criteria = Criteria { limits, ambient: Ambient { ranges: options.ambient } }
+      criteria = Criteria { limits, ambient: Ambient(options.ambient) }
       print(views.trace_table(storage.read_sweep(file.path()), criteria))
     }
     :replace(folder, options) => return replace_calibration(folder.path(), options)
@@ -194,7 +194,7 @@ fn replace_calibration(folder: Path, options: Replace) -> u8 {
 
   recall = read_recall(options)
   limits = read_limits(options.limit?.path(), options.plan?.path())
-  criteria = Criteria { limits, ambient: Ambient { ranges: options.ambient } }
+  criteria = Criteria { limits, ambient: Ambient(options.ambient) }
   batch = batches.revise_folder(folder, recall, criteria, options.out.path())
   print(batch.report)
   if batch.is_all_clear { success } else { not_all_clear }

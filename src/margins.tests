@@ -53,8 +53,8 @@ test "there's no margin if every level is ambient" {
 test "the farthest levels don't overflow" {
   low = i32.min_value()
   high = i32.max_value()
-  expect margin_of([band([(10, low)])], limit_line([(10, high)]), Ambient {})
+  expect margin_of([band([(10, low)])], limit_line([(10, high)]), Ambient([]))
     == exactly(4_294_967_295, 10)
-  expect margin_of([band([(10, high)])], limit_line([(10, low)]), Ambient {})
+  expect margin_of([band([(10, high)])], limit_line([(10, low)]), Ambient([]))
     == exactly(-4_294_967_295, 10)
 }

@@ -14,7 +14,7 @@ fn class_b() -> Plan {
   ])
 }
 
-fn verdict(bands: [Band]) -> Verdict { class_b().verdict(sweep_of(bands), Ambient {}) }
+fn verdict(bands: [Band]) -> Verdict { class_b().verdict(sweep_of(bands), Ambient([])) }
 
 test "a band is held to its own limit, and to no other" {
   expect verdict([band("qp", 56), band("avg", 46)]) == :pass
@@ -46,7 +46,7 @@ test "over outranks unknown" {
 
 test "a product that isn't in the plan is unknown, and isn't held to another's standard" {
   sweep = Sweep { ..sweep_of([band("qp", each(0, 99))]), product: each("Lamp", "kettle") }
-  expect class_b().verdict(sweep, Ambient {}) == :unknown
+  expect class_b().verdict(sweep, Ambient([])) == :unknown
 }
 
 test "a limit whose bands are all ambient is unknown, though another is met" {

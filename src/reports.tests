@@ -53,7 +53,8 @@ test "the report lists every product, and new failures first" {
     Not read or copied:
       notes.txt
     """
-  expect report(recall, Ambient {}, all, ["kettle\n.swp", "week3"], ["notes.txt"]) == "{expected}\n"
+  expect report(recall, Ambient([]), all, ["kettle\n.swp", "week3"], ["notes.txt"])
+    == "{expected}\n"
 }
 
 test "the ambient ranges come straight under the first line, as they were typed" {

@@ -25,7 +25,7 @@ pub fn limit(name: LimitName, bands: [Name], line: LimitLine) -> Limit {
 }
 
 pub fn ambient(ranges: [(Hertz, Hertz)]) -> Ambient {
-  Ambient { ranges: ranges.map(((low, high)) => Range { low, high }) }
+  Ambient(ranges.map(((low, high)) => Range { low, high }))
 }
 
 // Returns a plan whose one standard is Class B.

@@ -15,7 +15,7 @@ test "each reason has its own stretches, which end where a frequency doesn't sha
     spot(7, 99),
     spot(8, none, true),
   ]
-  expect stretches_of(trace, limit_line([(1, 40), (6, 40)]), Ambient {}) == [
+  expect stretches_of(trace, limit_line([(1, 40), (6, 40)]), Ambient([])) == [
     Stretch { reason: :over(7), low: 2, high: 3, points: 2 },
     Stretch { reason: :over(2), low: 6, high: 6, points: 1 },
     Stretch { reason: :uncalibrated, low: 1, high: 1, points: 1 },
@@ -29,7 +29,7 @@ test "the largest excess is measured from the limit, and needn't be at the highe
   expect stretches_of(
     [spot(0, 45), spot(5, 47), spot(10, 50)],
     limit_line([(0, 40), (10, 50)]),
-    Ambient {},
+    Ambient([]),
   ) == [Stretch { reason: :over(5), low: 0, high: 5, points: 2 }]
 }
 

@@ -43,7 +43,7 @@ test "a known level doesn't hide an unknown one at the same frequency, or the ot
 }
 
 test "a frequency that the limit line doesn't reach can't pass" {
-  expect verdict_of([band([(10, 0), (20, 0)])], limit_line([(0, 40), (19, 40)]), Ambient {})
+  expect verdict_of([band([(10, 0), (20, 0)])], limit_line([(0, 40), (19, 40)]), Ambient([]))
     == :unknown
 }
 
