@@ -97,3 +97,26 @@ diff -r -x report.txt revised planned
 test "$(grep -c '^lower,.*,over$' trace.csv)" = 5000
 test "$(grep -c '^lower,.*,pass$' trace.csv)" = 495000
 test "$(grep -c '^,.*,none,unknown$' trace.csv)" = 500000
+
+# The lower band's excesses are 0.1 MHz apart in Large, and 3 MHz in Small. A range for each of 205 FM
+# channels leaves out those from 87.5 to 108 MHz.
+channels=$(awk 'BEGIN { for (i = 875; i < 1080; i++) printf "--ambient %.1f-%.1f ", i / 10, (i + 1) / 10 }')
+code=0
+"$PROGRAM" replace month --equipment cable:C17 --faulty OCT --replacement right.cal \
+  --limit limit.txt $channels --out fm > report || code=$?
+test $code = 1
+test "$(grep -c 'MHz: 0.01 dB over$' report)" = $((300 * (160 - 7) + 5000 - 205))
+diff -r -x report.txt revised fm
+"$PROGRAM" trace fm/large.sweep --limit limit.txt $channels > trace.csv
+test "$(grep -c ',ambient$' trace.csv)" = 20501
+rm -r fm
+
+# This leaves nothing of the lower band for its own limit to judge.
+code=0
+"$PROGRAM" replace month --equipment cable:C17 --faulty OCT --replacement right.cal \
+  --plan plan.txt --ambient 30-530 --out wide > report || code=$?
+test $code = 1
+grep -qx 'Over the limit: 0 products' report
+grep -qx 'Pass: 0 products' report
+test "$(grep -cx '      30 to 509.97 MHz (16000 points): unknown, all ambient' report)" = 300
+grep -qx '      30 to 529.999 MHz (500000 points): unknown, all ambient' report
