@@ -87,6 +87,7 @@ pub fn Limit.verdict(self, sweep: Sweep, ambient: Ambient) -> Verdict {
   claim (result is :over) == @is_exceeded_by(sweep, ambient)
   claim (result is :pass) == @is_met_by(sweep, ambient)
 
+  prove traces.are_all_ambient(@bands_in(sweep), ambient) == @finds_only_ambient(sweep, ambient)
   traces.verdict_of(@bands_in(sweep), @line, ambient)
 }
 
@@ -120,6 +121,13 @@ pub fn Plan.verdict(self, sweep: Sweep, ambient: Ambient) -> Verdict {
 pub fn Criteria.verdict(self, sweep: Sweep) -> Verdict {
   claim if @limits is :line(line) { result == traces.verdict_of(sweep.bands, line, @ambient) }
   claim if @limits is :plan(plan) { result == plan.verdict(sweep, @ambient) }
+
+  // No choice of limits or ambient ranges passes a level that a calibration doesn't reach.
+  claim if result is :pass {
+    every band in sweep.bands {
+      every i in 0..band.levels.size { not band.is_out_of_range(i) }
+    }
+  }
 
   match @limits {
     :line(line) => traces.verdict_of(sweep.bands, line, @ambient)

@@ -107,7 +107,8 @@ fn stretches_for(cause: Cause, trace: [Spot], line: LimitLine, ambient: Ambient)
   }
 
   claim every stretch in result {
-    stretch.describes(between(trace, stretch.low, stretch.high), line, ambient)
+    stretch.reason.cause() == cause
+      and stretch.describes(between(trace, stretch.low, stretch.high), line, ambient)
   }
 
   // A run ends at a spot that the cause doesn't apply to, or at the end of the trace.
@@ -115,7 +116,8 @@ fn stretches_for(cause: Cause, trace: [Spot], line: LimitLine, ambient: Ambient)
   for end in 0..trace.size + 1 {
     invariant 0 <= start <= end
     invariant every stretch in found {
-      stretch.describes(between(trace, stretch.low, stretch.high), line, ambient)
+      stretch.reason.cause() == cause
+        and stretch.describes(between(trace, stretch.low, stretch.high), line, ambient)
     }
 
     invariant every i in start..end { i < trace.size and cause.applies_to(trace[i], line, ambient) }

@@ -220,6 +220,10 @@ pub fn is_all_ambient(trace: [Spot], ambient: Ambient) -> Bool {
   not trace.is_empty() and trace.all(spot => ambient.has(spot.frequency))
 }
 
+proof fn all_ambient_follows_from_bands(bands: [Band], ambient: Ambient) {
+  claim is_all_ambient(join(bands), ambient) == are_all_ambient(bands, ambient)
+}
+
 // Each row of a trace is over the limit exactly when some band is at that frequency, and passes
 // exactly when every band that measured it is known and within the limit. It's left out exactly
 // when they all are.
@@ -288,9 +292,54 @@ pub fn verdict_of(bands: [Band], line: LimitLine, ambient: Ambient) -> Verdict {
   }
 
   trace = join(bands)
+  proof all_ambient_follows_from_bands(bands, ambient)
   if is_all_ambient(trace, ambient) { return :unknown }
-  verdicts = trace.filter_map(spot => spot.verdict(line, ambient))
+
+  // A spot that's left out can't make the verdict worse.
+  verdicts = trace.map(spot => spot.verdict(line, ambient) else :pass)
+
+  // Each level is in some spot, whose verdict is at least as bad as its own.
+  prove every band in bands {
+    every i in 0..band.levels.size {
+      any at, spot in trace {
+        spot.covers(band, i)
+          and (is_clear(band, i, line, ambient) or verdicts[at] is not :pass)
+          and (not is_over(band, i, line, ambient) or verdicts[at] is :over)
+      }
+    }
+  }
+
+  // A spot that counts against the sweep has a level to blame.
+  prove every spot in trace {
+    if spot.verdict(line, ambient) is some(verdict) {
+      has_level_to_blame(verdict, bands, line, ambient)
+    }
+  } by {
+    blame(spot, bands, line, ambient)
+  }
+
   worst(verdicts)
+}
+
+spec fn has_level_to_blame(
+  verdict: Verdict,
+  bands: [Band],
+  line: LimitLine,
+  ambient: Ambient,
+) -> Bool {
+  (verdict is :pass or any band in bands {
+    any i in 0..band.levels.size { not is_clear(band, i, line, ambient) }
+  })
+    and (verdict is not :over or any band in bands {
+      any i in 0..band.levels.size { is_over(band, i, line, ambient) }
+    })
+}
+
+proof fn blame(spot: Spot, bands: [Band], line: LimitLine, ambient: Ambient) {
+  require spot.comes_from(bands)
+  claim if spot.verdict(line, ambient) returns some(verdict) {
+    has_level_to_blame(verdict, bands, line, ambient)
+  }
 }
 
 // A linear limit line always gives a verdict.
