@@ -938,6 +938,74 @@ test "a mistaken ambient range names the option, and nothing is written" with sc
   })
 }
 
+// ## Slips that could give an all-clear
+const misspelled_plan = """
+  standard Class B
+  product Fan F1
+  limit peak qp avg
+  0.15 56.00
+  30 56.00
+  limit average Avg avg-nuetral Avg
+  0.15 46.00
+  30 46.00
+  standard Class A
+  product Lamp L5
+  limit field #1 all
+  30 40.00
+  300 40.00
+  """
+
+// Runs a test's commands on a machine that has oct/fan.sweep, which the replacement puts 2 dB over
+// avg.txt.
+fn with_loud_fan(scene: fn()) {
+  files: List<(Str, [u8])> = [
+    (
+      "fan.txt",
+      "product Fan F1\ndate 2026-10-02\nband qp cable:C17\n1 50.00\nband avg cable:C17\n1 47.00\n",
+    ),
+    ("old.cal", "calibration OCT cable:C17\n0.15 0.00\n300 0.00\n"),
+    ("new.cal", "calibration NOV cable:C17\n0.15 1.00\n300 1.00\n"),
+    ("qp.txt", "0.15 56.00\n30 56.00\n"),
+    ("avg.txt", "0.15 46.00\n30 46.00\n"),
+    ("plan.txt", misspelled_plan),
+    ("oct/notes.txt", "October.\n"),
+  ]
+  scenarios.run(main, autostart: false, files: files, () => {
+    expect run_command("pack fan.txt --out fan.raw") == CommandResult {}
+    expect run_command("apply fan.raw old.cal --out oct/fan.sweep")
+      == printed("cable:C17 OCT: added to 2 bands")
+    scene()
+  })
+}
+
+test "a band that the plan names but no sweep has is listed, and the exit code stays"
+    with scenarios {
+  report = """
+    cable:C17: replaced OCT with NOV in 2 bands, in 1 of 1 sweep
+
+    Named in the plan, but not measured:
+      Class B average: Avg avg-nuetral
+
+    Over the limit: 0 products
+
+    Unknown, and so can't pass: 0 products
+
+    Pass: 1 product
+      Fan F1 (as before)
+        fan.sweep, Class B peak: margin 5.00 dB at 1 MHz (was 6.00)
+
+    Bands through cable:C17:
+      fan.sweep, qp: replaced
+      fan.sweep, avg: replaced
+
+    Not read or copied:
+      notes.txt
+    """
+  with_loud_fan(() => {
+    expect run_command("{fan_recall} --plan plan.txt --out revised") == printed(report)
+  })
+}
+
 // ## Against the model
 // Writes the laboratory's calibrations, and makes its sweeps in the folder v0.
 fn set_up(laboratory: model.Laboratory) {
