@@ -174,6 +174,9 @@ test "the seeds reach every change of result, and every kind of line in a report
   }
 
   expect reports.contains("no limit in the plan") and reports.contains("product not in the plan")
+  expect sections.any(section => {
+    section.starts_with("Named in") and section.contains("Class 0") and section.contains("Class 1")
+  })
 }
 
 test "the seeds reach limits that depend on their scale, on each scale" {

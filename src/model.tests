@@ -409,6 +409,22 @@ fn Plan.lines(self, file: Str, was: Sweep, now: Sweep, tables: Tables, ambient: 
   text
 }
 
+// Returns a line for each limit that names a band which no sweep under its standard has.
+fn Plan.unmeasured(self, sweeps: [Sweep]) -> Text {
+  var text = ""
+  for number, standard in @standards {
+    own = sweeps.filter(sweep => @products.get(sweep.product) == number)
+    if own.is_empty() { continue }
+    measured = own.flat_map(sweep => sweep.bands.map(band => band.name))
+    for at, clause in standard {
+      names = clause.bands.keys().filter(name => not measured.has(name)).map(band => band.name)
+      if names.size > 0 { text.add("  Class {number} L{at}: {names.join(" ")}\n") }
+    }
+  }
+
+  text
+}
+
 // Returns the product's lines in the report, or none if it doesn't belong in this section.
 fn Run.entry(self, product: Product, section: Grade, sweeps: [Sweep], tables: Tables) -> Text? {
   var before = List<Row>(), after = List<Row>(), ranges = ""
@@ -439,6 +455,11 @@ pub fn Run.report(self, sweeps: [Sweep], tables: Tables, other_file: Str) -> Tex
   for at, (low, high) in @ambient_ranges() {
     text.add("{if at == 0 { "Left out as ambient:" } else { "," }} {low} to {high} MHz")
     if at == @ambient.size - 1 { text.add("\n") }
+  }
+
+  unmeasured = @plan?.unmeasured(sweeps) else ""
+  if unmeasured != "" {
+    text.add("\nNamed in the plan, but not measured:\n{unmeasured}")
   }
 
   for section in Grade.all {
