@@ -68,6 +68,9 @@
 - A limit that names none of a sweep's bands is skipped, so a product can pass without being measured
   for it. A band that no limit names is unknown, as is a product that isn't in the plan. Over still
   outranks unknown.
+- For each standard with a sweep in the folder, the report lists the bands that its limits name but that
+  none of its products' sweeps has. Each such limit has a line, in the plan's order, with each name once.
+  Every sweep that's judged counts, even outside the dates. Verdicts and the exit code don't depend on it.
 - A margin is the smallest value of limit minus level, wherever there's a limit and one of its bands has
   a known level, at the lowest such frequency. It's "at most" that if any of those bands' frequencies is
   uncalibrated or outside the line, and "unknown" if there's no value. Ambient frequencies count toward

@@ -31,7 +31,7 @@ pub fn revise_folder(folder: Path, recall: Recall, criteria: Criteria, out: Path
     its_recall == recall and identical(its_criteria, criteria)
   }
 
-  claim before reports.report(_, ambient, _, _, _) { ambient == criteria.ambient }
+  claim before reports.report(_, its_criteria, _, _, _) { identical(its_criteria, criteria) }
 
   // No sweep that was found is left out of the report or the overall result.
   claim if succeeds {
@@ -84,7 +84,7 @@ pub fn revise_folder(folder: Path, recall: Recall, criteria: Criteria, out: Path
     // A mistyped name would otherwise look like good news.
     if all.all(finding => finding.replaced_bands() == 0) { fail nothing_to_replace(recall) }
 
-    report = reports.report(recall, criteria.ambient, all, listing.unjudged, listing.others)
+    report = reports.report(recall, criteria, all, listing.unjudged, listing.others)
     storage.add_file(edit tree, "report.txt", report)
   })
 

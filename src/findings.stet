@@ -2,8 +2,8 @@
 // run needs room for only one sweep at a time.
 import ./assessments { Assessment }
 import ./margins
-import ./names { Name }
-import ./plans { Criteria }
+import ./names { LimitName, Name }
+import ./plans { Criteria, Plan }
 import ./revisions { Outcome, Revision }
 import ./stretches { Stretch, stretches_of }
 import ./sweeps { Sweep }
@@ -115,6 +115,32 @@ pub fn linear_finding(
 }
 
 pub fn Finding.replaced_bands(self) -> Int { @bands.count(((_, outcome)) => outcome is :replaced) }
+
+// The bands that a limit names, but that no sweep of its standard's products has.
+pub data Unmeasured { standard: Name, limit: LimitName, bands: List<Name> }
+
+// These come in the plan's order. A standard with no sweep has none.
+pub fn unmeasured(plan: Plan, findings: [Finding]) -> List<Unmeasured> {
+  var measured_by_standard = Map<Name, Set<Name>>()
+  for finding in findings {
+    standard = plan.standards.get(finding.product) else continue
+    edit measured = measured_by_standard.get_or_insert(standard.name, Set())
+    for (band, _) in finding.bands { measured.add(band) }
+  }
+
+  var found = List<Unmeasured>()
+  for _, standard in plan.standards {
+    // A standard comes up for each of its products, and is listed only the first time.
+    measured = measured_by_standard.swap_remove(standard.name) else continue
+    for limit in standard.limits {
+      bands = limit.bands.keys().filter(band => not measured.has(band))
+      if bands.is_empty() { continue }
+      found.push(Unmeasured { standard: standard.name, limit: limit.name, bands })
+    }
+  }
+
+  found
+}
 
 // A product's verdict is the worst of its sweeps'.
 pub data Standing { product: Name, before: Verdict, after: Verdict, findings: List<Finding> }

@@ -630,6 +630,13 @@ test "replace judges each band by its own limit, and gives every margin" with sc
   report = """
     cable:C17: replaced OCT with NOV in 5 bands, in 2 of 2 sweeps
 
+    Named in the plan, but not measured:
+      Class B quasi-peak: peak
+      Class B average: peak
+      Class A quasi-peak: qp
+      Class A average: avg-live
+      Class A field: probe
+
     Over the limit: 1 product
       Fan F1 (passed before)
         fan.sweep, Class B quasi-peak: margin 2.50 dB at 1 MHz (was 3.80)

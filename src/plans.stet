@@ -11,7 +11,7 @@ pub data Limit { name: LimitName, bands: Set<Name>, line: LimitLine }
 
 pub data Standard { name: Name, limits: List<Limit> }
 
-// Each product's standard, so no product can have two.
+// Each product's standard, so no product can have two. They're in the plan's order.
 pub data Plan { standards: Map<Name, Frozen<Standard>> }
 
 // One limit line for every band, or a plan.

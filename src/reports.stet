@@ -4,6 +4,7 @@ import ./ambients { Ambient }
 import ./assessments { Assessment }
 import ./findings { Finding, Standing }
 import ./margins { Margin }
+import ./plans { Criteria, Limits }
 import ./revisions { Outcome, Recall }
 import ./stretches { Stretch }
 import ./traces { Verdict }
@@ -14,15 +15,16 @@ import ./views { band_count }
 // the rest.
 pub fn report(
   recall: Recall,
-  ambient: Ambient,
+  criteria: Criteria,
   all: [Finding],
   unjudged: [Text],
   unread: [Text],
 ) -> Text {
   standings = findings.standings(all)
   sections = [
-    summary(recall, all) + ambient_line(ambient),
+    summary(recall, all) + ambient_line(criteria.ambient),
     file_listing("Not judged or copied, but may hold sweeps", unjudged),
+    listing("Named in the plan, but not measured", unmeasured_lines(criteria.limits, all)),
     products("Over the limit", :over, standings),
     products("Unknown, and so can't pass", :unknown, standings),
     products("Pass", :pass, standings),
@@ -43,6 +45,12 @@ fn ambient_line(ambient: Ambient) -> Text {
   if ambient.ranges.is_empty() { return "" }
   ranges = ambient.ranges.map(range => "{megahertz(range.low)} to {megahertz(range.high)} MHz")
   "Left out as ambient: {ranges.join(", ")}\n"
+}
+
+fn unmeasured_lines(limits: Limits, all: [Finding]) -> List<Text> {
+  :plan(plan) = limits else return []
+  findings.unmeasured(plan, all)
+    .map(found => { "{found.standard} {found.limit}: {found.bands.join(" ")}" })
 }
 
 // Lists the products that have this verdict, starting with those that didn't have it before.

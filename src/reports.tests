@@ -1,8 +1,12 @@
 import ./names { Name }
-import ./samples { ambient, calibration }
+import ./samples { ambient, calibration, limit_line }
 
 fn finding(file: Str, product: Name, before: Verdict, after: Verdict) -> Finding {
   Finding { file, product, before, after, bands: [], grounds: :line([]) }
+}
+
+fn by_line(site: Ambient) -> Criteria {
+  Criteria { limits: :line(limit_line([(0, 0)])), ambient: site }
 }
 
 test "the report lists every product, and new failures first" {
@@ -53,14 +57,14 @@ test "the report lists every product, and new failures first" {
     Not read or copied:
       notes.txt
     """
-  expect report(recall, Ambient([]), all, ["kettle\n.swp", "week3"], ["notes.txt"])
+  expect report(recall, by_line(Ambient([])), all, ["kettle\n.swp", "week3"], ["notes.txt"])
     == "{expected}\n"
 }
 
 test "the ambient ranges come straight under the first line, as they were typed" {
   recall = Recall { faulty: "OCT", replacement: calibration("NOV", "cable:C17", [(0, 0)]) }
   site = ambient([(2_000_000, 3_500_000), (0, 0), (2_000_000, 3_500_000)])
-  expect report(recall, site, [], ["a.swp"], []).lines()[1..4] == [
+  expect report(recall, by_line(site), [], ["a.swp"], []).lines()[1..4] == [
     "Left out as ambient: 2 to 3.5 MHz, 0 to 0 MHz, 2 to 3.5 MHz",
     "",
     "Not judged or copied, but may hold sweeps:",
