@@ -1013,6 +1013,44 @@ test "a band that the plan names but no sweep has is listed, and the exit code s
   })
 }
 
+test "a second --limit is refused, and doesn't push out the first" with scenarios {
+  with_loud_fan(() => {
+    ran = run_command("{fan_recall} --limit avg.txt --limit qp.txt --out revised")
+    expect ran.exit_code == 2 and ran.stdout == ""
+    expect ran.stderr.contains("--limit was given twice")
+    expect run_command("show revised") == refused("revised: no such file or folder")
+  })
+}
+
+test "no command takes an option's value twice, even if it's the same" with scenarios {
+  command = each(
+    "pack fan.txt --out new",
+    "apply fan.raw new.cal --out new",
+    "undo oct/fan.sweep cable:C17 --out new",
+    "trace oct/fan.sweep --limit qp.txt",
+    "trace oct/fan.sweep --plan plan.txt",
+    "{fan_recall} --limit qp.txt --out new",
+    "{fan_recall} --plan plan.txt --from 2026-10-01 --through 2026-10-31 --out new",
+  )
+  separator = each(" ", "=")
+  with_loud_fan(() => {
+    for option in command.split_text(" --").list()[1..] {
+      ran = run_command("{command} --{option.replace(" ", separator)}")
+      expect ran.exit_code == 2 and ran.stdout == ""
+      expect ran.stderr.contains("--{option.cut(' ').0} was given twice")
+      expect run_command("show new") == refused("new: no such file or folder")
+    }
+
+    expect run_command(command).exit_code == 0
+  })
+}
+
+test "a flag can be repeated, since it has no value to lose" with scenarios {
+  with_loud_fan(() => {
+    expect run_command("show fan.raw --levels --levels") == run_command("show fan.raw --levels")
+  })
+}
+
 // ## Against the model
 // Writes the laboratory's calibrations, and makes its sweeps in the folder v0.
 fn set_up(laboratory: model.Laboratory) {
