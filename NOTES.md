@@ -28,6 +28,7 @@
 13. Judging against linear limit lines always reaches a verdict.
 14. Ambient ranges never change the revised sweeps: they're the same bytes as without them.
 15. Without `--ambient`, no frequency is left out, and no answer mentions ambient ranges.
+16. No option's value is silently dropped.
 
 ## Other rules
 - A level is also unknown if any cable or antenna in its band's chain has no correction. `replace`

@@ -66,7 +66,7 @@ const not_all_clear: u8 = 1
 const trouble: u8 = 2
 
 fn main() -> u8 {
-  command = cli.read<Command>("sweeps") catch e { return cli.report(e) }
+  command = cli.read<Command>("sweeps", reject_repeats: true) catch e { return cli.report(e) }
   run(command) catch failure {
     message = match failure {
       Problem(problem) => problem.message
