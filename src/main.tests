@@ -1051,6 +1051,19 @@ test "a flag can be repeated, since it has no value to lose" with scenarios {
   })
 }
 
+test "a remark on a limit line is refused, and isn't taken for bands" with scenarios {
+  command = each("trace oct/fan.sweep", "{fan_recall} --out revised")
+  with_loud_fan(() => {
+    write_file(
+      "remark.txt",
+      "standard Class B\nproduct Fan F1\nlimit peak qp  # avg comes later\n0.15 56.00\n30 56.00\n",
+    )
+    expect run_command("{command} --plan remark.txt")
+      == refused("remark.txt: line 3: a remark needs a line of its own")
+    expect run_command("show revised") == refused("revised: no such file or folder")
+  })
+}
+
 // ## Against the model
 // Writes the laboratory's calibrations, and makes its sweeps in the folder v0.
 fn set_up(laboratory: model.Laboratory) {
