@@ -266,6 +266,18 @@ test "a plan is refused if a standard has no limit, or a limit has no band or no
     == "line 2: expected at least one row, with rising frequencies (twice for a step)"
 }
 
+test "a limit line is refused if any word is just #, and otherwise names the bands as written" {
+  words = List.filled_by(each(2..=4), _ => each("qp", "#", "#1", "avg#"))
+  text = "standard A\nproduct P\nlimit {words.join(each(" ", "\t", "  "))}\n1 40"
+  if words.has("#") {
+    expect read_plan(text) fails Mistake { line_number: 3, .. }
+  } else {
+    found = read_plan(text).standards["P"].limits[0]
+    expect found.name == words[0] and found.bands.size == Set.of(words[1..]).size
+    expect words[1..].all(word => found.bands.has(word))
+  }
+}
+
 test "a plan names the row that's out of order" {
   rows = each("1 40; 3 40; 2 40", "2 40; 2 41; 2 42", "scale log; 2 40; 1 40")
   expect plan_mistake_in("standard A; limit a b; {rows}; 9 40")
