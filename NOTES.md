@@ -64,6 +64,7 @@
 - A plan is refused, with its file and line, for a line out of place, a product or standard named twice,
   a limit's name that's repeated in its standard or holds a comma or double quote, a standard with no
   limit, a limit with no band, or anything that a limit file refuses. An empty plan is refused too.
+- So is a `limit` line that has `#` as a word by itself, even as the limit's name. `#1` is a name.
 - A band's name in a plan can't contain `cable:` or `antenna:`, as in readings. A standard may have no
   products, and a limit that names a band twice judges it once.
 - A limit that names none of a sweep's bands is skipped, so a product can pass without being measured

@@ -148,6 +148,10 @@ fn read_limits(lines: [Line]) -> List<Limit> {
   for section in sections(lines, "limit") {
     heading = section[0]
     words = heading.after("limit")
+
+    // A remark's words would be taken for bands, and hold them to the wrong limit.
+    if words.has("#") { fail heading.mistake("a remark needs a line of its own") }
+
     name = LimitName.of(heading.name(words[0]))
       else fail heading.mistake("a limit's name can't have a comma or a double quote")
     if not limit_names.add(name) {
