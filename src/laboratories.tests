@@ -9,9 +9,13 @@ import ./model {
 // How many seeds the comparison with the model tries.
 pub const seeds = 150
 
+// In a typical laboratory, no two names differ only in case.
+const usual_gear: List<Gear> = [:cable, :patch_cable, :antenna]
+const usual_issues: List<Issue> = [:oct, :nov, :dec]
+
 pub fn typical(seed: Int) -> Laboratory {
   var rng = random.new(seed)
-  tables = Tables { rows: [issues(edit rng), issues(edit rng), issues(edit rng)] }
+  tables = Tables { rows: with_fourth([issues(edit rng), issues(edit rng), issues(edit rng)]) }
   sweeps = List.filled_by(2 + rng.below(2), _ => draw_sweep(edit rng))
 
   var now = copy sweeps, runs = List<Run>()
@@ -46,6 +50,26 @@ pub fn on_open_site(seed: Int) -> Laboratory {
   laboratory
 }
 
+// A typical laboratory where some cables and calibrations were typed in another case. For an odd
+// seed, its runs have plans. The limit line is high, so that a slip is often all that's wrong.
+pub fn with_slips_of_case(seed: Int) -> Laboratory {
+  var rng = random.new(3 * seeds + seed)
+  var laboratory = if seed % 2 == 1 { planned(seed) } else { typical(seed) }
+  for edit sweep in laboratory.sweeps {
+    sweep.applied[:small_cable] = pick(edit rng, [Issue.oct, :capital_oct, :nov])
+    if rng.below(4) == 0 { sweep.applied[pick(edit rng, usual_gear)] = :capital_oct }
+    for edit band in sweep.bands {
+      if rng.below(3) == 0 { band.chain = Set.of(band.chain.keys() + [Gear.small_cable]) }
+    }
+  }
+
+  for edit run in laboratory.runs {
+    run.limit = Limit { scale: :unstated, rows: Map.of_pairs([(1, 9), (6, 9)]), steps: Map() }
+  }
+
+  laboratory
+}
+
 fn pick<T: Copy>(edit rng: Rng, choices: [T]) -> T { copy choices[rng.below(choices.size)] }
 
 // One time in eight, the rows stop short of an end.
@@ -64,18 +88,21 @@ fn draw_rows(edit rng: Rng, lowest: Small, highest: Small) -> Rows {
   rows
 }
 
-fn issues(edit rng: Rng) -> [Rows; 3] {
-  [draw_rows(edit rng, -4, 4), draw_rows(edit rng, -4, 4), draw_rows(edit rng, -4, 4)]
+fn issues(edit rng: Rng) -> [Rows; 4] {
+  with_fourth([draw_rows(edit rng, -4, 4), draw_rows(edit rng, -4, 4), draw_rows(edit rng, -4, 4)])
 }
 
+// A name in another case borrows the last of the usual tables.
+fn with_fourth<T: Copy>(usual: [T; 3]) -> [T; 4] { [usual[0], usual[1], usual[2], usual[2]] }
+
 fn draw_band(edit rng: Rng, name: BandName) -> Band {
-  chain = List.filled_by(1 + rng.below(4), _ => pick(edit rng, Gear.all))
+  chain = List.filled_by(1 + rng.below(4), _ => pick(edit rng, usual_gear))
   Band { name, chain: Set.of(chain), readings: draw_rows(edit rng, -4, 2) }
 }
 
 fn draw_sweep(edit rng: Rng) -> Sweep {
   var applied = Map<Gear, Issue>()
-  for gear in Gear.all {
+  for gear in usual_gear {
     if rng.below(12) > 0 {
       applied[gear] = pick(edit rng, [Issue.oct, :oct, :oct, :nov, :dec])
     }
@@ -98,12 +125,12 @@ fn draw_bound(edit rng: Rng) -> Day? {
 
 // Recalls a calibration that was applied to one of the sweeps, if that has any for the gear.
 fn draw_run(edit rng: Rng, sweeps: [Sweep]) -> Run {
-  gear = pick(edit rng, Gear.all)
+  gear = pick(edit rng, usual_gear)
   faulty: Issue = pick(edit rng, sweeps).applied.get(gear) else :oct
   Run {
     gear,
     faulty,
-    replacement: pick(edit rng, Issue.all.filter(issue => issue != faulty)),
+    replacement: pick(edit rng, usual_issues.filter(issue => issue != faulty)),
     from: draw_bound(edit rng),
     through: draw_bound(edit rng),
     limit: draw_limit(edit rng),
@@ -215,4 +242,29 @@ test "the seeds reach each way that ambient ranges change an answer" {
   expect reports.lines().any(line => line.starts_with("      ") and line.ends_with("all ambient"))
   expect reports.contains("none,ambient")
   expect reports.lines().any(line => line.contains("unknown") and line.ends_with(",ambient"))
+}
+
+test "the seeds reach each slip of case, and runs where that's all that's wrong" {
+  var reports = "", is_ever_all = false
+  for seed in 0..seeds {
+    Laboratory { tables, sweeps, runs } = with_slips_of_case(seed)
+    var now: List<Sweep> = copy sweeps
+    for run in runs {
+      if run.exit_code(now, tables) == 2 { continue }
+      report = run.report(now, tables, "")
+      reports.add(report)
+      if report.contains("only in case")
+          and report.count(": 0 products") == 2
+          and not report.contains("Pass: 0") {
+        is_ever_all = true
+      }
+
+      now = now.map(sweep => run.revised(sweep))
+    }
+  }
+
+  expect is_ever_all
+  for slip in ["cable:c17 oct", "cable:C17 OCT", "cable:c17 OCT", "antenna:C17 OCT"] {
+    expect reports.contains(": {slip}\n")
+  }
 }

@@ -1238,3 +1238,7 @@ test "three recalls in a row agree with the model, under typical plans" with sce
 test "three recalls in a row agree with the model, on an open site" with scenarios {
   check_against_model(laboratories.on_open_site(each(0..laboratories.seeds)))
 }
+
+test "three recalls in a row agree with the model, despite slips of case" with scenarios {
+  check_against_model(laboratories.with_slips_of_case(each(0..laboratories.seeds)))
+}

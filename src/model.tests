@@ -12,13 +12,19 @@ pub table Gear | label: Str {
   cable        | "cable:C17"
   patch_cable  | "cable:C1"
   antenna      | "antenna:C17"
+  small_cable  | "cable:c17"
 }
 
 // Every cable and antenna has a calibration of each of these names.
-pub type Issue = oct | nov | dec
+pub table Issue | label: Str {
+  oct           | "oct"
+  nov           | "nov"
+  dec           | "dec"
+  capital_oct   | "OCT"
+}
 
 // Indexed by gear, and then by issue.
-pub data Tables { rows: [[Rows; 3]; 3] }
+pub data Tables { rows: [[Rows; 4]; 4] }
 
 pub fn Tables.get(self, gear: Gear, issue: Issue) -> read Rows { @rows[Int(gear)][Int(issue)] }
 
@@ -75,7 +81,7 @@ fn rows_text(rows: Rows) -> Text {
 }
 
 pub fn Tables.file(self, gear: Gear, issue: Issue) -> Text {
-  "calibration {issue.name} {gear.label}\n{rows_text(@get(gear, issue))}"
+  "calibration {issue.label} {gear.label}\n{rows_text(@get(gear, issue))}"
 }
 
 pub fn Sweep.file(self) -> Text {
@@ -143,7 +149,7 @@ fn Run.ambient_mhz(self) -> List<Int> {
 pub fn table_name(gear: Gear, issue: Issue) -> Text { "{gear.name}.{issue.name}" }
 
 pub fn Run.options(self) -> Text {
-  var text = "--equipment {@gear.label} --faulty {@faulty.name}"
+  var text = "--equipment {@gear.label} --faulty {@faulty.label}"
   text.add(" --replacement {table_name(@gear, @replacement)}")
   if @from is some(day) { text.add(" --from {date(day)}") }
   if @through is some(day) { text.add(" --through {date(day)}") }
@@ -311,12 +317,14 @@ fn csv(start: Str, rows: [Row]) -> Text {
 }
 
 // ## A run
+fn Run.covers(self, sweep: Sweep) -> Bool { (@from else 1) <= sweep.day <= (@through else 3) }
+
 // Returns what the report says of each of the sweep's bands that has the run's gear.
 fn Run.note(self, sweep: Sweep) -> Text {
   issue = sweep.applied.get(@gear) else return "unchanged, not corrected"
   if issue == @replacement { return "unchanged, already includes the replacement" }
-  if issue != @faulty { return "unchanged, includes {issue.name}" }
-  if (@from else 1) <= sweep.day <= (@through else 3) { return "replaced" }
+  if issue != @faulty { return "unchanged, includes {issue.label}" }
+  if @covers(sweep) { return "replaced" }
   "unchanged, measured outside the dates"
 }
 
@@ -329,14 +337,36 @@ pub fn Run.revised(self, take sweep: Sweep) -> Sweep {
   sweep
 }
 
+// Returns a line for each correction that's left, but that would be recalled if all names were in
+// small letters. The replacement itself is never recalled.
+fn Run.miscased(self, sweeps: [Sweep]) -> Text {
+  recalled = "{@gear.label} {@faulty.label}".lower_ascii()
+  var text = ""
+  for i, sweep in sweeps {
+    if not @covers(sweep) { continue }
+    for band in sweep.bands {
+      for gear in band.chain {
+        issue = @revised(sweep).applied.get(gear) else continue
+        correction = "{gear.label} {issue.label}"
+        if correction.lower_ascii() == recalled and (gear, issue) != (@gear, @replacement) {
+          text.add("  {i}.sweep, {band.name.name}: {correction}\n")
+        }
+      }
+    }
+  }
+
+  text
+}
+
 pub fn Run.exit_code(self, sweeps: [Sweep], tables: Tables) -> u8 {
   if sweeps.all(sweep => @replaced_bands(sweep) == 0) { return 2 }
+  if @miscased(sweeps) != "" { return 1 }
   if grade(sweeps.flat_map(sweep => @rows(@revised(sweep), tables))) is :pass { 0 } else { 1 }
 }
 
 pub fn Run.refusal(self) -> Text {
   dates = if @from is none and @through is none { "" } else { " measured on those dates" }
-  "no band{dates} includes calibration {@faulty.name} of {@gear.label}, so nothing was written"
+  "no band{dates} includes calibration {@faulty.label} of {@gear.label}, so nothing was written"
 }
 
 fn counted(count: Int, noun: Str) -> Text { "{count} {noun}{if count == 1 { "" } else { "s" }}" }
@@ -450,11 +480,16 @@ fn Run.entry(self, product: Product, section: Grade, sweeps: [Sweep], tables: Ta
 pub fn Run.report(self, sweeps: [Sweep], tables: Tables, other_file: Str) -> Text {
   bands = counted(sweeps.sum(sweep => @replaced_bands(sweep)), "band")
   revised = sweeps.count(sweep => @replaced_bands(sweep) > 0)
-  var text = "{@gear.label}: replaced {@faulty.name} with {@replacement.name} in {bands}"
+  var text = "{@gear.label}: replaced {@faulty.label} with {@replacement.label} in {bands}"
   text.add(", in {revised} of {counted(sweeps.size, "sweep")}\n")
   for at, (low, high) in @ambient_ranges() {
     text.add("{if at == 0 { "Left out as ambient:" } else { "," }} {low} to {high} MHz")
     if at == @ambient.size - 1 { text.add("\n") }
+  }
+
+  miscased = @miscased(sweeps)
+  if miscased != "" {
+    text.add("\nNot replaced, but differs only in case:\n{miscased}")
   }
 
   unmeasured = @plan?.unmeasured(sweeps) else ""
