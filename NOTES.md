@@ -17,7 +17,8 @@
    over, and no other is.
 6. The laboratory's files are never overwritten, a damaged one is never trusted, and a run writes
    all of its revised files or none.
-7. `replace` exits with 0 only if every product passes and nothing that may hold a sweep went unjudged.
+7. `replace` exits with 0 only if every product passes, nothing that may hold a sweep went unjudged, and no
+   correction escaped the recall only by its case.
 8. Between two rows, a limit on either scale is never above the higher row or below the lower.
 9. A limit line with no scale line gives the limits of `scale linear`: straight over frequency, and
    rounded down to a hundredth of a dB.
@@ -88,6 +89,9 @@
 - New files get the usual permissions, whatever their originals had.
 - A line of a text file ends with LF, CR LF or CR, in any mix.
 - Names are compared exactly as spelled. Sweeps with the same product name are one product.
+- A correction that would have been replaced, had the case of A to Z been ignored in the equipment's and the
+  faulty calibration's names, is listed and left alone, and so are the verdicts. The dates still count. The
+  replacement itself is never listed, even if its name is the faulty one in another case.
 - A calibration's name stands for one table. The replacement needs a new name, and a band that
   includes other amounts under that name stops the run.
 - `replace` writes nothing if no band has the faulty calibration, as on a second run or after a typing

@@ -7,7 +7,8 @@ import ./revisions { Recall }
 import ./storage { Problem }
 import ./sweeps
 
-// It's all clear if every product passes, and nothing that may hold a sweep went unjudged.
+// It's all clear if every product passes, nothing that may hold a sweep went unjudged, and no
+// correction escaped the recall by its case.
 pub data Batch { report: Text, is_all_clear: Bool }
 
 // `out` gets every sweep, so that it can stand in for `folder`, and the report. If anything fails,
@@ -64,8 +65,9 @@ pub fn revise_folder(folder: Path, recall: Recall, criteria: Criteria, out: Path
   claim if succeeds {
     last storage.list(folder) returned listing
       and result.is_all_clear
-        == (listing.unjudged.is_empty()
-          and every revise_file(_, _, _) returned revised { revised.finding.after is :pass })
+        == (listing.unjudged.is_empty() and every revise_file(_, _, _) returned revised {
+          revised.finding.after is :pass and revised.finding.miscased.is_empty()
+        })
   }
 
   if io.is_within(out, folder) {
@@ -88,8 +90,8 @@ pub fn revise_folder(folder: Path, recall: Recall, criteria: Criteria, out: Path
     storage.add_file(edit tree, "report.txt", report)
   })
 
-  all_pass = all.all(finding => finding.after is :pass)
-  Batch { report, is_all_clear: all_pass and listing.unjudged.is_empty() }
+  are_clear = all.all(finding => finding.after is :pass and finding.miscased.is_empty())
+  Batch { report, is_all_clear: are_clear and listing.unjudged.is_empty() }
 }
 
 // The bytes to write for one sweep, and what the report says about them.
@@ -128,6 +130,12 @@ fn revise_bytes(name: Str, take file: List<u8>, recall: Recall, criteria: Criter
   claim if succeeds {
     result.finding.before == criteria.verdict(sweeps.decode(file))
       and result.finding.after == criteria.verdict(sweeps.decode(result.bytes))
+  }
+
+  // Something is listed as miscased exactly when the bytes to be written may still have the fault.
+  claim if succeeds {
+    result.finding.miscased.is_empty()
+      == revisions.is_rid_of_fault(sweeps.decode(result.bytes), recall)
   }
 
   // A sweep with no recalled band is copied byte for byte.

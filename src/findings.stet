@@ -4,7 +4,7 @@ import ./assessments { Assessment }
 import ./margins
 import ./names { LimitName, Name }
 import ./plans { Criteria, Plan }
-import ./revisions { Outcome, Revision }
+import ./revisions { Miscased, Outcome, Revision }
 import ./stretches { Stretch, stretches_of }
 import ./sweeps { Sweep }
 import ./traces { Verdict }
@@ -16,6 +16,7 @@ pub data Finding {
   after: Verdict,
   bands: List<(Name, Outcome)>,
   grounds: Grounds,
+  miscased: List<Miscased> = [],
 }
 
 // Why the revised sweep has its verdict, by one limit line or by a plan.
@@ -32,6 +33,7 @@ pub fn Finding.new(file: Str, original: Sweep, revision: Revision, criteria: Cri
 
   claim result.replaced_bands() == revision.outcomes.count(outcome => outcome is :replaced)
   claim result.grounds == Grounds(original, revision.sweep, criteria)
+  claim result.miscased == revision.miscased
 
   // The margins agree with the verdict: the sweep is over exactly when one of them is negative.
   claim if result.grounds is :standard(assessment) {
@@ -46,6 +48,7 @@ pub fn Finding.new(file: Str, original: Sweep, revision: Revision, criteria: Cri
     after: criteria.verdict(revision.sweep),
     bands: List.filled_by(revised.size, at => (copy revised[at].name, copy revision.outcomes[at])),
     grounds: Grounds(original, revision.sweep, criteria),
+    miscased: revision.miscased,
   }
 }
 

@@ -24,6 +24,7 @@ pub fn report(
   sections = [
     summary(recall, all) + ambient_line(criteria.ambient),
     file_listing("Not judged or copied, but may hold sweeps", unjudged),
+    listing("Not replaced, but differs only in case", all.flat_map(miscased_lines)),
     listing("Named in the plan, but not measured", unmeasured_lines(criteria.limits, all)),
     products("Over the limit", :over, standings),
     products("Unknown, and so can't pass", :unknown, standings),
@@ -45,6 +46,12 @@ fn ambient_line(ambient: Ambient) -> Text {
   if ambient.ranges.is_empty() { return "" }
   ranges = ambient.ranges.map(range => "{megahertz(range.low)} to {megahertz(range.high)} MHz")
   "Left out as ambient: {ranges.join(", ")}\n"
+}
+
+fn miscased_lines(finding: Finding) -> List<Text> {
+  finding.miscased.map(found => {
+    "{file_name(finding)}, {found.band}: {found.equipment} {found.calibration}"
+  })
 }
 
 fn unmeasured_lines(limits: Limits, all: [Finding]) -> List<Text> {

@@ -20,6 +20,7 @@ test "the report lists every product, and new failures first" {
     Finding {
       ..finding("kettle\n.sweep", "Kettle", :pass, :over),
       bands: [("low", :replaced), ("mid", :replaced), ("high", :already_replaced)],
+      miscased: [revisions.Miscased { band: "mid", equipment: "cable:c17", calibration: "Oct" }],
       grounds: :line([
         Stretch { reason: :over(120), low: 1_000_000, high: 2_000_000, points: 3 },
         Stretch { reason: :no_limit, low: 9_000_000, high: 9_000_000, points: 1 },
@@ -33,6 +34,9 @@ test "the report lists every product, and new failures first" {
     Not judged or copied, but may hold sweeps:
       kettle\u{fffd}.swp
       week3
+
+    Not replaced, but differs only in case:
+      kettle\u{fffd}.sweep, mid: cable:c17 Oct
 
     Over the limit: 2 products
       Kettle (passed before)

@@ -1,9 +1,9 @@
 // Replaces a faulty calibration in the bands that include it.
 import time
 import ./ambients { Ambient }
-import ./bands { Band, Calibration }
+import ./bands { Band, Calibration, Stage }
 import ./curves { LimitLine }
-import ./names { Name }
+import ./names { Equipment, Name }
 import ./sweeps { BandRefused, Sweep }
 import ./traces
 
@@ -32,8 +32,11 @@ pub type Outcome =
   | uncorrected
   | not_in_chain
 
+// A correction that escaped the recall only by the case of its names, as its sweep spells them.
+pub data Miscased { band: Name, equipment: Equipment, calibration: Name }
+
 // Has an outcome for each of the sweep's bands.
-pub data Revision { sweep: Sweep, outcomes: List<Outcome> }
+pub data Revision { sweep: Sweep, outcomes: List<Outcome>, miscased: List<Miscased> = [] }
 
 pub spec fn has_calibration(band: Band, equipment: Str, name: Str) -> Bool {
   any stage in band.chain {
@@ -100,6 +103,22 @@ pub spec fn Revision.follows_from(self, sweep: Sweep, recall: Recall) -> Bool {
     }
 }
 
+// Whether the sweep is outside the dates, or no correction in it but the replacement has the names
+// of the equipment and the faulty calibration, in any case of A to Z.
+pub spec fn is_rid_of_fault(sweep: Sweep, recall: Recall) -> Bool {
+  not recall.covers(sweep.date) or every band in sweep.bands {
+    every stage in band.chain { not may_be_faulty(stage, recall) }
+  }
+}
+
+spec fn may_be_faulty(stage: Stage, recall: Recall) -> Bool {
+  replacement = recall.replacement
+  stage.correction is some(correction)
+    and stage.equipment.equals_no_case_ascii(replacement.equipment)
+    and correction.calibration.equals_no_case_ascii(recall.faulty)
+    and (stage.equipment != replacement.equipment or correction.calibration != replacement.name)
+}
+
 pub fn revise(sweep: Sweep, recall: Recall) -> Revision {
   claim succeeds == every band in sweep.bands { can_revise(band, sweep.date, recall) }
   claim if succeeds { result.follows_from(sweep, recall) }
@@ -120,6 +139,10 @@ pub fn revise(sweep: Sweep, recall: Recall) -> Revision {
     }
   }
 
+  claim if succeeds {
+    result.miscased.is_empty() == is_rid_of_fault(result.sweep, recall)
+  }
+
   var revised = List<Band>(), outcomes = List<Outcome>()
   for band in sweep.bands {
     var now = copy band
@@ -131,7 +154,31 @@ pub fn revise(sweep: Sweep, recall: Recall) -> Revision {
     outcomes.push(outcome)
   }
 
-  Revision { sweep: Sweep { ..sweep, bands: revised }, outcomes }
+  miscased = if recall.covers(sweep.date) { miscased_in(revised, recall) } else { [] }
+  Revision { sweep: Sweep { ..sweep, bands: revised }, outcomes, miscased }
+}
+
+// Searches bands that have been revised, and so no longer have the faulty calibration as it's
+// spelled. The replacement isn't a miss, even if its name differs from the faulty one only in case.
+fn miscased_in(revised: [Band], recall: Recall) -> List<Miscased> {
+  claim result.is_empty() == every band in revised {
+    every stage in band.chain { not may_be_faulty(stage, recall) }
+  }
+
+  replacement = recall.replacement
+  var found = List<Miscased>()
+  for band in revised {
+    for stage in band.chain {
+      calibration = stage.correction?.calibration else continue
+      if stage.equipment == replacement.equipment and calibration == replacement.name { continue }
+      if stage.equipment.equals_no_case_ascii(replacement.equipment)
+          and calibration.equals_no_case_ascii(recall.faulty) {
+        found.push(Miscased { band: band.name, equipment: stage.equipment, calibration })
+      }
+    }
+  }
+
+  found
 }
 
 fn revise_band(edit band: Band, date: time.Date, recall: Recall) -> Outcome {

@@ -24,6 +24,22 @@ test "only a band that includes the cable's faulty calibration is changed" {
   expect revision.sweep.bands[1..] == sweep.bands[1..]
 }
 
+test "only the case of A to Z is ignored in looking for what escaped the recall" {
+  sweep = sweep_of([
+    band([Calibration { ..faulty(), name: "MäRZ" }]),
+    band([Calibration { ..faulty(), name: "MÄRZ" }]),
+  ])
+  expect revise(sweep, Recall { ..recall(), faulty: "März" }).miscased
+    == [Miscased { band: "low", equipment: "cable:C17", calibration: "MäRZ" }]
+}
+
+test "the replacement hasn't escaped, though its name is the faulty one in another case" {
+  replacement = Calibration { ..narrow(), name: "Oct" }
+  sweep = sweep_of([band([faulty()]), band([replacement])])
+  revision = revise(sweep, Recall { faulty: "OCT", replacement })
+  expect revision.outcomes == [:replaced, :already_replaced] and revision.miscased.is_empty()
+}
+
 test "a second run changes nothing" {
   once = revise(sweep_of([band([faulty()])]), recall()).sweep
   expect revise(once, recall()) == Revision { sweep: once, outcomes: [:already_replaced] }
