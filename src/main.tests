@@ -3,6 +3,9 @@ import server/scenarios {
   CommandResult, check_all_or_nothing, check_concurrent, main_host, read_file, read_file_bytes,
   run_command, set_disk_fault, start_command, wait, write_file,
 }
+import file_details
+import sim
+import unix { FileControl }
 import ./laboratories
 import ./model
 
@@ -1115,6 +1118,58 @@ test "replace still refuses if every correction differs in case" with scenarios 
     add_miscased_lamp()
     expect run_command("{fan_recall.replace("OCT", "Oct")} --plan plan.txt --out new")
       == refused("no band includes calibration Oct of cable:C17, so nothing was written")
+  })
+}
+
+// ## A folder that changes during the run
+// Runs a test's commands on a machine where lab/week1 has a kettle that the replacement puts over
+// the limit, and lab/week2 has a fan that passes and a photograph.
+fn with_weeks(scene: fn()) {
+  with_tool(() => {
+    write_file("fan.txt", "product Fan F1\ndate 2026-10-02\nband all cable:C17\n50 10")
+    write_file("lab/week1/kettle.sweep", failing_sweep())
+    write_file("lab/week2/1.jpg", "A photograph.")
+    _ = run_command("pack fan.txt --out fan.raw")
+    expect run_command("apply fan.raw oct.cal --out lab/week2/fan.sweep").exit_code == 0
+    scene()
+  })
+}
+
+fn failing_sweep() -> List<u8> { read_file_bytes("in/kettle.sweep") else panic("it's made") }
+
+fn rename(from: Path, to: Path) {
+  main_host().edit_disk(disk => {
+    with Fs, Disk, FileInfo, FileControl = edit disk {
+      file_details.with_parent(
+        from,
+        (source, name) => file_details.with_parent(to, (target, new_name) => {
+          expect FileControl.rename_new_in(source.handle, name, target.handle, new_name) == :done
+        }),
+      )
+    }
+  })
+}
+
+// More than a run on lab/ makes.
+const file_operations = 90
+
+// Runs replace on lab/, and calls `change` just before the given file operation.
+fn replace_during(operation: Int, change: concurrent fn()) -> CommandResult {
+  (ran, changed) = sim.pause_at_file_operation(
+    operation,
+    1m,
+    () => run_command("replace lab {recall} --out new"),
+    _ => change(),
+  )
+
+  if operation == file_operations { expect changed is none }
+  ran
+}
+
+test "a sweep isn't lost if its folder is renamed at any point in the run" with scenarios {
+  with_weeks(() => {
+    ran = replace_during(each(1..=file_operations), () => rename("lab/week1", "lab/week1-done"))
+    expect ran.exit_code == 2 or ran.stdout.contains("Over the limit: 1 product\n  Kettle K2")
   })
 }
 
