@@ -51,13 +51,15 @@ pub data Listing {
 }
 
 pub fn list(folder: Path) -> Listing {
-  // No link is overlooked, and no file unless it was seen not to begin like a sweep, or was left by
-  // an interrupted run.
+  // No link is overlooked, and no file unless it was seen not to begin like a sweep, had gone, or
+  // was left by an interrupted run.
   claim if succeeds {
     last io.walk(from, _, _) returned entries and from == folder and every entry in entries {
       is_harmless = match entry.stat.kind {
         :link | :unknown => false
-        :file => is_unfinished(entry.name) or may_be_sweep(entry.path) returned false
+        :file => is_unfinished(entry.name)
+          or may_be_sweep(entry.path) returned false
+          or may_be_sweep(entry.path) returned none
         else => true
       }
 
@@ -69,41 +71,51 @@ pub fn list(folder: Path) -> Listing {
 
   var listing = Listing {}
   for entry in io.walk(folder, below => not is_unfinished(below)) {
-    if not is_unfinished(entry.name) {
-      if entry.stat.kind is :folder { continue }
-      if entry.name.lower_ascii().ends_with(".sweep") {
-        listing.sweeps.push(entry)
-        continue
-      }
-    }
-
-    if may_hold_sweeps(entry) {
-      listing.unjudged.push(entry.name)
-    } else {
-      listing.others.push(entry.name)
+    role = role_of(entry) else continue
+    match role {
+      :sweep => listing.sweeps.push(entry)
+      :unjudged => listing.unjudged.push(entry.name)
+      :other => listing.others.push(entry.name)
+      :folder => {}
     }
   }
 
   listing
 }
 
-// An interrupted run leaves no link, so a link counts whatever its name. So does an entry of
-// unknown kind, which may be one.
-fn may_hold_sweeps(entry: io.WalkEntry) -> Bool {
+pub type Role = sweep | unjudged | other | folder
+
+// Returns none for a file that had gone when it was opened to tell. An interrupted run leaves no
+// link, so a link may hold sweeps whatever its name. So may an entry of unknown kind, which may be
+// one.
+pub fn role_of(entry: io.WalkEntry) -> Role? {
   // Nothing but an ordinary file is opened to tell.
   claim before io.open(path) { path == entry.path and entry.stat.kind is :file }
 
   match entry.stat.kind {
-    :link | :unknown => true
-    :file => not is_unfinished(entry.name) and may_be_sweep(entry.path)
-    :folder | :pipe | :socket | :char_device | :block_device => false
+    :folder if not is_unfinished(entry.name) => :folder
+    _ if is_sweep_name(entry.name) => :sweep
+    :link | :unknown => :unjudged
+    :file if not is_unfinished(entry.name) => if try may_be_sweep(entry.path) {
+      :unjudged
+    } else {
+      :other
+    }
+    :file | :folder | :pipe | :socket | :char_device | :block_device => :other
   }
 }
 
-// Whether the file begins with a sweep's signature, or can't be read to tell.
-fn may_be_sweep(path: Path) -> Bool {
+pub fn is_sweep_name(below: Str) -> Bool {
+  below.lower_ascii().ends_with(".sweep") and not is_unfinished(below)
+}
+
+// Whether the file begins with a sweep's signature, or can't be read to tell. Returns none if it
+// has gone.
+fn may_be_sweep(path: Path) -> Bool? {
   claim every contents: List<u8> {
-    if io.holds(path.display(), contents) and contents.starts_with(sweeps.signature) { result }
+    if io.holds(path.display(), contents) and contents.starts_with(sweeps.signature) {
+      result != false
+    }
   }
 
   // However large the file is, only its start is read.
@@ -111,7 +123,10 @@ fn may_be_sweep(path: Path) -> Bool {
   claim io.File.read_exact.calls.size <= 1
   claim before io.File.read_exact(_, at, size) { at == 0 and size == sweeps.signature.size }
 
-  start = io.open(path).read_exact(0, sweeps.signature.size) catch _ { return true }
+  start = io.open(path).read_exact(0, sweeps.signature.size) catch e {
+    return if e.reason is :missing { none } else { true }
+  }
+
   start is some(bytes) and bytes == sweeps.signature
 }
 

@@ -35,13 +35,21 @@ test "a file may hold a sweep if it begins with the whole signature, whatever fo
 test "a file that can't be opened or read may hold a sweep" {
   Fs.files["lab/notes.txt"] = concat(["Cable C17 was sent away."])
   if each(true, false) {
-    Disk.open.answer_next(:failed(each(:denied, :missing, :too_many)))
+    Disk.open.answer_next(:failed(each(:denied, :too_many)))
   } else {
     Disk.read_at.answer_next(:failed(:other))
   }
 
   listing = list("lab")
   expect listing.unjudged == ["notes.txt"] and listing.others.is_empty()
+}
+
+test "a file that has gone when it's opened isn't listed" {
+  Fs.files["lab/1.jpg"] = concat(["A photograph."])
+  Disk.open.answer_next(:failed(:missing))
+
+  listing = list("lab")
+  expect listing.unjudged.is_empty() and listing.others.is_empty()
 }
 
 test "a link may hold sweeps wherever it leads, and isn't followed" {
