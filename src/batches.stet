@@ -99,12 +99,12 @@ data RevisedFile { bytes: List<u8>, finding: Finding }
 
 fn revise_file(entry: io.WalkEntry, recall: Recall, criteria: Criteria) -> RevisedFile {
   claim if succeeds {
-    any io.read(path, _) returned file {
-      path == entry.path and result == revise_bytes(entry.name, file, recall, criteria)
+    any storage.read_listed(listed) returned file {
+      listed.path == entry.path and result == revise_bytes(entry.name, file, recall, criteria)
     }
   }
 
-  file = io.read(entry.path)
+  file = storage.read_listed(entry)
   revise_bytes(entry.name, file, recall, criteria) catch failure {
     reason = match failure {
       sweeps.Damage(damage) => "{damage.message}"

@@ -134,6 +134,36 @@ fn is_unfinished(below: Str) -> Bool {
   below.split('/').any(name => file_trees.is_unfinished(name))
 }
 
+// Reads one of a listing's sweeps. A file has to be the very one that was listed, or another could
+// be judged in its place. What a link leads to is listed in its own right.
+pub fn read_listed(entry: io.WalkEntry) -> List<u8> {
+  claim if succeeds {
+    if entry.stat.kind is :file {
+      (last io.open(path) returned _ and path == entry.path)
+        and (last io.File.stat returned stat and stat == entry.stat)
+        and last io.File.read_all returned contents
+        and result == contents
+    } else {
+      any io.read(path, _) returned contents { path == entry.path and result == contents }
+    }
+  }
+
+  if entry.stat.kind is not :file { return io.read(entry.path) }
+
+  file = io.open(entry.path) catch io.Error { reason: :missing | :not_folder, .. } {
+    fail changed_during_run(entry.path)
+  }
+
+  if file.stat() != entry.stat { fail changed_during_run(entry.path) }
+  file.read_all()
+}
+
+pub fn changed_during_run(path: Path) -> Problem {
+  Problem {
+    message: "{path}: it was added, moved or changed during the run, so nothing was written",
+  }
+}
+
 // Makes a folder that mustn't exist yet. It appears only once `fill` has succeeded.
 pub fn save_folder<E>(path: Path, fill: fn(edit file_trees.TreeWriter) fails E | Problem) {
   options = system.TreeOptions {

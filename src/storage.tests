@@ -74,6 +74,19 @@ test "what an interrupted run left is never opened, though it begins like a swee
   expect Disk.open never called
 }
 
+test "a listed sweep isn't read once it has gone, or another has taken its name" {
+  Fs.files["lab/a.sweep"] = concat(["one"])
+  Fs.files["lab/b.sweep"] = concat(["two"])
+  entry = list("lab").sweeps[0]
+  expect read_listed(entry) == "one".bytes
+
+  io.rename("lab/a.sweep", "lab/c.sweep")
+  if each(false, true) { io.rename("lab/b.sweep", "lab/a.sweep") }
+  expect read_listed(entry) fails Problem {
+    message: "lab/a.sweep: it was added, moved or changed during the run, so nothing was written",
+  }
+}
+
 test "whatever keeps a file out of a new folder, that file is named" {
   Fs.free_bytes = 100_000
   (name, size) = each(
