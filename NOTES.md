@@ -18,7 +18,8 @@
 6. The laboratory's files are never overwritten, a damaged one is never trusted, and a run writes
    all of its revised files or none.
 7. `replace` exits with 0 only if every product passes, nothing that may hold a sweep went unjudged, and no
-   correction escaped the recall only by its case.
+   correction escaped the recall only by its case. That includes any sweep that was in the folder
+   throughout the run, under whatever names.
 8. Between two rows, a limit on either scale is never above the higher row or below the lower.
 9. A limit line with no scale line gives the limits of `scale linear`: straight over frequency, and
    rounded down to a hundredth of a dB.
@@ -105,6 +106,11 @@
   No run leaves a link, so a link with such a name does count.
 - All else that's passed over is listed under "Not read or copied", and doesn't affect the exit code.
   Pipes and devices are never opened to tell, and only the start of an ordinary file is read.
+- `replace` exits with 2, says why and writes nothing if a sweep is added, renamed, moved, removed or
+  rewritten before its last look at the folder, unless it judged the folder as it then is. So it does if
+  something else arrives that may hold sweeps. README.md says which changes can't be noticed.
+- Other files that come or go never stop a run or affect its exit code. The report names those that were
+  there when the folder was first read.
 - An interrupted `replace` leaves a hidden folder, .partial-tree-of-NAME, beside its output, until the
   next run with that output. It's listed under "Not read or copied", and never read.
 - `replace` refuses a folder whose sweeps are over 128 levels deep, or in a subfolder named report.txt.

@@ -2,6 +2,7 @@
 import io
 import ./findings { Finding }
 import ./plans { Criteria }
+import ./rechecks
 import ./reports
 import ./revisions { Recall }
 import ./storage { Problem }
@@ -48,6 +49,16 @@ pub fn revise_folder(folder: Path, recall: Recall, criteria: Criteria, out: Path
       }
   }
 
+  // The folder is checked for changes after the last sweep is read, and before the report is made.
+  claim before reports.report(_, _, _, _, _) {
+    last storage.list(folder) returned listing
+      and any rechecks.confirm(checked, its_listing) returned _ {
+        checked == folder and identical(its_listing, listing)
+      }
+  }
+
+  claim before revise_file(_, _, _) { rechecks.confirm never called }
+
   // Nor is anything that was passed over left out of the report, or put in its other list.
   claim before reports.report(_, _, _, unjudged, unread) {
     last storage.list(folder) returned listing
@@ -82,6 +93,8 @@ pub fn revise_folder(folder: Path, recall: Recall, criteria: Criteria, out: Path
       storage.add_file(edit tree, entry.name, bytes)
       all.push(finding)
     }
+
+    rechecks.confirm(folder, listing)
 
     // A mistyped name would otherwise look like good news.
     if all.all(finding => finding.replaced_bands() == 0) { fail nothing_to_replace(recall) }

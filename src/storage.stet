@@ -43,11 +43,13 @@ pub fn save_sweep(path: Path, sweep: Sweep) {
 }
 
 // What a folder holds, at any depth. Of what isn't read as a sweep, `unjudged` names all that may
-// hold one, and `others` names the rest, with what an interrupted run left behind.
+// hold one, and `others` names the rest, with what an interrupted run left behind. `stats` has
+// every entry by name, and the folder itself as "".
 pub data Listing {
   sweeps: List<io.WalkEntry> = [],
   unjudged: List<Text> = [],
   others: List<Text> = [],
+  stats: Map<Text, system.Stat> = Map(),
 }
 
 pub fn list(folder: Path) -> Listing {
@@ -70,8 +72,10 @@ pub fn list(folder: Path) -> Listing {
   }
 
   var listing = Listing {}
+  if io.stat(folder) is some(stat) { listing.stats[""] = stat }
   for entry in io.walk(folder, below => not is_unfinished(below)) {
     role = role_of(entry) else continue
+    listing.stats[entry.name] = entry.stat
     match role {
       :sweep => listing.sweeps.push(entry)
       :unjudged => listing.unjudged.push(entry.name)
@@ -130,7 +134,7 @@ fn may_be_sweep(path: Path) -> Bool? {
   start is some(bytes) and bytes == sweeps.signature
 }
 
-fn is_unfinished(below: Str) -> Bool {
+pub fn is_unfinished(below: Str) -> Bool {
   below.split('/').any(name => file_trees.is_unfinished(name))
 }
 
