@@ -1,10 +1,10 @@
 # Notes
 
 ## Open questions about the spec
-- Should `--ambient` excuse a frequency that's outside the replacement's calibrated range? Its ticket says
-  that an ambient frequency doesn't count against its product, but SPEC.md says that such a frequency is
-  reported as unknown and can never pass (rule 4). The ticket doesn't name that rule, so it stands. It goes
-  for any calibration that a band includes, since a sweep doesn't say which of them came as replacements.
+- Rule 7 and "photographs that come or go mustn't stop a run" can't both hold in every case, since looking at
+  a folder can't always tell the two apart. Are these the right places to give way? Subfolders that keep
+  vanishing as they're read stop the run, even if they held only photographs. And a sweep that's moved so as
+  to dodge every look isn't noticed. README.md gives both, under "If the folder changes during a run".
 
 ## Rules that must always hold
 1. No correction is included twice: a stored level is the receiver's reading plus at most one
@@ -58,7 +58,8 @@
   limit, outside the line, or in a band that lacks a correction. It's in no range in the report, and it ends
   the ranges on either side. An ambient range with no measured frequency in it ends none.
 - An ambient frequency outside an included calibration's range is listed as "unknown, not calibrated", and
-  keeps its product from passing. It's still never over, and isn't listed as outside the line.
+  keeps its product from passing. It's still never over, and isn't listed as outside the line. That goes for
+  any calibration that its band includes, and not just the replacement.
 - If all of a sweep's frequencies are ambient, or with a plan all of one limit's, the sweep is unknown. They're
   listed as one range, "unknown, all ambient", and in no other, even if some aren't calibrated.
 - `trace` keeps an ambient row's level and limit. Its result is `ambient`, or `unknown` if it's outside a

@@ -122,6 +122,12 @@ fn may_be_sweep(path: Path) -> Bool? {
     }
   }
 
+  // No file is taken to have gone unless the system said so.
+  claim if result is none {
+    io.open failed io.Error { reason: :missing, .. }
+      or io.File.read_exact failed io.Error { reason: :missing, .. }
+  }
+
   // However large the file is, only its start is read.
   claim never uses files except [io.open, io.File.read_exact]
   claim io.File.read_exact.calls.size <= 1
