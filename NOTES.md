@@ -1,11 +1,5 @@
 # Notes
 
-## Open questions about the spec
-- Rule 7 and "photographs that come or go mustn't stop a run" can't both hold in every case, since looking at
-  a folder can't always tell the two apart. Are these the right places to give way? Subfolders that keep
-  vanishing as they're read stop the run, even if they held only photographs. And a sweep that's moved so as
-  to dodge every look isn't noticed. README.md gives both, under "If the folder changes during a run".
-
 ## Rules that must always hold
 1. No correction is included twice: a stored level is the receiver's reading plus at most one
    correction for each cable and antenna that it was measured through.
@@ -19,7 +13,9 @@
    all of its revised files or none.
 7. `replace` exits with 0 only if every product passes, nothing that may hold a sweep went unjudged, and no
    correction escaped the recall only by its case. That includes any sweep that was in the folder
-   throughout the run, under whatever names.
+   throughout the run, under whatever names. The check on a changing folder has two limits, which the owner
+   has accepted: subfolders that keep vanishing stop a run even if they held only photographs, and a few
+   changes can't be noticed. README.md gives both, under "If the folder changes during a run".
 8. Between two rows, a limit on either scale is never above the higher row or below the lower.
 9. A limit line with no scale line gives the limits of `scale linear`: straight over frequency, and
    rounded down to a hundredth of a dB.
