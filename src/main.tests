@@ -47,6 +47,13 @@ fn refused(message: Str) -> CommandResult {
   CommandResult { exit_code: 2, stderr: "sweeps: {message}\n" }
 }
 
+// Whether the machine has a file or a folder of this name, even an empty one.
+fn exists(path: Path) -> Bool {
+  main_host().edit_disk(disk => {
+    with Fs, Disk, FileInfo, FileControl = edit disk { io.exists(path) }
+  })
+}
+
 test "a packed sweep has its readings and no corrections" with scenarios {
   expected = """
     Kettle K2, measured 2026-10-05
@@ -76,6 +83,7 @@ test "a file that can't be used is named, and none is overwritten" with scenario
       == refused("bad.txt: line 10: expected a level in dB, with at most 2 decimal places")
     expect run_command("show x") == refused("x: no such file or folder")
     expect run_command("show kettle.txt") == refused("kettle.txt: it isn't a sweep file")
+    expect not exists("x")
     expect run_command("pack kettle.txt --out kettle.txt")
       == refused("kettle.txt: it already exists")
     expect read_file("kettle.txt") == kettle
@@ -87,7 +95,7 @@ test "pack refuses a band line that has no name, and doesn't lose its antenna" w
     write_file("unnamed.txt", kettle.replace("band low ", "band "))
     expect run_command("pack unnamed.txt --out x")
       == refused("unnamed.txt: line 3: expected the band's name, and then its cables and antennas")
-    expect read_file_bytes("x") is none
+    expect not exists("x")
   })
 }
 
@@ -120,7 +128,7 @@ test "apply won't put one calibration on top of another" with scenarios {
     expect run_command("apply in/kettle.sweep nov.cal --out a") == refused(
       "can't apply nov.cal to band low: it already includes another calibration of that equipment"
     )
-    expect read_file_bytes("a") is none
+    expect not exists("a")
   })
 }
 
@@ -144,7 +152,7 @@ test "undo writes nothing if any band refuses it" with scenarios {
     expect run_command("apply a gain.cal bc1.cal --out b").exit_code == 0
     expect run_command("undo b cable:C17 --out c")
       == refused("band loud: a level would be too large to store")
-    expect read_file_bytes("c") is none
+    expect not exists("c")
   })
 }
 
@@ -325,7 +333,7 @@ test "a mistake about the scale names the file and the line, and nothing is writ
     expect run_command(
       each("trace in/kettle.sweep --limit limit.txt", "replace in {recall} --out new")
     ) == refused("limit.txt: line 2: {mistake}")
-    expect run_command("show new") == refused("new: no such file or folder")
+    expect not exists("new")
   })
 }
 
@@ -344,7 +352,7 @@ test "a sweep under another name keeps replace from exiting with 0, though all p
       == CommandResult { exit_code: 1, stdout: "{report}\n" }
     expect read_file("with-stray/report.txt") == "{report}\n"
     expect read_file_bytes("with-stray/fan.sweep") == read_file_bytes("without/fan.sweep")
-    expect read_file_bytes("with-stray/fan.swp") is none
+    expect exists("with-stray") and not exists("with-stray/fan.swp")
   })
 }
 
@@ -354,7 +362,7 @@ test "replace still writes nothing if only an unjudged file has the faulty calib
     write_file("lab/kettle.swp", read_file_bytes("in/kettle.sweep") else panic("it's made"))
     expect run_command("replace lab {recall} --out new")
       == refused("no band includes calibration OCT of cable:C17, so nothing was written")
-    expect run_command("show new") == refused("new: no such file or folder")
+    expect not exists("new")
   })
 }
 
@@ -380,7 +388,7 @@ test "replace refuses a request that looks like a slip, and writes nothing" with
     write_file("in/zebra.sweep", (read_file_bytes("raw.sweep") else panic("it was packed"))[..40])
     expect run_command("replace in {recall} --out new")
       == refused("in/zebra.sweep: it's damaged or cut short")
-    expect run_command("show new") == refused("new: no such file or folder")
+    expect not exists("new")
   })
 }
 
@@ -391,7 +399,7 @@ test "replace stops at a band that has other amounts under the replacement's nam
     expect run_command("replace in {recall} --out new") == refused(
       "in/later.sweep: band low: it already includes a calibration of that name, with other amounts"
     )
-    expect run_command("show new") == refused("new: no such file or folder")
+    expect not exists("new")
   })
 }
 
@@ -423,7 +431,7 @@ test "replace doesn't say that its output exists when a name inside it is taken"
     _ = run_command("pack kettle.txt --out in/report.txt/a.sweep")
     expect run_command("replace in {recall} --out new")
       == refused("can't write report.txt in the new folder: it already exists")
-    expect run_command("show new") == refused("new: no such file or folder")
+    expect not exists("new")
   })
 }
 
@@ -625,7 +633,7 @@ test "a limit line and a plan are refused together, and so is neither" with scen
     write_file("limit.txt", "0 99\n999 99")
     expect run_command("{each("trace oct/fan.sweep", "{fan_recall} --out new")} {options}")
       == refused("give either --limit or --plan, and not both")
-    expect run_command("show new") == refused("new: no such file or folder")
+    expect not exists("new")
   })
 }
 
@@ -744,7 +752,7 @@ test "a mistake in a plan names the file and the line, and nothing is written" w
     write_file("twice.txt", text)
     command = each("trace oct/fan.sweep", "{fan_recall} --out refused")
     expect run_command("{command} --plan twice.txt") == refused("twice.txt: {mistake}")
-    expect run_command("show refused") == refused("refused: no such file or folder")
+    expect not exists("refused")
   })
 }
 
@@ -944,7 +952,7 @@ test "a mistaken ambient range names the option, and nothing is written" with sc
   with_open_site(() => {
     ran = run_command("{command} --limit limit.txt --ambient 1-2 --ambient {range}")
     expect ran.exit_code == 2 and ran.stdout == "" and ran.stderr.lines()[0].contains("--ambient")
-    expect run_command("show refused") == refused("refused: no such file or folder")
+    expect not exists("refused")
   })
 }
 
@@ -1021,7 +1029,7 @@ test "a second --limit is refused, and doesn't push out the first" with scenario
     ran = run_command("{fan_recall} --limit avg.txt --limit qp.txt --out revised")
     expect ran.exit_code == 2 and ran.stdout == ""
     expect ran.stderr.contains("--limit was given twice")
-    expect run_command("show revised") == refused("revised: no such file or folder")
+    expect not exists("revised")
   })
 }
 
@@ -1041,7 +1049,7 @@ test "no command takes an option's value twice, even if it's the same" with scen
       ran = run_command("{command} --{option.replace(" ", separator)}")
       expect ran.exit_code == 2 and ran.stdout == ""
       expect ran.stderr.contains("--{option.cut(' ').0} was given twice")
-      expect run_command("show new") == refused("new: no such file or folder")
+      expect not exists("new")
     }
 
     expect run_command(command).exit_code == 0
@@ -1063,7 +1071,7 @@ test "a remark on a limit line is refused, and isn't taken for bands" with scena
     )
     expect run_command("{command} --plan remark.txt")
       == refused("remark.txt: line 3: a remark needs a line of its own")
-    expect run_command("show revised") == refused("revised: no such file or folder")
+    expect not exists("revised")
   })
 }
 
@@ -1229,7 +1237,7 @@ test "whenever the sweeps change, the run is true of the folder, or says why it 
 
     if ran.exit_code == 2 {
       expect ran.stdout == "" and ran.stderr.contains("during the run, so nothing was written")
-      expect run_command("show new") == refused("new: no such file or folder")
+      expect not exists("new")
     } else if ran != earlier or read_file("was-late") is none {
       expect ran == run_command("replace lab {recall} --out later")
     }
@@ -1302,7 +1310,7 @@ fn check_run(run: model.Run, version: Int, all: [model.Sweep], tables: model.Tab
   exit_code = run.exit_code(all, tables)
   if exit_code == 2 {
     expect ran == refused(run.refusal())
-    expect run_command("show {out}") == refused("{out}: no such file or folder")
+    expect not exists("./{out}")
     return false
   }
 
