@@ -9,6 +9,30 @@ import unix { FileControl }
 import ./laboratories
 import ./model
 
+// What's on the machine when a test begins.
+pub data Site { files: List<(Text, Text)>, sweeps: List<Recipe> }
+
+// Makes oct/NAME.sweep from the readings in NAME.txt. `summary` is what `apply` should print.
+pub data Recipe { name: Text, calibrations: Text = "old.cal", summary: Text }
+
+pub fn with_site(site: Site, scene: fn()) {
+  files: List<(Str, [u8])> = site.files.map(file => (file.0[..], file.1.bytes))
+  scenarios.run(main, autostart: false, files: files, () => {
+    for recipe in site.sweeps {
+      expect make_sweep(recipe.name, recipe.calibrations, "oct/{recipe.name}.sweep")
+        == printed(recipe.summary)
+    }
+
+    scene()
+  })
+}
+
+// Packs NAME.txt as NAME.raw, and returns the result of applying the calibrations to that.
+pub fn make_sweep(name: Str, calibrations: Str, out: Str) -> CommandResult {
+  expect run_command("pack {name}.txt --out {name}.raw") == CommandResult {}
+  run_command("apply {name}.raw {calibrations} --out '{out}'")
+}
+
 const kettle = """
   product Kettle K2
   date 2026-10-05
@@ -235,22 +259,23 @@ test "replace exits with 1 for an unknown product, and with 0 only if all pass" 
   })
 }
 
-// Adds oct/fan.sweep, and a limit line that slopes, on each scale.
-fn add_fan() {
-  write_file(
-    "fan.txt",
-    "product Fan F1\ndate 2026-10-02\nband mains cable:C17\n"
-      + "0.15 64.50\n0.28 60.50\n0.3 58.74\n0.5 50.00\n5 54.50\n50 48.50\n",
-  )
-  write_file("old.cal", "calibration OCT cable:C17\n0.1 0.20\n600 0.20\n")
-  write_file("new.cal", "calibration NOV cable:C17\n0.1 1.50\n600 1.50\n")
-  rows = "0.15 66.00\n0.5 56.00\n5 56.00\n5 60.00\n500 40.00\n"
-  write_file("log.txt", "# Slopes follow the logarithm of frequency.\nscale log\n{rows}")
-  write_file("straight.txt", "scale linear\n{rows}")
-  write_file("oct/notes.txt", "Cable C17 was sent away.\n")
-  expect run_command("pack fan.txt --out fan.raw") == CommandResult {}
-  expect run_command("apply fan.raw old.cal --out oct/fan.sweep")
-    == printed("cable:C17 OCT: added to 1 band")
+const sloping_rows = "0.15 66.00\n0.5 56.00\n5 56.00\n5 60.00\n500 40.00\n"
+
+// A fan, and a limit line that slopes, on each scale.
+const mains_site = Site {
+  files: [
+    (
+      "fan.txt",
+      "product Fan F1\ndate 2026-10-02\nband mains cable:C17\n"
+        + "0.15 64.50\n0.28 60.50\n0.3 58.74\n0.5 50.00\n5 54.50\n50 48.50\n",
+    ),
+    ("old.cal", "calibration OCT cable:C17\n0.1 0.20\n600 0.20\n"),
+    ("new.cal", "calibration NOV cable:C17\n0.1 1.50\n600 1.50\n"),
+    ("log.txt", "# Slopes follow the logarithm of frequency.\nscale log\n{sloping_rows}"),
+    ("straight.txt", "scale linear\n{sloping_rows}"),
+    ("oct/notes.txt", "Cable C17 was sent away.\n"),
+  ],
+  sweeps: [Recipe { name: "fan", summary: "cable:C17 OCT: added to 1 band" }],
 }
 
 const fan_recall = "replace oct --equipment cable:C17 --faulty OCT --replacement new.cal"
@@ -299,8 +324,7 @@ test "a product that passes a straight slope can be over it on a log scale" with
     5,56.00,56.00,pass
     50,50.00,50.00,pass
     """
-  with_tool(() => {
-    add_fan()
+  with_site(mains_site, () => {
     expect run_command("{fan_recall} --limit straight.txt --out by-straight") == printed(fan_passes)
     expect run_command("{fan_recall} --limit log.txt --out by-log")
       == CommandResult { exit_code: 1, stdout: "{report}\n" }
@@ -309,9 +333,7 @@ test "a product that passes a straight slope can be over it on a log scale" with
 }
 
 test "the earlier result is judged on the log scale too" with scenarios {
-  with_tool(() => {
-    add_fan()
-
+  with_site(mains_site, () => {
     // At 0.28 MHz the fan measured 60.70. This gives 59.77, or 61.54 if it's straight.
     write_file("log.txt", "scale log\n0.15 66\n0.5 54\n5 60\n500 60")
     expect run_command("{fan_recall} --limit log.txt --out new").stdout
@@ -343,8 +365,7 @@ test "a sweep under another name keeps replace from exiting with 0, though all p
     "1 of 1 sweep\n",
     "1 of 1 sweep\n\nNot judged or copied, but may hold sweeps:\n  fan.swp\n",
   )
-  with_tool(() => {
-    add_fan()
+  with_site(mains_site, () => {
     expect run_command("{fan_recall} --limit straight.txt --out without") == printed(fan_passes)
     expect run_command("apply fan.raw old.cal --out oct/fan.swp")
       == printed("cable:C17 OCT: added to 1 band")
@@ -568,9 +589,8 @@ const partial_plan = """
   30 50.00
   """
 
-// Runs a test's commands on a machine that has oct/fan.sweep and oct/drill.sweep.
-fn with_plans(scene: fn()) {
-  files: List<(Str, [u8])> = [
+const planned_site = Site {
+  files: [
     ("fan.txt", fan_in_four_bands),
     (
       "drill.txt",
@@ -582,16 +602,11 @@ fn with_plans(scene: fn()) {
     ("plan.txt", whole_plan),
     ("part.txt", partial_plan),
     ("oct/notes.txt", "Cable C17 was sent away.\n"),
-  ]
-  scenarios.run(main, autostart: false, files: files, () => {
-    expect run_command("pack fan.txt --out fan.raw") == CommandResult {}
-    expect run_command("apply fan.raw old.cal --out oct/fan.sweep")
-      == printed("cable:C17 OCT: added to 4 bands")
-    expect run_command("pack drill.txt --out drill.raw") == CommandResult {}
-    expect run_command("apply drill.raw old.cal --out oct/drill.sweep")
-      == printed("cable:C17 OCT: added to 1 band")
-    scene()
-  })
+  ],
+  sweeps: [
+    Recipe { name: "fan", summary: "cable:C17 OCT: added to 4 bands" },
+    Recipe { name: "drill", summary: "cable:C17 OCT: added to 1 band" },
+  ],
 }
 
 const fan_by_partial_plan = """
@@ -608,7 +623,7 @@ const fan_by_partial_plan = """
   """
 
 test "trace gives each limit's rows in the plan's order, and then the other bands" with scenarios {
-  with_plans(() => {
+  with_site(planned_site, () => {
     _ = run_command("apply fan.raw new.cal --out a")
     expect run_command("trace a --plan part.txt") == printed(fan_by_partial_plan)
   })
@@ -621,7 +636,7 @@ test "trace gives no limit to a product that isn't in the plan" with scenarios {
     ,1,60.00,none,unknown
     ,10,unknown,none,unknown
     """
-  with_plans(() => {
+  with_site(planned_site, () => {
     _ = run_command("apply drill.raw short.cal --out a")
     expect run_command("trace a --plan part.txt") == printed(expected)
   })
@@ -629,7 +644,7 @@ test "trace gives no limit to a product that isn't in the plan" with scenarios {
 
 test "a limit line and a plan are refused together, and so is neither" with scenarios {
   options = each("", "--limit limit.txt --plan part.txt")
-  with_plans(() => {
+  with_site(planned_site, () => {
     write_file("limit.txt", "0 99\n999 99")
     expect run_command("{each("trace oct/fan.sweep", "{fan_recall} --out new")} {options}")
       == refused("give either --limit or --plan, and not both")
@@ -672,7 +687,7 @@ test "replace judges each band by its own limit, and gives every margin" with sc
     Not read or copied:
       notes.txt
     """
-  with_plans(() => {
+  with_site(planned_site, () => {
     expect run_command("{fan_recall} --plan plan.txt --out whole")
       == CommandResult { exit_code: 1, stdout: "{report}\n" }
     expect read_file("whole/report.txt") == "{report}\n"
@@ -711,7 +726,7 @@ test "replace says what a plan or a calibration leaves unknown" with scenarios {
     Not read or copied:
       notes.txt
     """
-  with_plans(() => {
+  with_site(planned_site, () => {
     expect run_command("{fan_recall.replace("new.cal", "short.cal")} --plan part.txt --out partial")
       == CommandResult { exit_code: 1, stdout: "{report}\n" }
   })
@@ -720,7 +735,7 @@ test "replace says what a plan or a calibration leaves unknown" with scenarios {
 test "a plan never changes the revised sweeps, though it changes the exit code" with scenarios {
   (plan, exit_code) =
     each((whole_plan, 1), (partial_plan, 1), (whole_plan.replace(" 46.00", " 46.50"), 0))
-  with_plans(() => {
+  with_site(planned_site, () => {
     write_file("limit.txt", "0 99\n999 99")
     write_file("plan.txt", plan)
     expect run_command("{fan_recall} --limit limit.txt --out a").exit_code == 0
@@ -748,7 +763,7 @@ test "a mistake in a plan names the file and the line, and nothing is written" w
     (twice, "line 7: product Fan F1 is named twice"),
     ("# Nothing yet.\n", "expected a standard line"),
   )
-  with_plans(() => {
+  with_site(planned_site, () => {
     write_file("twice.txt", text)
     command = each("trace oct/fan.sweep", "{fan_recall} --out refused")
     expect run_command("{command} --plan twice.txt") == refused("twice.txt: {mistake}")
@@ -788,9 +803,8 @@ const open_site_plan = """
   1000 47.00
   """
 
-// Runs a test's commands on a machine that has oct/kettle.sweep and oct/lamp.sweep.
-fn with_open_site(scene: fn()) {
-  files: List<(Str, [u8])> = [
+const open_site = Site {
+  files: [
     ("kettle.txt", kettle_on_open_site),
     (
       "lamp.txt",
@@ -801,16 +815,11 @@ fn with_open_site(scene: fn()) {
     ("limit.txt", "30 40.00\n230 40.00\n230 47.00\n1000 47.00\n"),
     ("plan.txt", open_site_plan),
     ("oct/notes.txt", "Measured on the open site.\n"),
-  ]
-  scenarios.run(main, autostart: false, files: files, () => {
-    expect run_command("pack kettle.txt --out kettle.raw") == CommandResult {}
-    expect run_command("apply kettle.raw old.cal --out oct/kettle.sweep")
-      == printed("cable:C17 OCT: added to 2 bands")
-    expect run_command("pack lamp.txt --out lamp.raw") == CommandResult {}
-    expect run_command("apply lamp.raw old.cal --out oct/lamp.sweep")
-      == printed("cable:C17 OCT: added to 1 band")
-    scene()
-  })
+  ],
+  sweeps: [
+    Recipe { name: "kettle", summary: "cable:C17 OCT: added to 2 bands" },
+    Recipe { name: "lamp", summary: "cable:C17 OCT: added to 1 band" },
+  ],
 }
 
 const kettle_amid_broadcasts = """
@@ -827,7 +836,7 @@ const kettle_amid_broadcasts = """
   """
 
 test "trace keeps an ambient row, with its level and limit" with scenarios {
-  with_open_site(() => {
+  with_site(open_site, () => {
     _ = run_command("apply kettle.raw new.cal --out a")
     expect run_command("trace a --limit limit.txt --ambient 87.5-108 --ambient 1100-1100")
       == printed(kettle_amid_broadcasts)
@@ -843,7 +852,7 @@ test "trace calls no row ambient that's out of a calibration's range, or has no 
     far,1100,unknown,none,unknown
     ,30,31.50,none,unknown
     """
-  with_open_site(() => {
+  with_site(open_site, () => {
     write_file("new.cal", "calibration NOV cable:C17\n20 1.50\n1000 1.50\n")
     write_file("plan.txt", "standard B\nproduct Kettle K2\nlimit far high\n200 40\n1000 40")
     _ = run_command("apply kettle.raw new.cal --out a")
@@ -875,7 +884,7 @@ test "replace leaves ambient frequencies out, before and after" with scenarios {
     Not read or copied:
       notes.txt
     """
-  with_open_site(() => {
+  with_site(open_site, () => {
     expect run_command("{fan_recall} --limit limit.txt --ambient 87.5-108 --out fm")
       == CommandResult { exit_code: 1, stdout: "{report}\n" }
     expect read_file("fm/report.txt") == "{report}\n"
@@ -909,7 +918,7 @@ test "with a plan, margins leave ambient frequencies out, and are unknown if all
       notes.txt
     """
   ranges = "--ambient 174-230 --ambient 87.5-108 --ambient 87-108.50 --ambient 1100-1100"
-  with_open_site(() => {
+  with_site(open_site, () => {
     expect run_command("{fan_recall} --plan plan.txt {ranges} --out wide")
       == CommandResult { exit_code: 1, stdout: "{report}\n" }
     expect run_command(
@@ -922,7 +931,7 @@ test "ambient ranges never change the revised sweeps, though they change the exi
     with scenarios {
   limits = each("--limit limit.txt", "--plan plan.txt")
   (ranges, exit_code) = each(("87-108.5 --ambient 1100-1100", 0), ("0-2000", 1))
-  with_open_site(() => {
+  with_site(open_site, () => {
     expect run_command("{fan_recall} {limits} --out a").exit_code == 1
     expect run_command("{fan_recall} {limits} --ambient {ranges} --out b").exit_code == exit_code
     for name in ["kettle.sweep", "lamp.sweep"] {
@@ -937,7 +946,7 @@ test "an ambient frequency outside the replacement's range is still unknown, and
     ("--limit limit.txt", "    kettle.sweep: "),
     ("--plan plan.txt", "far: margin 2.50 dB at 200 MHz (was 3.80)\n      "),
   )
-  with_open_site(() => {
+  with_site(open_site, () => {
     write_file("new.cal", "calibration NOV cable:C17\n20 1.50\n1000 1.50\n")
     ran = run_command("{fan_recall} {limits} --ambient 87-108.5 --ambient 1100-1100 --out a")
     expect ran.exit_code == 1
@@ -949,7 +958,7 @@ test "an ambient frequency outside the replacement's range is still unknown, and
 test "a mistaken ambient range names the option, and nothing is written" with scenarios {
   range = each("108-87.5", "88", "-1-5", "fm", "''", "")
   command = each("trace oct/lamp.sweep", "{fan_recall} --out refused")
-  with_open_site(() => {
+  with_site(open_site, () => {
     ran = run_command("{command} --limit limit.txt --ambient 1-2 --ambient {range}")
     expect ran.exit_code == 2 and ran.stdout == "" and ran.stderr.lines()[0].contains("--ambient")
     expect not exists("refused")
@@ -973,10 +982,9 @@ const misspelled_plan = """
   300 40.00
   """
 
-// Runs a test's commands on a machine that has oct/fan.sweep, which the replacement puts 2 dB over
-// avg.txt.
-fn with_loud_fan(scene: fn()) {
-  files: List<(Str, [u8])> = [
+// The replacement puts this fan 2 dB over avg.txt.
+const loud_fan_site = Site {
+  files: [
     (
       "fan.txt",
       "product Fan F1\ndate 2026-10-02\nband qp cable:C17\n1 50.00\nband avg cable:C17\n1 47.00\n",
@@ -987,13 +995,8 @@ fn with_loud_fan(scene: fn()) {
     ("avg.txt", "0.15 46.00\n30 46.00\n"),
     ("plan.txt", misspelled_plan),
     ("oct/notes.txt", "October.\n"),
-  ]
-  scenarios.run(main, autostart: false, files: files, () => {
-    expect run_command("pack fan.txt --out fan.raw") == CommandResult {}
-    expect run_command("apply fan.raw old.cal --out oct/fan.sweep")
-      == printed("cable:C17 OCT: added to 2 bands")
-    scene()
-  })
+  ],
+  sweeps: [Recipe { name: "fan", summary: "cable:C17 OCT: added to 2 bands" }],
 }
 
 test "a band that the plan names but no sweep has is listed, and the exit code stays"
@@ -1019,13 +1022,13 @@ test "a band that the plan names but no sweep has is listed, and the exit code s
     Not read or copied:
       notes.txt
     """
-  with_loud_fan(() => {
+  with_site(loud_fan_site, () => {
     expect run_command("{fan_recall} --plan plan.txt --out revised") == printed(report)
   })
 }
 
 test "a second --limit is refused, and doesn't push out the first" with scenarios {
-  with_loud_fan(() => {
+  with_site(loud_fan_site, () => {
     ran = run_command("{fan_recall} --limit avg.txt --limit qp.txt --out revised")
     expect ran.exit_code == 2 and ran.stdout == ""
     expect ran.stderr.contains("--limit was given twice")
@@ -1044,7 +1047,7 @@ test "no command takes an option's value twice, even if it's the same" with scen
     "{fan_recall} --plan plan.txt --from 2026-10-01 --through 2026-10-31 --out new",
   )
   separator = each(" ", "=")
-  with_loud_fan(() => {
+  with_site(loud_fan_site, () => {
     for option in command.split_text(" --").list()[1..] {
       ran = run_command("{command} --{option.replace(" ", separator)}")
       expect ran.exit_code == 2 and ran.stdout == ""
@@ -1057,14 +1060,14 @@ test "no command takes an option's value twice, even if it's the same" with scen
 }
 
 test "a flag can be repeated, since it has no value to lose" with scenarios {
-  with_loud_fan(() => {
+  with_site(loud_fan_site, () => {
     expect run_command("show fan.raw --levels --levels") == run_command("show fan.raw --levels")
   })
 }
 
 test "a remark on a limit line is refused, and isn't taken for bands" with scenarios {
   command = each("trace oct/fan.sweep", "{fan_recall} --out revised")
-  with_loud_fan(() => {
+  with_site(loud_fan_site, () => {
     write_file(
       "remark.txt",
       "standard Class B\nproduct Fan F1\nlimit peak qp  # avg comes later\n0.15 56.00\n30 56.00\n",
@@ -1079,8 +1082,7 @@ test "a remark on a limit line is refused, and isn't taken for bands" with scena
 fn add_miscased_lamp() {
   write_file("lamp.txt", "product Lamp L5\ndate 2026-10-06\nband all cable:c17\n50 39.50\n")
   write_file("small.cal", "calibration OCT cable:c17\n0.15 0.00\n300 0.00\n")
-  expect run_command("pack lamp.txt --out lamp.raw") == CommandResult {}
-  expect run_command("apply lamp.raw small.cal --out oct/lamp.sweep")
+  expect make_sweep("lamp", "small.cal", "oct/lamp.sweep")
     == printed("cable:c17 OCT: added to 1 band")
 }
 
@@ -1113,7 +1115,7 @@ test "a correction that escapes the recall by its case is listed, and replace ex
     Not read or copied:
       notes.txt
     """
-  with_loud_fan(() => {
+  with_site(loud_fan_site, () => {
     add_miscased_lamp()
     expect run_command("{fan_recall} --plan plan.txt --out both")
       == CommandResult { exit_code: 1, stdout: "{report}\n" }
@@ -1122,7 +1124,7 @@ test "a correction that escapes the recall by its case is listed, and replace ex
 }
 
 test "replace still refuses if every correction differs in case" with scenarios {
-  with_loud_fan(() => {
+  with_site(loud_fan_site, () => {
     add_miscased_lamp()
     expect run_command("{fan_recall.replace("OCT", "Oct")} --plan plan.txt --out new")
       == refused("no band includes calibration Oct of cable:C17, so nothing was written")
