@@ -45,31 +45,41 @@ const kettle = """
   300 30
   """
 
-// Runs a test's commands on a machine that has the kettle's readings as text, as raw.sweep, and
-// with October's corrections as in/kettle.sweep.
-fn with_tool(scene: fn()) {
-  files: List<(Str, [u8])> = [
+// The kettle passes limit.txt with old.cal. With new.cal it's over, and unknown at 30 MHz.
+const kettle_site = Site {
+  files: [
     ("kettle.txt", kettle),
     ("bc1.cal", "calibration AF antenna:BC1\n30 10\n300 10"),
     ("c9.cal", "calibration JAN cable:C9\n30 1\n300 1"),
-    ("oct.cal", "calibration OCT cable:C17\n30 0.5\n300 0.5"),
-    ("nov.cal", "calibration NOV cable:C17\n50 1\n250 5"),
+    ("old.cal", "calibration OCT cable:C17\n30 0.5\n300 0.5"),
+    ("new.cal", "calibration NOV cable:C17\n50 1\n250 5"),
     ("limit.txt", "30 40\n230 40\n230 47\n1000 47"),
-    ("in/notes.txt", ""),
-  ]
-  scenarios.run(main, autostart: false, files: files, () => {
-    expect run_command("pack kettle.txt --out raw.sweep") == CommandResult {}
-    expect run_command("apply raw.sweep bc1.cal c9.cal oct.cal --out in/kettle.sweep").exit_code
-      == 0
-    scene()
-  })
+    ("oct/notes.txt", ""),
+  ],
+  sweeps: [
+    Recipe {
+      name: "kettle",
+      calibrations: "bc1.cal c9.cal old.cal",
+      summary: """
+        antenna:BC1 AF: added to 2 bands
+        cable:C9 JAN: added to 1 band
+        cable:C17 OCT: added to 1 band
+        """,
+    },
+  ],
 }
+
+// The options that replace a site's old.cal with its new.cal.
+pub const recall = "--equipment cable:C17 --faulty OCT --replacement new.cal"
 
 fn printed(lines: Str) -> CommandResult { CommandResult { stdout: "{lines}\n" } }
 
 fn refused(message: Str) -> CommandResult {
   CommandResult { exit_code: 2, stderr: "sweeps: {message}\n" }
 }
+
+// The bytes of a file that has to be there.
+pub fn bytes_of(path: Str) -> List<u8> { read_file_bytes(path) else panic("a file is missing") }
 
 // Whether the machine has a file or a folder of this name, even an empty one.
 fn exists(path: Path) -> Bool {
@@ -95,13 +105,13 @@ test "a packed sweep has its readings and no corrections" with scenarios {
     200      24.00            -         -
     300      30.00            -         -
     """
-  with_tool(() => {
-    expect run_command("show raw.sweep --levels") == printed(expected)
+  with_site(kettle_site, () => {
+    expect run_command("show kettle.raw --levels") == printed(expected)
   })
 }
 
 test "a file that can't be used is named, and none is overwritten" with scenarios {
-  with_tool(() => {
+  with_site(kettle_site, () => {
     write_file("bad.txt", "{kettle}\n400 loud")
     expect run_command("pack bad.txt --out x")
       == refused("bad.txt: line 10: expected a level in dB, with at most 2 decimal places")
@@ -115,7 +125,7 @@ test "a file that can't be used is named, and none is overwritten" with scenario
 }
 
 test "pack refuses a band line that has no name, and doesn't lose its antenna" with scenarios {
-  with_tool(() => {
+  with_site(kettle_site, () => {
     write_file("unnamed.txt", kettle.replace("band low ", "band "))
     expect run_command("pack unnamed.txt --out x")
       == refused("unnamed.txt: line 3: expected the band's name, and then its cables and antennas")
@@ -135,32 +145,32 @@ test "apply adds only what's missing, and says so" with scenarios {
     200      29.00            -       4.00
     band high: 2 points, 200 to 300 MHz
     """
-  with_tool(() => {
+  with_site(kettle_site, () => {
     write_file("c1.cal", "calibration X cable:C1\n30 1")
-    expect run_command("apply raw.sweep nov.cal nov.cal c1.cal --out a") == printed(
+    expect run_command("apply kettle.raw new.cal new.cal c1.cal --out a") == printed(
       "cable:C17 NOV: added to 1 band\ncable:C17 NOV: already in 1 band\n"
         + "cable:C1 X: in no band's chain"
     )
     expect run_command("show a --levels").stdout.starts_with(expected)
-    expect run_command("apply a nov.cal --out b") == printed("cable:C17 NOV: already in 1 band")
+    expect run_command("apply a new.cal --out b") == printed("cable:C17 NOV: already in 1 band")
     expect read_file_bytes("b") == read_file_bytes("a")
   })
 }
 
 test "apply won't put one calibration on top of another" with scenarios {
-  with_tool(() => {
-    expect run_command("apply in/kettle.sweep nov.cal --out a") == refused(
-      "can't apply nov.cal to band low: it already includes another calibration of that equipment"
+  with_site(kettle_site, () => {
+    expect run_command("apply oct/kettle.sweep new.cal --out a") == refused(
+      "can't apply new.cal to band low: it already includes another calibration of that equipment"
     )
     expect not exists("a")
   })
 }
 
 test "undo restores the earlier levels, and leaves a note in the ledger" with scenarios {
-  with_tool(() => {
-    _ = run_command("apply raw.sweep nov.cal --out a")
+  with_site(kettle_site, () => {
+    _ = run_command("apply kettle.raw new.cal --out a")
     expect run_command("undo a cable:C17 --out b") == printed("cable:C17: undone in 1 band")
-    earlier = run_command("show raw.sweep --levels").stdout
+    earlier = run_command("show kettle.raw --levels").stdout
     expect run_command("show b --levels").stdout
       == earlier.replace("C17: not corrected", "C17: not corrected (undone: NOV)")
     expect run_command("undo b cable:C17 --out c")
@@ -169,7 +179,7 @@ test "undo restores the earlier levels, and leaves a note in the ledger" with sc
 }
 
 test "undo writes nothing if any band refuses it" with scenarios {
-  with_tool(() => {
+  with_site(kettle_site, () => {
     write_file("loud.txt", "{kettle}\nband loud cable:C17 antenna:BC1\n30 21474836.47")
     write_file("gain.cal", "calibration GAIN cable:C17\n30 -10")
     _ = run_command("pack loud.txt --out a")
@@ -188,8 +198,8 @@ test "trace joins the bands and judges each frequency" with scenarios {
     200,39.00,40.00,pass
     300,41.00,47.00,pass
     """
-  with_tool(() => {
-    _ = run_command("apply raw.sweep bc1.cal c9.cal nov.cal --out a")
+  with_site(kettle_site, () => {
+    _ = run_command("apply kettle.raw bc1.cal c9.cal new.cal --out a")
     expect run_command("trace a --limit limit.txt") == printed(expected)
 
     _ = run_command("undo a cable:C17 --out b")
@@ -199,14 +209,11 @@ test "trace joins the bands and judges each frequency" with scenarios {
   })
 }
 
-const recall = "--equipment cable:C17 --faulty OCT --replacement nov.cal --limit limit.txt"
-
 // Adds a lamp that was measured through cable C9 alone.
 fn add_lamp() {
   write_file("lamp.txt", "product Lamp\ndate 2026-10-09\nband all cable:C9\n30 39")
-  _ = run_command("pack lamp.txt --out lamp.raw")
-  write_file("in/week 2/notes.txt", "")
-  expect run_command("apply lamp.raw c9.cal --out 'in/week 2/LAMP.SWEEP'").exit_code == 0
+  write_file("oct/week 2/notes.txt", "")
+  expect make_sweep("lamp", "c9.cal", "oct/week 2/LAMP.SWEEP").exit_code == 0
 }
 
 test "replace writes revised files, and lists the product that now crosses the limit"
@@ -231,31 +238,31 @@ test "replace writes revised files, and lists the product that now crosses the l
       notes.txt
       week 2/notes.txt
     """
-  with_tool(() => {
+  with_site(kettle_site, () => {
     add_lamp()
-    original = read_file_bytes("in/kettle.sweep")
-    expect run_command("replace in {recall} --out new")
+    original = read_file_bytes("oct/kettle.sweep")
+    expect run_command("replace oct {recall} --limit limit.txt --out new")
       == CommandResult { exit_code: 1, stdout: "{expected}\n" }
     expect read_file("new/report.txt") == "{expected}\n"
-    expect read_file_bytes("in/kettle.sweep") == original
-    expect read_file_bytes("new/week 2/LAMP.SWEEP") == read_file_bytes("in/week 2/LAMP.SWEEP")
+    expect read_file_bytes("oct/kettle.sweep") == original
+    expect read_file_bytes("new/week 2/LAMP.SWEEP") == read_file_bytes("oct/week 2/LAMP.SWEEP")
 
     // The levels are just what they'd be if the right calibration had been applied at first.
-    _ = run_command("apply raw.sweep bc1.cal c9.cal nov.cal --out direct")
+    _ = run_command("apply kettle.raw bc1.cal c9.cal new.cal --out direct")
     expect run_command("show new/kettle.sweep --levels").stdout.replace(" (undone: OCT)", "")
       == run_command("show direct --levels").stdout
 
-    expect run_command("replace new {recall} --out again")
+    expect run_command("replace new {recall} --limit limit.txt --out again")
       == refused("no band includes calibration OCT of cable:C17, so nothing was written")
   })
 }
 
 test "replace exits with 1 for an unknown product, and with 0 only if all pass" with scenarios {
-  with_tool(() => {
+  with_site(kettle_site, () => {
     write_file("limit.txt", "30 99\n300 99")
-    expect run_command("replace in {recall} --out a").exit_code == 1
-    write_file("nov.cal", "calibration NOV cable:C17\n30 1\n200 5")
-    expect run_command("replace in {recall} --out b").exit_code == 0
+    expect run_command("replace oct {recall} --limit limit.txt --out a").exit_code == 1
+    write_file("new.cal", "calibration NOV cable:C17\n30 1\n200 5")
+    expect run_command("replace oct {recall} --limit limit.txt --out b").exit_code == 0
   })
 }
 
@@ -277,8 +284,6 @@ const mains_site = Site {
   ],
   sweeps: [Recipe { name: "fan", summary: "cable:C17 OCT: added to 1 band" }],
 }
-
-const fan_recall = "replace oct --equipment cable:C17 --faulty OCT --replacement new.cal"
 
 const fan_passes = """
   cable:C17: replaced OCT with NOV in 1 band, in 1 of 1 sweep
@@ -325,8 +330,9 @@ test "a product that passes a straight slope can be over it on a log scale" with
     50,50.00,50.00,pass
     """
   with_site(mains_site, () => {
-    expect run_command("{fan_recall} --limit straight.txt --out by-straight") == printed(fan_passes)
-    expect run_command("{fan_recall} --limit log.txt --out by-log")
+    expect run_command("replace oct {recall} --limit straight.txt --out by-straight")
+      == printed(fan_passes)
+    expect run_command("replace oct {recall} --limit log.txt --out by-log")
       == CommandResult { exit_code: 1, stdout: "{report}\n" }
     expect run_command("trace by-log/fan.sweep --limit log.txt") == printed(table)
   })
@@ -336,7 +342,7 @@ test "the earlier result is judged on the log scale too" with scenarios {
   with_site(mains_site, () => {
     // At 0.28 MHz the fan measured 60.70. This gives 59.77, or 61.54 if it's straight.
     write_file("log.txt", "scale log\n0.15 66\n0.5 54\n5 60\n500 60")
-    expect run_command("{fan_recall} --limit log.txt --out new").stdout
+    expect run_command("replace oct {recall} --limit log.txt --out new").stdout
       .contains("Over the limit: 1 product\n  Fan F1 (as before)\n")
   })
 }
@@ -350,10 +356,13 @@ test "a mistake about the scale names the file and the line, and nothing is writ
     ("1 66\nscale log\n", "expected at most one scale line, before the first row"),
   )
 
-  with_tool(() => {
+  with_site(kettle_site, () => {
     write_file("limit.txt", text)
     expect run_command(
-      each("trace in/kettle.sweep --limit limit.txt", "replace in {recall} --out new")
+      each(
+        "trace oct/kettle.sweep --limit limit.txt",
+        "replace oct {recall} --limit limit.txt --out new",
+      )
     ) == refused("limit.txt: line 2: {mistake}")
     expect not exists("new")
   })
@@ -366,10 +375,11 @@ test "a sweep under another name keeps replace from exiting with 0, though all p
     "1 of 1 sweep\n\nNot judged or copied, but may hold sweeps:\n  fan.swp\n",
   )
   with_site(mains_site, () => {
-    expect run_command("{fan_recall} --limit straight.txt --out without") == printed(fan_passes)
+    expect run_command("replace oct {recall} --limit straight.txt --out without")
+      == printed(fan_passes)
     expect run_command("apply fan.raw old.cal --out oct/fan.swp")
       == printed("cable:C17 OCT: added to 1 band")
-    expect run_command("{fan_recall} --limit straight.txt --out with-stray")
+    expect run_command("replace oct {recall} --limit straight.txt --out with-stray")
       == CommandResult { exit_code: 1, stdout: "{report}\n" }
     expect read_file("with-stray/report.txt") == "{report}\n"
     expect read_file_bytes("with-stray/fan.sweep") == read_file_bytes("without/fan.sweep")
@@ -379,67 +389,64 @@ test "a sweep under another name keeps replace from exiting with 0, though all p
 
 test "replace still writes nothing if only an unjudged file has the faulty calibration"
     with scenarios {
-  with_tool(() => {
-    write_file("lab/kettle.swp", read_file_bytes("in/kettle.sweep") else panic("it's made"))
-    expect run_command("replace lab {recall} --out new")
+  with_site(kettle_site, () => {
+    write_file("lab/kettle.swp", bytes_of("oct/kettle.sweep"))
+    expect run_command("replace lab {recall} --limit limit.txt --out new")
       == refused("no band includes calibration OCT of cable:C17, so nothing was written")
     expect not exists("new")
   })
 }
 
 test "replace refuses a request that looks like a slip, and writes nothing" with scenarios {
-  with_tool(() => {
-    expect run_command("replace in {recall.replace("nov.cal", "c9.cal")} --out new")
-      == refused("the replacement is for cable:C9, not cable:C17")
-    expect run_command("replace in {recall.replace("nov.cal", "oct.cal")} --out new")
-      == refused("the replacement needs another name than OCT")
-    expect run_command("replace in {recall.replace("OCT", "0CT")} --out new")
-      == refused("no band includes calibration 0CT of cable:C17, so nothing was written")
+  with_site(kettle_site, () => {
     expect run_command(
-      "replace in {recall} --out new {each("--from 2026-10-06", "--through 2026-10-04")}"
+      "replace oct {recall.replace("new.cal", "c9.cal")} --limit limit.txt --out new"
+    ) == refused("the replacement is for cable:C9, not cable:C17")
+    expect run_command(
+      "replace oct {recall.replace("new.cal", "old.cal")} --limit limit.txt --out new"
+    ) == refused("the replacement needs another name than OCT")
+    expect run_command("replace oct {recall.replace("OCT", "0CT")} --limit limit.txt --out new")
+      == refused("no band includes calibration 0CT of cable:C17, so nothing was written")
+    dates = each("--from 2026-10-06", "--through 2026-10-04")
+    expect run_command("replace oct {recall} --limit limit.txt --out new {dates}") == refused(
+      "no band measured on those dates includes calibration OCT of cable:C17, so nothing was written"
     )
-      == refused(
-        "no band measured on those dates includes calibration OCT of cable:C17, so nothing was written"
-      )
-    expect run_command("replace in {recall} --out in/new")
-      == refused("in/new: the revised sweeps can't go inside the folder that's read")
-    expect run_command("replace in {recall} --out raw.sweep")
-      == refused("raw.sweep: it already exists")
+    expect run_command("replace oct {recall} --limit limit.txt --out oct/new")
+      == refused("oct/new: the revised sweeps can't go inside the folder that's read")
+    expect run_command("replace oct {recall} --limit limit.txt --out kettle.raw")
+      == refused("kettle.raw: it already exists")
 
-    write_file("in/zebra.sweep", (read_file_bytes("raw.sweep") else panic("it was packed"))[..40])
-    expect run_command("replace in {recall} --out new")
-      == refused("in/zebra.sweep: it's damaged or cut short")
+    write_file("oct/zebra.sweep", bytes_of("kettle.raw")[..40])
+    expect run_command("replace oct {recall} --limit limit.txt --out new")
+      == refused("oct/zebra.sweep: it's damaged or cut short")
     expect not exists("new")
   })
 }
 
 test "replace stops at a band that has other amounts under the replacement's name" with scenarios {
-  with_tool(() => {
+  with_site(kettle_site, () => {
     write_file("draft.cal", "calibration NOV cable:C17\n30 1\n300 1")
-    expect run_command("apply raw.sweep draft.cal --out in/later.sweep").exit_code == 0
-    expect run_command("replace in {recall} --out new") == refused(
-      "in/later.sweep: band low: it already includes a calibration of that name, with other amounts"
+    expect run_command("apply kettle.raw draft.cal --out oct/later.sweep").exit_code == 0
+    expect run_command("replace oct {recall} --limit limit.txt --out new") == refused(
+      "oct/later.sweep: band low: it already includes a calibration of that name, with other amounts"
     )
     expect not exists("new")
   })
 }
 
 test "replace passes over what an interrupted run left behind, and names it" with scenarios {
-  with_tool(() => {
-    write_file(
-      "lab/october/kettle.sweep",
-      read_file_bytes("in/kettle.sweep") else panic("it's made"),
-    )
-    undisturbed = run_command("replace lab {recall} --out a")
+  with_site(kettle_site, () => {
+    write_file("lab/october/kettle.sweep", bytes_of("oct/kettle.sweep"))
+    undisturbed = run_command("replace lab {recall} --limit limit.txt --out a")
 
     set_disk_fault(:slow(10s))
-    interrupted = start_command("replace lab/october {recall} --out lab/revised")
+    interrupted = start_command("replace lab/october {recall} --limit limit.txt --out lab/revised")
     wait(5s)
     interrupted.signal(:kill)
     set_disk_fault(:ok)
     _ = interrupted.wait_for_exit(1m)
 
-    expect run_command("replace lab {recall} --out b") == CommandResult {
+    expect run_command("replace lab {recall} --limit limit.txt --out b") == CommandResult {
       exit_code: 1,
       stdout: "{undisturbed.stdout}\nNot read or copied:\n  .partial-tree-of-revised\n",
     }
@@ -447,10 +454,10 @@ test "replace passes over what an interrupted run left behind, and names it" wit
 }
 
 test "replace doesn't say that its output exists when a name inside it is taken" with scenarios {
-  with_tool(() => {
-    write_file("in/report.txt/notes.txt", "")
-    _ = run_command("pack kettle.txt --out in/report.txt/a.sweep")
-    expect run_command("replace in {recall} --out new")
+  with_site(kettle_site, () => {
+    write_file("oct/report.txt/notes.txt", "")
+    _ = run_command("pack kettle.txt --out oct/report.txt/a.sweep")
+    expect run_command("replace oct {recall} --limit limit.txt --out new")
       == refused("can't write report.txt in the new folder: it already exists")
     expect not exists("new")
   })
@@ -460,15 +467,15 @@ test "replace doesn't say that its output exists when a name inside it is taken"
 // with 0.
 table Writer | arguments: Str {
   pack       | "pack kettle.txt --out new"
-  apply      | "apply raw.sweep nov.cal --out new"
-  undo       | "undo in/kettle.sweep cable:C17 --out new"
-  replace    | "replace in {recall} --out new"
+  apply      | "apply kettle.raw new.cal --out new"
+  undo       | "undo oct/kettle.sweep cable:C17 --out new"
+  replace    | "replace oct {recall} --limit limit.txt --out new"
 }
 
 fn with_passing_products(scene: fn()) {
-  with_tool(() => {
+  with_site(kettle_site, () => {
     add_lamp()
-    write_file("nov.cal", "calibration NOV cable:C17\n30 0\n300 1")
+    write_file("new.cal", "calibration NOV cable:C17\n30 0\n300 1")
     scene()
   })
 }
@@ -477,7 +484,7 @@ const written: List<Text> = [
   "show new --levels",
   "show new/kettle.sweep --levels",
   "show 'new/week 2/LAMP.SWEEP' --levels",
-  "show in/kettle.sweep --levels",
+  "show oct/kettle.sweep --levels",
 ]
 
 test "no command overwrites a file, or adds to a folder that exists" with scenarios {
@@ -646,7 +653,7 @@ test "a limit line and a plan are refused together, and so is neither" with scen
   options = each("", "--limit limit.txt --plan part.txt")
   with_site(planned_site, () => {
     write_file("limit.txt", "0 99\n999 99")
-    expect run_command("{each("trace oct/fan.sweep", "{fan_recall} --out new")} {options}")
+    expect run_command("{each("trace oct/fan.sweep", "replace oct {recall} --out new")} {options}")
       == refused("give either --limit or --plan, and not both")
     expect not exists("new")
   })
@@ -688,7 +695,7 @@ test "replace judges each band by its own limit, and gives every margin" with sc
       notes.txt
     """
   with_site(planned_site, () => {
-    expect run_command("{fan_recall} --plan plan.txt --out whole")
+    expect run_command("replace oct {recall} --plan plan.txt --out whole")
       == CommandResult { exit_code: 1, stdout: "{report}\n" }
     expect read_file("whole/report.txt") == "{report}\n"
     expect run_command("trace whole/fan.sweep --plan part.txt") == printed(fan_by_partial_plan)
@@ -727,8 +734,9 @@ test "replace says what a plan or a calibration leaves unknown" with scenarios {
       notes.txt
     """
   with_site(planned_site, () => {
-    expect run_command("{fan_recall.replace("new.cal", "short.cal")} --plan part.txt --out partial")
-      == CommandResult { exit_code: 1, stdout: "{report}\n" }
+    expect run_command(
+      "replace oct {recall.replace("new.cal", "short.cal")} --plan part.txt --out partial"
+    ) == CommandResult { exit_code: 1, stdout: "{report}\n" }
   })
 }
 
@@ -738,10 +746,10 @@ test "a plan never changes the revised sweeps, though it changes the exit code" 
   with_site(planned_site, () => {
     write_file("limit.txt", "0 99\n999 99")
     write_file("plan.txt", plan)
-    expect run_command("{fan_recall} --limit limit.txt --out a").exit_code == 0
-    expect run_command("{fan_recall} --plan plan.txt --out b").exit_code == exit_code
+    expect run_command("replace oct {recall} --limit limit.txt --out a").exit_code == 0
+    expect run_command("replace oct {recall} --plan plan.txt --out b").exit_code == exit_code
     for name in ["fan.sweep", "drill.sweep"] {
-      expect read_file_bytes("b/{name}") == (read_file_bytes("a/{name}") else panic("it's made"))
+      expect read_file_bytes("b/{name}") == bytes_of("a/{name}")
     }
   })
 }
@@ -765,7 +773,7 @@ test "a mistake in a plan names the file and the line, and nothing is written" w
   )
   with_site(planned_site, () => {
     write_file("twice.txt", text)
-    command = each("trace oct/fan.sweep", "{fan_recall} --out refused")
+    command = each("trace oct/fan.sweep", "replace oct {recall} --out refused")
     expect run_command("{command} --plan twice.txt") == refused("twice.txt: {mistake}")
     expect not exists("refused")
   })
@@ -885,7 +893,7 @@ test "replace leaves ambient frequencies out, before and after" with scenarios {
       notes.txt
     """
   with_site(open_site, () => {
-    expect run_command("{fan_recall} --limit limit.txt --ambient 87.5-108 --out fm")
+    expect run_command("replace oct {recall} --limit limit.txt --ambient 87.5-108 --out fm")
       == CommandResult { exit_code: 1, stdout: "{report}\n" }
     expect read_file("fm/report.txt") == "{report}\n"
   })
@@ -919,7 +927,7 @@ test "with a plan, margins leave ambient frequencies out, and are unknown if all
     """
   ranges = "--ambient 174-230 --ambient 87.5-108 --ambient 87-108.50 --ambient 1100-1100"
   with_site(open_site, () => {
-    expect run_command("{fan_recall} --plan plan.txt {ranges} --out wide")
+    expect run_command("replace oct {recall} --plan plan.txt {ranges} --out wide")
       == CommandResult { exit_code: 1, stdout: "{report}\n" }
     expect run_command(
       "trace wide/kettle.sweep --limit limit.txt --ambient 87.5-108 --ambient 1100-1100"
@@ -932,10 +940,11 @@ test "ambient ranges never change the revised sweeps, though they change the exi
   limits = each("--limit limit.txt", "--plan plan.txt")
   (ranges, exit_code) = each(("87-108.5 --ambient 1100-1100", 0), ("0-2000", 1))
   with_site(open_site, () => {
-    expect run_command("{fan_recall} {limits} --out a").exit_code == 1
-    expect run_command("{fan_recall} {limits} --ambient {ranges} --out b").exit_code == exit_code
+    expect run_command("replace oct {recall} {limits} --out a").exit_code == 1
+    expect run_command("replace oct {recall} {limits} --ambient {ranges} --out b").exit_code
+      == exit_code
     for name in ["kettle.sweep", "lamp.sweep"] {
-      expect read_file_bytes("b/{name}") == (read_file_bytes("a/{name}") else panic("it's made"))
+      expect read_file_bytes("b/{name}") == bytes_of("a/{name}")
     }
   })
 }
@@ -948,7 +957,9 @@ test "an ambient frequency outside the replacement's range is still unknown, and
   )
   with_site(open_site, () => {
     write_file("new.cal", "calibration NOV cable:C17\n20 1.50\n1000 1.50\n")
-    ran = run_command("{fan_recall} {limits} --ambient 87-108.5 --ambient 1100-1100 --out a")
+    ran = run_command(
+      "replace oct {recall} {limits} --ambient 87-108.5 --ambient 1100-1100 --out a"
+    )
     expect ran.exit_code == 1
     expect ran.stdout.contains("can't pass: 1 product\n  Kettle K2 (passed before)\n")
     expect ran.stdout.contains("{lines}1100 MHz: unknown, not calibrated\n\nPass: 1 product\n")
@@ -957,7 +968,7 @@ test "an ambient frequency outside the replacement's range is still unknown, and
 
 test "a mistaken ambient range names the option, and nothing is written" with scenarios {
   range = each("108-87.5", "88", "-1-5", "fm", "''", "")
-  command = each("trace oct/lamp.sweep", "{fan_recall} --out refused")
+  command = each("trace oct/lamp.sweep", "replace oct {recall} --out refused")
   with_site(open_site, () => {
     ran = run_command("{command} --limit limit.txt --ambient 1-2 --ambient {range}")
     expect ran.exit_code == 2 and ran.stdout == "" and ran.stderr.lines()[0].contains("--ambient")
@@ -1023,13 +1034,13 @@ test "a band that the plan names but no sweep has is listed, and the exit code s
       notes.txt
     """
   with_site(loud_fan_site, () => {
-    expect run_command("{fan_recall} --plan plan.txt --out revised") == printed(report)
+    expect run_command("replace oct {recall} --plan plan.txt --out revised") == printed(report)
   })
 }
 
 test "a second --limit is refused, and doesn't push out the first" with scenarios {
   with_site(loud_fan_site, () => {
-    ran = run_command("{fan_recall} --limit avg.txt --limit qp.txt --out revised")
+    ran = run_command("replace oct {recall} --limit avg.txt --limit qp.txt --out revised")
     expect ran.exit_code == 2 and ran.stdout == ""
     expect ran.stderr.contains("--limit was given twice")
     expect not exists("revised")
@@ -1043,8 +1054,8 @@ test "no command takes an option's value twice, even if it's the same" with scen
     "undo oct/fan.sweep cable:C17 --out new",
     "trace oct/fan.sweep --limit qp.txt",
     "trace oct/fan.sweep --plan plan.txt",
-    "{fan_recall} --limit qp.txt --out new",
-    "{fan_recall} --plan plan.txt --from 2026-10-01 --through 2026-10-31 --out new",
+    "replace oct {recall} --limit qp.txt --out new",
+    "replace oct {recall} --plan plan.txt --from 2026-10-01 --through 2026-10-31 --out new",
   )
   separator = each(" ", "=")
   with_site(loud_fan_site, () => {
@@ -1066,7 +1077,7 @@ test "a flag can be repeated, since it has no value to lose" with scenarios {
 }
 
 test "a remark on a limit line is refused, and isn't taken for bands" with scenarios {
-  command = each("trace oct/fan.sweep", "{fan_recall} --out revised")
+  command = each("trace oct/fan.sweep", "replace oct {recall} --out revised")
   with_site(loud_fan_site, () => {
     write_file(
       "remark.txt",
@@ -1117,7 +1128,7 @@ test "a correction that escapes the recall by its case is listed, and replace ex
     """
   with_site(loud_fan_site, () => {
     add_miscased_lamp()
-    expect run_command("{fan_recall} --plan plan.txt --out both")
+    expect run_command("replace oct {recall} --plan plan.txt --out both")
       == CommandResult { exit_code: 1, stdout: "{report}\n" }
     expect read_file_bytes("both/lamp.sweep") == read_file_bytes("oct/lamp.sweep")
   })
@@ -1126,7 +1137,7 @@ test "a correction that escapes the recall by its case is listed, and replace ex
 test "replace still refuses if every correction differs in case" with scenarios {
   with_site(loud_fan_site, () => {
     add_miscased_lamp()
-    expect run_command("{fan_recall.replace("OCT", "Oct")} --plan plan.txt --out new")
+    expect run_command("replace oct {recall.replace("OCT", "Oct")} --plan plan.txt --out new")
       == refused("no band includes calibration Oct of cable:C17, so nothing was written")
   })
 }
@@ -1135,17 +1146,16 @@ test "replace still refuses if every correction differs in case" with scenarios 
 // Runs a test's commands on a machine where lab/week1 has a kettle that the replacement puts over
 // the limit, and lab/week2 has a fan that passes and a photograph.
 fn with_weeks(scene: fn()) {
-  with_tool(() => {
+  with_site(kettle_site, () => {
     write_file("fan.txt", "product Fan F1\ndate 2026-10-02\nband all cable:C17\n50 10")
     write_file("lab/week1/kettle.sweep", failing_sweep())
     write_file("lab/week2/1.jpg", "A photograph.")
-    _ = run_command("pack fan.txt --out fan.raw")
-    expect run_command("apply fan.raw oct.cal --out lab/week2/fan.sweep").exit_code == 0
+    expect make_sweep("fan", "old.cal", "lab/week2/fan.sweep").exit_code == 0
     scene()
   })
 }
 
-fn failing_sweep() -> List<u8> { read_file_bytes("in/kettle.sweep") else panic("it's made") }
+fn failing_sweep() -> List<u8> { bytes_of("oct/kettle.sweep") }
 
 fn rename(from: Path, to: Path) {
   main_host().edit_disk(disk => {
@@ -1168,7 +1178,7 @@ fn replace_during(operation: Int, change: concurrent fn()) -> CommandResult {
   (ran, changed) = sim.pause_at_file_operation(
     operation,
     1m,
-    () => run_command("replace lab {recall} --out new"),
+    () => run_command("replace lab {recall} --limit limit.txt --out new"),
     _ => change(),
   )
 
@@ -1231,7 +1241,7 @@ test "whenever the sweeps change, the run is true of the folder, or says why it 
     :rewrite,
   )
   with_weeks(() => {
-    earlier = run_command("replace lab {recall} --out earlier")
+    earlier = run_command("replace lab {recall} --limit limit.txt --out earlier")
     ran = replace_during(each(1..=file_operations), () => {
       if has_judged_all() { write_file("was-late", "") }
       change.make()
@@ -1241,7 +1251,7 @@ test "whenever the sweeps change, the run is true of the folder, or says why it 
       expect ran.stdout == "" and ran.stderr.contains("during the run, so nothing was written")
       expect not exists("new")
     } else if ran != earlier or read_file("was-late") is none {
-      expect ran == run_command("replace lab {recall} --out later")
+      expect ran == run_command("replace lab {recall} --limit limit.txt --out later")
     }
   })
 }
@@ -1264,9 +1274,9 @@ test "whenever photographs come or go, only the list of what wasn't read changes
   change = each(PhotoChange.all)
   with_weeks(() => {
     write_file("limit.txt", "30 99\n300 99")
-    write_file("nov.cal", "calibration NOV cable:C17\n30 1\n300 1")
+    write_file("new.cal", "calibration NOV cable:C17\n30 1\n300 1")
     write_file("lab/album/3.jpg", "A photograph in a folder with no sweeps.")
-    earlier = run_command("replace lab {recall} --out earlier")
+    earlier = run_command("replace lab {recall} --limit limit.txt --out earlier")
     ran = replace_during(each(1..=file_operations), () => change.make())
     expect ran.exit_code == 0
     expect ran.stdout.cut_text("Not read or copied").0
@@ -1295,9 +1305,7 @@ fn set_up(laboratory: model.Laboratory) {
   }
 }
 
-fn sweep_file(version: Int, i: Int) -> List<u8> {
-  read_file_bytes("v{version}/{i}.sweep") else panic("a sweep is missing")
-}
+fn sweep_file(version: Int, i: Int) -> List<u8> { bytes_of("v{version}/{i}.sweep") }
 
 // Runs `replace` on the folder that has this version of the sweeps. Returns whether it made the
 // next.
