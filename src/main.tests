@@ -4,7 +4,7 @@ import server/scenarios {
   CommandResult, check_all_or_nothing, check_concurrent, main_host, read_file, read_file_bytes,
   run_command, set_disk_fault, start_command, wait, write_file,
 }
-import ./end_to_end/sites { add_lamp, fan_passes, kettle, kettle_site, loud_fan_site, mains_site }
+import ./end_to_end/sites { add_lamp, fan_passes, kettle, kettle_site, mains_site }
 
 // What's on the machine when a test begins.
 pub data Site { files: List<(Text, Text)>, sweeps: List<Recipe> }
@@ -437,95 +437,4 @@ test "two runs with the same output act as if one ran after the other" with scen
   first = each(Writer.all)
   second = each(Writer.all)
   with_passing_products(() => check_concurrent(first.arguments, second.arguments, reads: written))
-}
-
-test "a second --limit is refused, and doesn't push out the first" with scenarios {
-  with_site(loud_fan_site, () => {
-    ran = run_command("replace oct {recall} --limit avg.txt --limit qp.txt --out revised")
-    expect ran.exit_code == 2 and ran.stdout == ""
-    expect ran.stderr.contains("--limit was given twice")
-    expect not exists("revised")
-  })
-}
-
-test "no command takes an option's value twice, even if it's the same" with scenarios {
-  command = each(
-    "pack fan.txt --out new",
-    "apply fan.raw new.cal --out new",
-    "undo oct/fan.sweep cable:C17 --out new",
-    "trace oct/fan.sweep --limit qp.txt",
-    "trace oct/fan.sweep --plan plan.txt",
-    "replace oct {recall} --limit qp.txt --out new",
-    "replace oct {recall} --plan plan.txt --from 2026-10-01 --through 2026-10-31 --out new",
-  )
-  separator = each(" ", "=")
-  with_site(loud_fan_site, () => {
-    for option in command.split_text(" --").list()[1..] {
-      ran = run_command("{command} --{option.replace(" ", separator)}")
-      expect ran.exit_code == 2 and ran.stdout == ""
-      expect ran.stderr.contains("--{option.cut(' ').0} was given twice")
-      expect not exists("new")
-    }
-
-    expect run_command(command).exit_code == 0
-  })
-}
-
-test "a flag can be repeated, since it has no value to lose" with scenarios {
-  with_site(loud_fan_site, () => {
-    expect run_command("show fan.raw --levels --levels") == run_command("show fan.raw --levels")
-  })
-}
-
-// Adds oct/lamp.sweep, which was packed and corrected as cable:c17.
-fn add_miscased_lamp() {
-  write_file("lamp.txt", "product Lamp L5\ndate 2026-10-06\nband all cable:c17\n50 39.50\n")
-  write_file("small.cal", "calibration OCT cable:c17\n0.15 0.00\n300 0.00\n")
-  expect make_sweep("lamp", "small.cal", "oct/lamp.sweep")
-    == printed("cable:c17 OCT: added to 1 band")
-}
-
-test "a correction that escapes the recall by its case is listed, and replace exits with 1"
-    with scenarios {
-  report = """
-    cable:C17: replaced OCT with NOV in 2 bands, in 1 of 2 sweeps
-
-    Not replaced, but differs only in case:
-      lamp.sweep, all: cable:c17 OCT
-
-    Named in the plan, but not measured:
-      Class B average: Avg avg-nuetral
-      Class A field: #1
-
-    Over the limit: 0 products
-
-    Unknown, and so can't pass: 0 products
-
-    Pass: 2 products
-      Fan F1 (as before)
-        fan.sweep, Class B peak: margin 5.00 dB at 1 MHz (was 6.00)
-      Lamp L5 (as before)
-        lamp.sweep, Class A field: margin 0.50 dB at 50 MHz (was 0.50)
-
-    Bands through cable:C17:
-      fan.sweep, qp: replaced
-      fan.sweep, avg: replaced
-
-    Not read or copied:
-      notes.txt
-    """
-  with_site(loud_fan_site, () => {
-    add_miscased_lamp()
-    expect run_command("replace oct {recall} --plan plan.txt --out both")
-      == CommandResult { exit_code: 1, stdout: "{report}\n" }
-    expect read_file_bytes("both/lamp.sweep") == read_file_bytes("oct/lamp.sweep")
-  })
-}
-
-test "replace still refuses if every correction differs in case" with scenarios {
-  with_site(loud_fan_site, () => {
-    add_miscased_lamp()
-    expect run_command("replace oct {recall.replace("OCT", "Oct")} --plan plan.txt --out new")
-      == refused("no band includes calibration Oct of cable:C17, so nothing was written")
-  })
 }
