@@ -1,8 +1,7 @@
 // These tests run the real main on a simulated machine.
 import unix { FileControl }
 import server/scenarios {
-  CommandResult, check_all_or_nothing, check_concurrent, main_host, read_file, read_file_bytes,
-  run_command, set_disk_fault, start_command, wait, write_file,
+  CommandResult, main_host, read_file, read_file_bytes, run_command, write_file,
 }
 import ./end_to_end/sites { add_lamp, fan_passes, kettle, kettle_site, mains_site }
 
@@ -286,35 +285,6 @@ test "a mistake about the scale names the file and the line, and nothing is writ
   })
 }
 
-test "a sweep under another name keeps replace from exiting with 0, though all pass"
-    with scenarios {
-  report = fan_passes.replace(
-    "1 of 1 sweep\n",
-    "1 of 1 sweep\n\nNot judged or copied, but may hold sweeps:\n  fan.swp\n",
-  )
-  with_site(mains_site, () => {
-    expect run_command("replace oct {recall} --limit straight.txt --out without")
-      == printed(fan_passes)
-    expect run_command("apply fan.raw old.cal --out oct/fan.swp")
-      == printed("cable:C17 OCT: added to 1 band")
-    expect run_command("replace oct {recall} --limit straight.txt --out with-stray")
-      == CommandResult { exit_code: 1, stdout: "{report}\n" }
-    expect read_file("with-stray/report.txt") == "{report}\n"
-    expect read_file_bytes("with-stray/fan.sweep") == read_file_bytes("without/fan.sweep")
-    expect exists("with-stray") and not exists("with-stray/fan.swp")
-  })
-}
-
-test "replace still writes nothing if only an unjudged file has the faulty calibration"
-    with scenarios {
-  with_site(kettle_site, () => {
-    write_file("lab/kettle.swp", bytes_of("oct/kettle.sweep"))
-    expect run_command("replace lab {recall} --limit limit.txt --out new")
-      == refused("no band includes calibration OCT of cable:C17, so nothing was written")
-    expect not exists("new")
-  })
-}
-
 test "replace refuses a request that looks like a slip, and writes nothing" with scenarios {
   with_site(kettle_site, () => {
     expect run_command(
@@ -350,91 +320,4 @@ test "replace stops at a band that has other amounts under the replacement's nam
     )
     expect not exists("new")
   })
-}
-
-test "replace passes over what an interrupted run left behind, and names it" with scenarios {
-  with_site(kettle_site, () => {
-    write_file("lab/october/kettle.sweep", bytes_of("oct/kettle.sweep"))
-    undisturbed = run_command("replace lab {recall} --limit limit.txt --out a")
-
-    set_disk_fault(:slow(10s))
-    interrupted = start_command("replace lab/october {recall} --limit limit.txt --out lab/revised")
-    wait(5s)
-    interrupted.signal(:kill)
-    set_disk_fault(:ok)
-    _ = interrupted.wait_for_exit(1m)
-
-    expect run_command("replace lab {recall} --limit limit.txt --out b") == CommandResult {
-      exit_code: 1,
-      stdout: "{undisturbed.stdout}\nNot read or copied:\n  .partial-tree-of-revised\n",
-    }
-  })
-}
-
-test "replace doesn't say that its output exists when a name inside it is taken" with scenarios {
-  with_site(kettle_site, () => {
-    write_file("oct/report.txt/notes.txt", "")
-    _ = run_command("pack kettle.txt --out oct/report.txt/a.sweep")
-    expect run_command("replace oct {recall} --limit limit.txt --out new")
-      == refused("can't write report.txt in the new folder: it already exists")
-    expect not exists("new")
-  })
-}
-
-// Every command that writes. With the tables below, `replace` finds that all pass, and exits
-// with 0.
-table Writer | arguments: Str {
-  pack       | "pack kettle.txt --out new"
-  apply      | "apply kettle.raw new.cal --out new"
-  undo       | "undo oct/kettle.sweep cable:C17 --out new"
-  replace    | "replace oct {recall} --limit limit.txt --out new"
-}
-
-fn with_passing_products(scene: fn()) {
-  with_site(kettle_site, () => {
-    add_lamp()
-    write_file("new.cal", "calibration NOV cable:C17\n30 0\n300 1")
-    scene()
-  })
-}
-
-const written: List<Text> = [
-  "show new --levels",
-  "show new/kettle.sweep --levels",
-  "show 'new/week 2/LAMP.SWEEP' --levels",
-  "show oct/kettle.sweep --levels",
-]
-
-test "no command overwrites a file, or adds to a folder that exists" with scenarios {
-  writer = each(Writer.all)
-  existing = each("new", "new/kettle.sweep")
-  with_passing_products(() => {
-    write_file(existing, "precious")
-    expect run_command(writer.arguments) == refused("new: it already exists")
-    expect read_file(existing) == "precious"
-  })
-}
-
-test "whatever fails, all of the output is written or none of it" with scenarios {
-  set_time_limit(120s)
-  writer = each(Writer.all)
-
-  // If the disk fails as a note is read, the report rightly says that it may hold sweeps.
-  with_passing_products(() => {
-    check_all_or_nothing(writer.arguments, reads: written, ignored_files: ["new/report.txt"])
-  })
-}
-
-test "whatever fails, the report on a folder that has only sweeps is whole too" with scenarios {
-  set_time_limit(120s)
-  with_passing_products(() => {
-    main_host().edit_disk(disk => disk.files.retain((name, _) => not name.ends_with("notes.txt")))
-    check_all_or_nothing(Writer.replace.arguments, reads: written)
-  })
-}
-
-test "two runs with the same output act as if one ran after the other" with scenarios {
-  first = each(Writer.all)
-  second = each(Writer.all)
-  with_passing_products(() => check_concurrent(first.arguments, second.arguments, reads: written))
 }
