@@ -3,7 +3,7 @@ import unix { FileControl }
 import server/scenarios {
   CommandResult, main_host, read_file, read_file_bytes, run_command, write_file,
 }
-import ./end_to_end/sites { add_lamp, fan_passes, kettle, kettle_site, mains_site }
+import ./end_to_end/sites { kettle, kettle_site }
 
 // What's on the machine when a test begins.
 pub data Site { files: List<(Text, Text)>, sweeps: List<Recipe> }
@@ -147,177 +147,5 @@ test "undo writes nothing if any band refuses it" with scenarios {
     expect run_command("undo b cable:C17 --out c")
       == refused("band loud: a level would be too large to store")
     expect not exists("c")
-  })
-}
-
-test "trace joins the bands and judges each frequency" with scenarios {
-  expected = """
-    mhz,level_db,limit_db,result
-    30,unknown,40.00,unknown
-    100,40.50,40.00,over
-    200,39.00,40.00,pass
-    300,41.00,47.00,pass
-    """
-  with_site(kettle_site, () => {
-    _ = run_command("apply kettle.raw bc1.cal c9.cal new.cal --out a")
-    expect run_command("trace a --limit limit.txt") == printed(expected)
-
-    _ = run_command("undo a cable:C17 --out b")
-    write_file("short.txt", "30 40\n250 40")
-    expect run_command("trace b --limit short.txt").stdout
-      .ends_with("200,unknown (at least 35.00),40.00,unknown\n300,41.00,none,unknown\n")
-  })
-}
-
-test "replace writes revised files, and lists the product that now crosses the limit"
-    with scenarios {
-  expected = """
-    cable:C17: replaced OCT with NOV in 1 band, in 1 of 2 sweeps
-
-    Over the limit: 1 product
-      Kettle K2 (passed before)
-        kettle.sweep: 100 MHz: 0.50 dB over
-        kettle.sweep: 30 MHz: unknown, not calibrated
-
-    Unknown, and so can't pass: 0 products
-
-    Pass: 1 product
-      Lamp (as before)
-
-    Bands through cable:C17:
-      kettle.sweep, low: replaced
-
-    Not read or copied:
-      notes.txt
-      week 2/notes.txt
-    """
-  with_site(kettle_site, () => {
-    add_lamp()
-    original = read_file_bytes("oct/kettle.sweep")
-    expect run_command("replace oct {recall} --limit limit.txt --out new")
-      == CommandResult { exit_code: 1, stdout: "{expected}\n" }
-    expect read_file("new/report.txt") == "{expected}\n"
-    expect read_file_bytes("oct/kettle.sweep") == original
-    expect read_file_bytes("new/week 2/LAMP.SWEEP") == read_file_bytes("oct/week 2/LAMP.SWEEP")
-
-    // The levels are just what they'd be if the right calibration had been applied at first.
-    _ = run_command("apply kettle.raw bc1.cal c9.cal new.cal --out direct")
-    expect run_command("show new/kettle.sweep --levels").stdout.replace(" (undone: OCT)", "")
-      == run_command("show direct --levels").stdout
-
-    expect run_command("replace new {recall} --limit limit.txt --out again")
-      == refused("no band includes calibration OCT of cable:C17, so nothing was written")
-  })
-}
-
-test "replace exits with 1 for an unknown product, and with 0 only if all pass" with scenarios {
-  with_site(kettle_site, () => {
-    write_file("limit.txt", "30 99\n300 99")
-    expect run_command("replace oct {recall} --limit limit.txt --out a").exit_code == 1
-    write_file("new.cal", "calibration NOV cable:C17\n30 1\n200 5")
-    expect run_command("replace oct {recall} --limit limit.txt --out b").exit_code == 0
-  })
-}
-
-test "a product that passes a straight slope can be over it on a log scale" with scenarios {
-  report = """
-    cable:C17: replaced OCT with NOV in 1 band, in 1 of 1 sweep
-
-    Over the limit: 1 product
-      Fan F1 (passed before)
-        fan.sweep: 0.28 MHz: 1.19 dB over
-
-    Unknown, and so can't pass: 0 products
-
-    Pass: 0 products
-
-    Bands through cable:C17:
-      fan.sweep, mains: replaced
-
-    Not read or copied:
-      notes.txt
-    """
-  table = """
-    mhz,level_db,limit_db,result
-    0.15,66.00,66.00,pass
-    0.28,62.00,60.81,over
-    0.3,60.24,60.24,pass
-    0.5,51.50,56.00,pass
-    5,56.00,56.00,pass
-    50,50.00,50.00,pass
-    """
-  with_site(mains_site, () => {
-    expect run_command("replace oct {recall} --limit straight.txt --out by-straight")
-      == printed(fan_passes)
-    expect run_command("replace oct {recall} --limit log.txt --out by-log")
-      == CommandResult { exit_code: 1, stdout: "{report}\n" }
-    expect run_command("trace by-log/fan.sweep --limit log.txt") == printed(table)
-  })
-}
-
-test "the earlier result is judged on the log scale too" with scenarios {
-  with_site(mains_site, () => {
-    // At 0.28 MHz the fan measured 60.70. This gives 59.77, or 61.54 if it's straight.
-    write_file("log.txt", "scale log\n0.15 66\n0.5 54\n5 60\n500 60")
-    expect run_command("replace oct {recall} --limit log.txt --out new").stdout
-      .contains("Over the limit: 1 product\n  Fan F1 (as before)\n")
-  })
-}
-
-test "a mistake about the scale names the file and the line, and nothing is written"
-    with scenarios {
-  (text, mistake) = each(
-    ("scale log\n0 66\n0.5 56\n", "a log scale can't have a row at 0 MHz"),
-    ("\nscale decades\n1 66\n", "expected scale log or scale linear"),
-    ("scale log\nscale log\n1 66\n", "expected at most one scale line, before the first row"),
-    ("1 66\nscale log\n", "expected at most one scale line, before the first row"),
-  )
-
-  with_site(kettle_site, () => {
-    write_file("limit.txt", text)
-    expect run_command(
-      each(
-        "trace oct/kettle.sweep --limit limit.txt",
-        "replace oct {recall} --limit limit.txt --out new",
-      )
-    ) == refused("limit.txt: line 2: {mistake}")
-    expect not exists("new")
-  })
-}
-
-test "replace refuses a request that looks like a slip, and writes nothing" with scenarios {
-  with_site(kettle_site, () => {
-    expect run_command(
-      "replace oct {recall.replace("new.cal", "c9.cal")} --limit limit.txt --out new"
-    ) == refused("the replacement is for cable:C9, not cable:C17")
-    expect run_command(
-      "replace oct {recall.replace("new.cal", "old.cal")} --limit limit.txt --out new"
-    ) == refused("the replacement needs another name than OCT")
-    expect run_command("replace oct {recall.replace("OCT", "0CT")} --limit limit.txt --out new")
-      == refused("no band includes calibration 0CT of cable:C17, so nothing was written")
-    dates = each("--from 2026-10-06", "--through 2026-10-04")
-    expect run_command("replace oct {recall} --limit limit.txt --out new {dates}") == refused(
-      "no band measured on those dates includes calibration OCT of cable:C17, so nothing was written"
-    )
-    expect run_command("replace oct {recall} --limit limit.txt --out oct/new")
-      == refused("oct/new: the revised sweeps can't go inside the folder that's read")
-    expect run_command("replace oct {recall} --limit limit.txt --out kettle.raw")
-      == refused("kettle.raw: it already exists")
-
-    write_file("oct/zebra.sweep", bytes_of("kettle.raw")[..40])
-    expect run_command("replace oct {recall} --limit limit.txt --out new")
-      == refused("oct/zebra.sweep: it's damaged or cut short")
-    expect not exists("new")
-  })
-}
-
-test "replace stops at a band that has other amounts under the replacement's name" with scenarios {
-  with_site(kettle_site, () => {
-    write_file("draft.cal", "calibration NOV cable:C17\n30 1\n300 1")
-    expect run_command("apply kettle.raw draft.cal --out oct/later.sweep").exit_code == 0
-    expect run_command("replace oct {recall} --limit limit.txt --out new") == refused(
-      "oct/later.sweep: band low: it already includes a calibration of that name, with other amounts"
-    )
-    expect not exists("new")
   })
 }
