@@ -1,10 +1,5 @@
 import ./bands { Band }
-import ./samples { calibration, corrected, limit, limit_line, sweep_of }
-import ./units { Hertz, Level }
-
-fn band(name: Name, rows: [(Hertz, Level)]) -> Band {
-  corrected(name, rows, [calibration("NOV", "cable:C17", [(10, 0), (50, 0)])])
-}
+import ./samples { limit, limit_line, lossless, sweep_of }
 
 fn assess(original: [Band], revised: [Band]) -> Assessment {
   line = limit_line([(10, 40), (50, 40)])
@@ -19,7 +14,7 @@ fn assess(original: [Band], revised: [Band]) -> Assessment {
 
 test "limits come in the plan's order, and other bands in the sweep's, once for each name" {
   names: List<Name> = ["z", "c", "y", "a", "z", "x"]
-  bands = names.map(name => band(name, [(10, 0)]))
+  bands = names.map(name => lossless([(10, 0)], name))
   assessment = assess(bands, bands)
   expect assessment.limits.map(found => found.name[..]) == ["first", "second"]
   expect assessment.bands_without_limit == ["z", "y", "x"]
@@ -27,13 +22,14 @@ test "limits come in the plan's order, and other bands in the sweep's, once for 
 }
 
 test "the earlier margin is taken wherever it fell" {
-  found = assess([band("a", [(10, 38), (20, 30)])], [band("a", [(10, 35), (20, 39)])]).limits[0]
+  found =
+    assess([lossless([(10, 38), (20, 30)], "a")], [lossless([(10, 35), (20, 39)], "a")]).limits[0]
   expect found.before == Margin { amount: 2, frequency: 10, is_upper_bound: false }
   expect found.after == Margin { amount: 1, frequency: 20, is_upper_bound: false }
 }
 
 test "a limit's ranges join its own bands, and another's frequencies don't divide them" {
-  bands = [band("b", [(10, 41)]), band("a", [(20, 0)]), band("c", [(30, 45)])]
+  bands = [lossless([(10, 41)], "b"), lossless([(20, 0)], "a"), lossless([(30, 45)], "c")]
   expect assess(bands, bands).limits.map(found => found.stretches)
     == [[], [Stretch { reason: :over(5), low: 10, high: 30, points: 2 }]]
 }

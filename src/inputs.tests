@@ -4,6 +4,12 @@ import ./units { Hertz, Level }
 const heading = "product Kettle  K2\ndate 2026-10-05\n"
 const two_bands = "band low antenna:A1 cable:C17\n0.15 21.5\n30\t-3\n\nband high cable:C9\n30 7\n"
 
+// Returns the message with which `reader` refuses the text, or "none".
+fn mistake_in<T: Owned>(reader: fn(Str) -> T fails Mistake, text: Str) -> Text {
+  _ = reader(text) catch e { return "{e}" }
+  "none"
+}
+
 test "readings are read into bands" {
   expect read_sweep("# Chamber 2\n{heading}{two_bands}") == Sweep {
     product: "Kettle K2",
@@ -53,7 +59,7 @@ test "comments and line endings don't change what a file says" (layouts: [Layout
   expect read_limit_line(laid_out(table[1..], layouts)) == read_limit_line(table[1..].join("\n"))
 
   number = 3 + layouts[..2].count(layout => layout.comment is not none)
-  expect mistake_in(laid_out(["product A", "date 2026-10-05", "30 1"], layouts))
+  expect mistake_in(read_sweep, laid_out(["product A", "date 2026-10-05", "30 1"], layouts))
     == "line {number}: expected a band line"
 }
 
@@ -70,24 +76,20 @@ test "a limit line may begin with its scale, and is linear if it doesn't" {
   expect read_limit_line("{each("", "scale linear\n")}0 40") == limit_line([(0, 4000)])
 }
 
-fn limit_mistake_in(text: Str) -> Text {
-  _ = read_limit_line(text) catch e { return "{e}" }
-  "none"
-}
-
 test "a scale line with any other words is refused" {
   line = each("scale", "scale ln", "scale Log", "scale log 10", "scale log linear", "scale 1")
-  expect limit_mistake_in("# Class B\n{line}\n1 40") == "line 2: expected scale log or scale linear"
+  expect mistake_in(read_limit_line, "# Class B\n{line}\n1 40")
+    == "line 2: expected scale log or scale linear"
 }
 
 test "a scale line is refused after another, or after a row" {
   earlier = each("scale log", "scale linear", "1 40")
-  expect limit_mistake_in("{earlier}\n\nscale {each(Scale.all).name}\n2 40")
+  expect mistake_in(read_limit_line, "{earlier}\n\nscale {each(Scale.all).name}\n2 40")
     == "line 3: expected at most one scale line, before the first row"
 }
 
 test "a log scale is refused with a row at 0 MHz, or with no row" {
-  expect limit_mistake_in("scale log\n{each("# MHz", "1 40")}\n0.000 40\n2 40")
+  expect mistake_in(read_limit_line, "scale log\n{each("# MHz", "1 40")}\n0.000 40\n2 40")
     == "line 3: a log scale can't have a row at 0 MHz"
   expect read_limit_line("scale log") fails Mistake { line_number: none, .. }
 }
@@ -105,29 +107,27 @@ test "a calibration takes no scale line" {
   }
 }
 
-fn mistake_in(text: Str) -> Text {
-  _ = read_sweep(text) catch e { return "{e}" }
-  "none"
-}
-
 test "a mistake in the readings is reported with its line" {
-  expect mistake_in(heading) == "expected a product line, a date line and at least one band"
-  expect mistake_in("product\ndate 2026-10-05\n{two_bands}")
+  expect mistake_in(read_sweep, heading)
+    == "expected a product line, a date line and at least one band"
+  expect mistake_in(read_sweep, "product\ndate 2026-10-05\n{two_bands}")
     == "line 1: expected something after product"
-  expect mistake_in("product A\u{7}\ndate 2026-10-05\n{two_bands}")
+  expect mistake_in(read_sweep, "product A\u{7}\ndate 2026-10-05\n{two_bands}")
     == "line 1: a name can't have control characters"
-  expect mistake_in("product A\ndate 2026-02-30\n{two_bands}")
+  expect mistake_in(read_sweep, "product A\ndate 2026-02-30\n{two_bands}")
     == "line 2: expected a date such as 2026-10-05"
-  expect mistake_in("{heading}30 1\n") == "line 3: expected a band line"
-  expect mistake_in("{heading}band a C17\n30 1\n")
+  expect mistake_in(read_sweep, "{heading}30 1\n") == "line 3: expected a band line"
+  expect mistake_in(read_sweep, "{heading}band a C17\n30 1\n")
     == "line 3: expected equipment such as cable:C17 or antenna:BC1"
-  expect mistake_in("{heading}band a cable:C17\n30 1\n20 1\n")
+  expect mistake_in(read_sweep, "{heading}band a cable:C17\n30 1\n20 1\n")
     == "line 3: band a: its frequencies don't rise"
-  expect mistake_in("{heading}{two_bands}band c cable:C9\n") == "line 9: band c: it has no readings"
-  expect mistake_in("{heading}{two_bands}31 1 2\n") == "line 9: expected a frequency and a level"
-  expect mistake_in("{heading}{two_bands}31 1.005\n")
+  expect mistake_in(read_sweep, "{heading}{two_bands}band c cable:C9\n")
+    == "line 9: band c: it has no readings"
+  expect mistake_in(read_sweep, "{heading}{two_bands}31 1 2\n")
+    == "line 9: expected a frequency and a level"
+  expect mistake_in(read_sweep, "{heading}{two_bands}31 1.005\n")
     == "line 9: expected a level in dB, with at most 2 decimal places"
-  expect mistake_in("{heading}{two_bands}31,5 1\n")
+  expect mistake_in(read_sweep, "{heading}{two_bands}31,5 1\n")
     == "line 9: expected a frequency in MHz, with at most 6 decimal places"
 }
 
@@ -213,57 +213,63 @@ test "a plan gives each product its own standard, whose limits each have their o
     == Map.of_pairs([("Fan F1", class_b), ("Lamp", class_b), ("Drill", class_a)])
 }
 
-// The plan has a line for each part between semicolons.
-fn plan_mistake_in(lines: Str) -> Text {
-  _ = read_plan(lines.replace("; ", "\n")) catch e { return "{e}" }
-  "none"
-}
+// Reads a plan that has a line for each part between semicolons.
+fn read_brief(lines: Str) -> Plan { read_plan(lines.replace("; ", "\n")) }
 
 test "a plan is refused if it's empty, or has a line out of place" {
-  expect plan_mistake_in(each("", "# Later; ")) == "expected a standard line"
-  expect plan_mistake_in("{each("product P", "limit a b", "scale log", "1 40")}; standard A")
+  expect mistake_in(read_brief, each("", "# Later; ")) == "expected a standard line"
+  expect mistake_in(read_brief, "{each("product P", "limit a b", "scale log", "1 40")}; standard A")
     == "line 1: expected a standard line"
-  expect plan_mistake_in("standard A; product P; {each("scale log", "1 40", "band b")}; limit a b")
-    == "line 3: expected a limit line"
-  expect plan_mistake_in("standard A; limit a b; {each("#", "scale log", "1 40")}; product P; 2 40")
-    == "line 4: expected a standard's products before its limits"
+  expect mistake_in(
+    read_brief,
+    "standard A; product P; {each("scale log", "1 40", "band b")}; limit a b",
+  ) == "line 3: expected a limit line"
+  expect mistake_in(
+    read_brief,
+    "standard A; limit a b; {each("#", "scale log", "1 40")}; product P; 2 40",
+  ) == "line 4: expected a standard's products before its limits"
 }
 
 test "a plan is refused if it repeats a name" {
   start = "standard A; product P 1; limit a b; 1 40"
-  expect plan_mistake_in("{start}; standard A; limit a b; 1 40")
+  expect mistake_in(read_brief, "{start}; standard A; limit a b; 1 40")
     == "line 5: standard A is named twice"
-  expect plan_mistake_in("{start}; standard B; product P  1; limit a b; 1 40")
+  expect mistake_in(read_brief, "{start}; standard B; product P  1; limit a b; 1 40")
     == "line 6: product P 1 is named twice"
-  expect plan_mistake_in("standard A; product P; product P; limit a b; 1 40")
+  expect mistake_in(read_brief, "standard A; product P; product P; limit a b; 1 40")
     == "line 3: product P is named twice"
-  expect plan_mistake_in("{start}; limit c b; 1 40; limit a d; 1 40")
+  expect mistake_in(read_brief, "{start}; limit c b; 1 40; limit a d; 1 40")
     == "line 7: limit a is named twice in its standard"
-  expect plan_mistake_in("{start}; limit A b; 1 40; standard a; product A; limit a a; 1 40")
+  expect mistake_in(read_brief, "{start}; limit A b; 1 40; standard a; product A; limit a a; 1 40")
     == "none"
 }
 
 test "a plan is refused if a name is missing, or can't be used" {
-  expect plan_mistake_in("standard") == "line 1: expected something after standard"
-  expect plan_mistake_in("standard A; product") == "line 2: expected something after product"
-  expect plan_mistake_in("standard A; limit; 1 40") == "line 2: expected something after limit"
-  expect plan_mistake_in("standard A; limit {each("a,b", "\"a")} b; 1 40")
+  expect mistake_in(read_brief, "standard") == "line 1: expected something after standard"
+  expect mistake_in(read_brief, "standard A; product") == "line 2: expected something after product"
+  expect mistake_in(read_brief, "standard A; limit; 1 40")
+    == "line 2: expected something after limit"
+  expect mistake_in(read_brief, "standard A; limit {each("a,b", "\"a")} b; 1 40")
     == "line 2: a limit's name can't have a comma or a double quote"
-  expect plan_mistake_in("standard A; limit a b {each("cable:C17", "Antenna:A1")}; 1 40")
+  expect mistake_in(read_brief, "standard A; limit a b {each("cable:C17", "Antenna:A1")}; 1 40")
     == "line 2: expected the names of bands, and not cables or antennas"
 
   line = each("standard \u{7}", "product \u{7}", "limit \u{7} b", "limit a b \u{7}")
-  expect plan_mistake_in("{if line.starts_with("standard") { "#" } else { "standard A" }}; {line}")
-    == "line 2: a name can't have control characters"
+  expect mistake_in(
+    read_brief,
+    "{if line.starts_with("standard") { "#" } else { "standard A" }}; {line}",
+  ) == "line 2: a name can't have control characters"
 }
 
 test "a plan is refused if a standard has no limit, or a limit has no band or no row" {
   rest = each("", "; standard B; limit a b; 1 40")
-  expect plan_mistake_in("standard A{each("", "; product P")}{rest}")
+  expect mistake_in(read_brief, "standard A{each("", "; product P")}{rest}")
     == "line 1: standard A has no limit"
-  expect plan_mistake_in("standard A; limit a; 1 40{rest}") == "line 2: limit a has no band"
-  expect plan_mistake_in("standard A; limit a b{each("", "; scale log", "; limit c d")}{rest}")
-    == "line 2: expected at least one row, with rising frequencies (twice for a step)"
+  expect mistake_in(read_brief, "standard A; limit a; 1 40{rest}") == "line 2: limit a has no band"
+  expect mistake_in(
+    read_brief,
+    "standard A; limit a b{each("", "; scale log", "; limit c d")}{rest}",
+  ) == "line 2: expected at least one row, with rising frequencies (twice for a step)"
 }
 
 test "a limit line is refused if any word is just #, and otherwise names the bands as written" {
@@ -280,7 +286,7 @@ test "a limit line is refused if any word is just #, and otherwise names the ban
 
 test "a plan names the row that's out of order" {
   rows = each("1 40; 3 40; 2 40", "2 40; 2 41; 2 42", "scale log; 2 40; 1 40")
-  expect plan_mistake_in("standard A; limit a b; {rows}; 9 40")
+  expect mistake_in(read_brief, "standard A; limit a b; {rows}; 9 40")
     == "line 5: expected rising frequencies (twice for a step)"
 }
 
@@ -306,7 +312,7 @@ test "no change to one byte makes a reader panic" (position: u16, byte: u8) {
   var file = concat([heading, two_bands])
   file[Int(position) % file.size] = byte
   text = file.utf8_lossy()
-  _ = mistake_in(text)
+  _ = mistake_in(read_sweep, text)
   _ = read_calibration("calibration {text}") catch _ {}
   _ = read_limit_line(text) catch _ {}
 }

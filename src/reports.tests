@@ -1,9 +1,4 @@
-import ./names { Name }
-import ./samples { ambient, calibration, limit_line }
-
-fn finding(file: Str, product: Name, before: Verdict, after: Verdict) -> Finding {
-  Finding { file, product, before, after, bands: [], grounds: :line([]) }
-}
+import ./samples { ambient, calibration, finding, limit_line }
 
 fn by_line(site: Ambient) -> Criteria {
   Criteria { limits: :line(limit_line([(0, 0)])), ambient: site }

@@ -3,9 +3,11 @@ import time
 import ./ambients { Ambient, Range }
 import ./bands { Band, Calibration }
 import ./curves { CalibrationCurve, LimitLine, Point, Scale }
+import ./findings { Finding }
 import ./names { Equipment, LimitName, Name }
 import ./plans { Limit, Plan, Standard }
 import ./sweeps { Sweep }
+import ./traces { Verdict }
 import ./units { Hertz, Level }
 
 pub fn points(rows: [(Hertz, Level)]) -> List<Point> {
@@ -44,6 +46,16 @@ pub fn corrected(name: Name, rows: [(Hertz, Level)], calibrations: [Calibration]
   band
 }
 
+// Returns a band whose one cable has no loss, and is calibrated from 10 to 50 Hz.
+pub fn lossless(rows: [(Hertz, Level)], name: Name = "a") -> Band {
+  corrected(name, rows, [calibration("NOV", "cable:C17", [(10, 0), (50, 0)])])
+}
+
 pub fn october(day: Int) -> time.Date { time.Date.of(2026, 10, day) else panic("no such day") }
 
 pub fn sweep_of(bands: [Band]) -> Sweep { Sweep { product: "Kettle", date: october(5), bands } }
+
+// Returns a finding that has nothing but its verdicts.
+pub fn finding(file: Str, product: Name, before: Verdict, after: Verdict) -> Finding {
+  Finding { file, product, before, after, bands: [], grounds: :line([]) }
+}
