@@ -70,6 +70,24 @@ pub fn with_slips_of_case(seed: Int) -> Laboratory {
   laboratory
 }
 
+// One of a laboratory's runs, with the sweeps as the earlier runs have left them.
+pub data Turn { run: Run, sweeps: List<Sweep>, tables: Tables }
+
+pub fn turns(laboratory: Laboratory) -> List<Turn> {
+  var sweeps: List<Sweep> = copy laboratory.sweeps, all = List<Turn>()
+  for run in laboratory.runs {
+    all.push(Turn { run, sweeps, tables: laboratory.tables })
+    sweeps = sweeps.map(sweep => run.revised(sweep))
+  }
+
+  all
+}
+
+// Returns the turns of every seed's laboratory.
+fn all_turns(draw: fn(Int) -> Laboratory) -> List<Turn> {
+  List.filled_by(seeds, seed => turns(draw(seed))).join([])
+}
+
 fn pick<T: Copy>(edit rng: Rng, choices: [T]) -> T { copy choices[rng.below(choices.size)] }
 
 // One time in eight, the rows stop short of an end.
@@ -165,15 +183,11 @@ fn draw_plan(edit rng: Rng) -> Plan {
 test "the seeds reach every change of result, and every kind of line in a report" {
   has_plans = each(false, true)
   var reports = "", exit_codes = Set<u8>()
-  for seed in 0..seeds {
-    Laboratory { tables, sweeps, runs } = if has_plans { planned(seed) } else { typical(seed) }
-    var now: List<Sweep> = copy sweeps
-    for run in runs {
-      exit_code = run.exit_code(now, tables)
-      exit_codes.add(exit_code)
-      if exit_code != 2 { reports.add("{run.report(now, tables, "")}\n") }
-      now = now.map(sweep => run.revised(sweep))
-    }
+  for turn in all_turns(seed => if has_plans { planned(seed) } else { typical(seed) }) {
+    Turn { run, sweeps, tables } = turn
+    exit_code = run.exit_code(sweeps, tables)
+    exit_codes.add(exit_code)
+    if exit_code != 2 { reports.add("{run.report(sweeps, tables, "")}\n") }
   }
 
   expect exit_codes.size == 3
@@ -224,17 +238,13 @@ test "the seeds reach limits that depend on their scale, on each scale" {
 
 test "the seeds reach each way that ambient ranges change an answer" {
   var reports = "", changes = Set<(u8, u8)>()
-  for seed in 0..seeds {
-    Laboratory { tables, sweeps, runs } = on_open_site(seed)
-    var now: List<Sweep> = copy sweeps
-    for run in runs {
-      exit_code = run.exit_code(now, tables)
-      changes.add((Run { ..run, ambient: [] }.exit_code(now, tables), exit_code))
-      if exit_code == 2 { continue }
-      reports.add(run.report(now, tables, ""))
-      now = now.map(sweep => run.revised(sweep))
-      for sweep in now { reports.add(run.trace(sweep, tables)) }
-    }
+  for turn in all_turns(on_open_site) {
+    Turn { run, sweeps, tables } = turn
+    exit_code = run.exit_code(sweeps, tables)
+    changes.add((Run { ..run, ambient: [] }.exit_code(sweeps, tables), exit_code))
+    if exit_code == 2 { continue }
+    reports.add(run.report(sweeps, tables, ""))
+    for sweep in sweeps { reports.add(run.trace(run.revised(sweep), tables)) }
   }
 
   expect changes.has((1, 0)) and changes.has((0, 1))
@@ -246,20 +256,15 @@ test "the seeds reach each way that ambient ranges change an answer" {
 
 test "the seeds reach each slip of case, and runs where that's all that's wrong" {
   var reports = "", is_ever_all = false
-  for seed in 0..seeds {
-    Laboratory { tables, sweeps, runs } = with_slips_of_case(seed)
-    var now: List<Sweep> = copy sweeps
-    for run in runs {
-      if run.exit_code(now, tables) == 2 { continue }
-      report = run.report(now, tables, "")
-      reports.add(report)
-      if report.contains("only in case")
-          and report.count(": 0 products") == 2
-          and not report.contains("Pass: 0") {
-        is_ever_all = true
-      }
-
-      now = now.map(sweep => run.revised(sweep))
+  for turn in all_turns(with_slips_of_case) {
+    Turn { run, sweeps, tables } = turn
+    if run.exit_code(sweeps, tables) == 2 { continue }
+    report = run.report(sweeps, tables, "")
+    reports.add(report)
+    if report.contains("only in case")
+        and report.count(": 0 products") == 2
+        and not report.contains("Pass: 0") {
+      is_ever_all = true
     }
   }
 

@@ -29,7 +29,8 @@ fn sweep_file(version: Int, i: Int) -> List<u8> { bytes_of("v{version}/{i}.sweep
 
 // Runs `replace` on the folder that has this version of the sweeps. Returns whether it made the
 // next.
-fn check_run(run: model.Run, version: Int, all: [model.Sweep], tables: model.Tables) -> Bool {
+fn check_turn(turn: laboratories.Turn, version: Int) -> Bool {
+  laboratories.Turn { run, sweeps: all, tables } = turn
   out = "v{version + 1}"
   originals = List.filled_by(all.size, i => sweep_file(version, i))
   write_file("criteria", run.criteria_file())
@@ -63,10 +64,9 @@ fn check_run(run: model.Run, version: Int, all: [model.Sweep], tables: model.Tab
 fn check_against_model(laboratory: model.Laboratory) {
   with_site(Site { files: [("v0/notes.txt", "")], sweeps: [] }, () => {
     set_up(laboratory)
-    var all: List<model.Sweep> = copy laboratory.sweeps, version = 0
-    for run in laboratory.runs {
-      if check_run(run, version, all, laboratory.tables) { version += 1 }
-      all = all.map(sweep => run.revised(sweep))
+    var version = 0
+    for turn in laboratories.turns(laboratory) {
+      if check_turn(turn, version) { version += 1 }
     }
   })
 }
