@@ -1,5 +1,6 @@
 // Draws laboratories that look like real ones, where most equipment is corrected and most tables
 // cover every frequency. In arbitrary ones nearly every product is unknown, which hides mistakes.
+import arrays
 import random { Rng }
 import ./model {
   Band, BandName, Clause, Day, Ends, Gear, Issue, Laboratory, Limit, Mhz, Plan, Product, Rows, Run,
@@ -15,7 +16,7 @@ const usual_issues: List<Issue> = [:oct, :nov, :dec]
 
 pub fn typical(seed: Int) -> Laboratory {
   var rng = random.new(seed)
-  tables = Tables { rows: with_fourth([issues(edit rng), issues(edit rng), issues(edit rng)]) }
+  tables = draw_tables(edit rng, seed)
   sweeps = List.filled_by(2 + rng.below(2), _ => draw_sweep(edit rng))
 
   var now = copy sweeps, runs = List<Run>()
@@ -106,12 +107,17 @@ fn draw_rows(edit rng: Rng, lowest: Small, highest: Small) -> Rows {
   rows
 }
 
-fn issues(edit rng: Rng) -> [Rows; 4] {
-  with_fourth([draw_rows(edit rng, -4, 4), draw_rows(edit rng, -4, 4), draw_rows(edit rng, -4, 4)])
-}
+// The tables for names in another case have a generator of their own, so that they don't change
+// what a seed draws next. Some cases that the tests below look for are rare.
+fn draw_tables(edit rng: Rng, seed: Int) -> Tables {
+  var spare = random.new(4 * seeds + seed)
+  rows = arrays.map(Gear.all, gear => arrays.map(Issue.all, issue => {
+    is_usual = usual_gear.has(gear) and usual_issues.has(issue)
+    if is_usual { draw_rows(edit rng, -4, 4) } else { draw_rows(edit spare, -4, 4) }
+  }))
 
-// A name in another case borrows the last of the usual tables.
-fn with_fourth<T: Copy>(usual: [T; 3]) -> [T; 4] { [usual[0], usual[1], usual[2], usual[2]] }
+  Tables { rows }
+}
 
 fn draw_band(edit rng: Rng, name: BandName) -> Band {
   chain = List.filled_by(1 + rng.below(4), _ => pick(edit rng, usual_gear))
