@@ -1,6 +1,7 @@
 #!/bin/sh
 # A sweep that's moved during a run is judged, or stops the run. Photographs never stop it.
 set -e
+. "$(dirname "$0")"/helpers.sh
 
 cp "$(dirname "$0")"/../example/* .
 mkdir -p october/week1 october/week2
@@ -17,9 +18,8 @@ printf 'product Fan F1\ndate 2026-10-02\nband all cable:C17\n50 10\n' > fan.txt
 replace_while() {
   rm -rf revised status
   {
-    code=0
-    timeout 60 "$PROGRAM" replace october --equipment cable:C17 --faulty 2026-10 \
-      --replacement c17-right.cal --limit limit.txt --out revised > printed 2> errors || code=$?
+    run_replace october --equipment cable:C17 --faulty 2026-10 \
+      --replacement c17-right.cal --limit limit.txt --out revised
     echo $code > status
   } &
   i=0

@@ -1,6 +1,7 @@
 #!/bin/sh
 # No link hides a sweep: it's revised, or named in the report, or it stops the run.
 set -e
+. "$(dirname "$0")"/helpers.sh
 
 cp "$(dirname "$0")"/../example/* .
 mkdir -p october/week1
@@ -9,10 +10,8 @@ mkdir -p october/week1
 
 # Writes the folder $1, and expects the exit code $2.
 replace() {
-  code=0
-  "$PROGRAM" replace october --equipment cable:C17 --faulty 2026-10 \
-    --replacement c17-right.cal --limit limit.txt --out "$1" > printed 2> errors || code=$?
-  test $code = "$2"
+  expect_replace "$2" october --equipment cable:C17 --faulty 2026-10 \
+    --replacement c17-right.cal --limit limit.txt --out "$1"
 }
 
 ln -s week1 october/this-week

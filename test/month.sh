@@ -1,6 +1,7 @@
 #!/bin/sh
 # Revises a busy month: 300 sweeps of 32,000 points, and one of a million.
 set -e
+. "$(dirname "$0")"/helpers.sh
 
 # Prints a sweep with two bands of $2 points each, which are $3 MHz apart and overlap.
 readings() {
@@ -28,15 +29,13 @@ for name in small large; do
 done
 for i in $(seq 299); do cp month/small.sweep "month/$i.sweep"; done
 
-code=0
-"$PROGRAM" replace month --equipment cable:C17 --faulty OCT --replacement right.cal \
-  --limit limit.txt --out revised > report || code=$?
-test $code = 1
-grep -qx 'cable:C17: replaced OCT with NOV in 301 bands, in 301 of 301 sweeps' report
-grep -qx 'Over the limit: 2 products' report
+recall="--equipment cable:C17 --faulty OCT --replacement right.cal"
+expect_replace 1 month $recall --limit limit.txt --out revised
+grep -qx 'cable:C17: replaced OCT with NOV in 301 bands, in 301 of 301 sweeps' printed
+grep -qx 'Over the limit: 2 products' printed
 
 # Only a reading of 20.99, which is one in a hundred, is now over the limit.
-test "$(grep -c 'MHz: 0.01 dB over$' report)" = $((300 * 160 + 5000))
+test "$(grep -c 'MHz: 0.01 dB over$' printed)" = $((300 * 160 + 5000))
 "$PROGRAM" trace revised/large.sweep --limit limit.txt > trace.csv
 test "$(grep -c ',over$' trace.csv)" = 5000
 test "$(grep -c ',pass$' trace.csv)" = 895000
@@ -50,10 +49,8 @@ test "$(grep -c ',pass$' trace.csv)" = 895000
 # ends, at 530 MHz, this slope is at 41.75 dB on a linear scale, and at 36.89 on a log scale.
 for scale in linear log; do
   printf 'scale %s\n30 50\n1000 34\n' $scale > slope.txt
-  code=0
-  "$PROGRAM" replace month --equipment cable:C17 --faulty OCT --replacement right.cal \
-    --limit slope.txt --out $scale > report || code=$?
-  echo "$scale $code $(grep '^Over the limit' report)"
+  run_replace month $recall --limit slope.txt --out $scale
+  echo "$scale $code $(grep '^Over the limit' printed)"
   rm -r $scale
 done > results
 diff results - <<'END'
@@ -81,17 +78,14 @@ limit lower 0
 30 40
 1000 40
 END
-code=0
-"$PROGRAM" replace month --equipment cable:C17 --faulty OCT --replacement right.cal \
-  --plan plan.txt --out planned > report || code=$?
-test $code = 1
-grep -qx 'Over the limit: 1 product' report
-grep -qx 'Pass: 1 product' report
-test "$(grep -c ', Class A lower: margin 0.99 dB at 32.97 MHz (was 8.52)$' report)" = 300
-test "$(grep -c ', Class A .*: margin ' report)" = 900
-grep -qx '    large.sweep, Class B lower: margin -0.01 dB at 30.099 MHz (was 7.49)' report
-grep -qx '    large.sweep, band 1: unknown, no limit in the plan' report
-test "$(grep -c '^      [0-9.]* MHz: 0.01 dB over$' report)" = 5000
+expect_replace 1 month $recall --plan plan.txt --out planned
+grep -qx 'Over the limit: 1 product' printed
+grep -qx 'Pass: 1 product' printed
+test "$(grep -c ', Class A lower: margin 0.99 dB at 32.97 MHz (was 8.52)$' printed)" = 300
+test "$(grep -c ', Class A .*: margin ' printed)" = 900
+grep -qx '    large.sweep, Class B lower: margin -0.01 dB at 30.099 MHz (was 7.49)' printed
+grep -qx '    large.sweep, band 1: unknown, no limit in the plan' printed
+test "$(grep -c '^      [0-9.]* MHz: 0.01 dB over$' printed)" = 5000
 diff -r -x report.txt revised planned
 "$PROGRAM" trace planned/large.sweep --plan plan.txt > trace.csv
 test "$(grep -c '^lower,.*,over$' trace.csv)" = 5000
@@ -101,22 +95,16 @@ test "$(grep -c '^,.*,none,unknown$' trace.csv)" = 500000
 # The lower band's excesses are 0.1 MHz apart in Large, and 3 MHz in Small. A range for each of 205 FM
 # channels leaves out those from 87.5 to 108 MHz.
 channels=$(awk 'BEGIN { for (i = 875; i < 1080; i++) printf "--ambient %.1f-%.1f ", i / 10, (i + 1) / 10 }')
-code=0
-"$PROGRAM" replace month --equipment cable:C17 --faulty OCT --replacement right.cal \
-  --limit limit.txt $channels --out fm > report || code=$?
-test $code = 1
-test "$(grep -c 'MHz: 0.01 dB over$' report)" = $((300 * (160 - 7) + 5000 - 205))
+expect_replace 1 month $recall --limit limit.txt $channels --out fm
+test "$(grep -c 'MHz: 0.01 dB over$' printed)" = $((300 * (160 - 7) + 5000 - 205))
 diff -r -x report.txt revised fm
 "$PROGRAM" trace fm/large.sweep --limit limit.txt $channels > trace.csv
 test "$(grep -c ',ambient$' trace.csv)" = 20501
 rm -r fm
 
 # This leaves nothing of the lower band for its own limit to judge.
-code=0
-"$PROGRAM" replace month --equipment cable:C17 --faulty OCT --replacement right.cal \
-  --plan plan.txt --ambient 30-530 --out wide > report || code=$?
-test $code = 1
-grep -qx 'Over the limit: 0 products' report
-grep -qx 'Pass: 0 products' report
-test "$(grep -cx '      30 to 509.97 MHz (16000 points): unknown, all ambient' report)" = 300
-grep -qx '      30 to 529.999 MHz (500000 points): unknown, all ambient' report
+expect_replace 1 month $recall --plan plan.txt --ambient 30-530 --out wide
+grep -qx 'Over the limit: 0 products' printed
+grep -qx 'Pass: 0 products' printed
+test "$(grep -cx '      30 to 509.97 MHz (16000 points): unknown, all ambient' printed)" = 300
+grep -qx '      30 to 529.999 MHz (500000 points): unknown, all ambient' printed

@@ -1,6 +1,7 @@
 #!/bin/sh
 # Runs README.md's example through the built program, $PROGRAM, on real files.
 set -e
+. "$(dirname "$0")"/helpers.sh
 
 cp "$(dirname "$0")"/../example/* .
 mkdir october
@@ -9,10 +10,8 @@ for product in kettle lamp toaster; do
   "$PROGRAM" apply $product.raw bc1.cal lp4.cal c9.cal c17-wrong.cal --out october/$product.sweep
 done > /dev/null
 
-code=0
-"$PROGRAM" replace october --equipment cable:C17 --faulty 2026-10 \
-  --replacement c17-right.cal --limit limit.txt --out revised > printed || code=$?
-test $code = 1
+expect_replace 1 october --equipment cable:C17 --faulty 2026-10 \
+  --replacement c17-right.cal --limit limit.txt --out revised
 
 diff printed - <<'END'
 cable:C17: replaced 2026-10 with 2026-11 in 2 bands, in 2 of 3 sweeps
@@ -35,10 +34,8 @@ END
 cmp printed revised/report.txt
 cmp october/toaster.sweep revised/toaster.sweep
 
-code=0
-"$PROGRAM" replace october --equipment cable:C17 --faulty 2026-10 \
-  --replacement c17-right.cal --plan plan.txt --out planned > printed || code=$?
-test $code = 1
+expect_replace 1 october --equipment cable:C17 --faulty 2026-10 \
+  --replacement c17-right.cal --plan plan.txt --out planned
 
 diff printed - <<'END'
 cable:C17: replaced 2026-10 with 2026-11 in 2 bands, in 2 of 3 sweeps

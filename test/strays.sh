@@ -1,6 +1,7 @@
 #!/bin/sh
 # A folder whose products all pass is all clear only if nothing else in it may hold a sweep.
 set -e
+. "$(dirname "$0")"/helpers.sh
 
 cp "$(dirname "$0")"/../example/* .
 mkdir october elsewhere
@@ -13,10 +14,8 @@ printf 'calibration 2026-11 cable:C17\n30 0\n1000 0\n' > lossless.cal
 
 # Writes the folder $1, and expects the exit code $2.
 replace() {
-  code=0
-  timeout 60 "$PROGRAM" replace october --equipment cable:C17 --faulty 2026-10 \
-    --replacement lossless.cal --limit limit.txt --out "$1" > printed || code=$?
-  test $code = "$2"
+  expect_replace "$2" october --equipment cable:C17 --faulty 2026-10 \
+    --replacement lossless.cal --limit limit.txt --out "$1"
   cmp printed "$1"/report.txt
   test "$(echo $(ls -A "$1"))" = "lamp.sweep report.txt"
 }
