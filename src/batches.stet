@@ -1,6 +1,7 @@
 // Revises a folder of sweeps into a new folder, one sweep at a time.
 import io
 import ./findings { Finding }
+import ./listings
 import ./plans { Criteria }
 import ./rechecks
 import ./reports
@@ -37,7 +38,7 @@ pub fn revise_folder(folder: Path, recall: Recall, criteria: Criteria, out: Path
 
   // No sweep that was found is left out of the report or the overall result.
   claim if succeeds {
-    last storage.list(folder) returned listing and every entry in listing.sweeps {
+    last listings.list(folder) returned listing and every entry in listing.sweeps {
       any revise_file(given, _, _) returned _ { given.path == entry.path }
     }
   }
@@ -51,7 +52,7 @@ pub fn revise_folder(folder: Path, recall: Recall, criteria: Criteria, out: Path
 
   // The folder is checked for changes after the last sweep is read, and before the report is made.
   claim before reports.report(_, _, _, _, _) {
-    last storage.list(folder) returned listing
+    last listings.list(folder) returned listing
       and any rechecks.confirm(checked, its_listing) returned _ {
         checked == folder and identical(its_listing, listing)
       }
@@ -61,7 +62,7 @@ pub fn revise_folder(folder: Path, recall: Recall, criteria: Criteria, out: Path
 
   // Nor is anything that was passed over left out of the report, or put in its other list.
   claim before reports.report(_, _, _, unjudged, unread) {
-    last storage.list(folder) returned listing
+    last listings.list(folder) returned listing
       and unjudged == listing.unjudged
       and unread == listing.others
   }
@@ -74,7 +75,7 @@ pub fn revise_folder(folder: Path, recall: Recall, criteria: Criteria, out: Path
   }
 
   claim if succeeds {
-    last storage.list(folder) returned listing
+    last listings.list(folder) returned listing
       and result.is_all_clear
         == (listing.unjudged.is_empty() and every revise_file(_, _, _) returned revised {
           revised.finding.after is :pass and revised.finding.miscased.is_empty()
@@ -85,7 +86,7 @@ pub fn revise_folder(folder: Path, recall: Recall, criteria: Criteria, out: Path
     fail Problem { message: "{out}: the revised sweeps can't go inside the folder that's read" }
   }
 
-  listing = storage.list(folder)
+  listing = listings.list(folder)
   var all = List<Finding>(), report = ""
   storage.save_folder(out, (edit tree) => {
     for entry in listing.sweeps {
@@ -112,12 +113,12 @@ data RevisedFile { bytes: List<u8>, finding: Finding }
 
 fn revise_file(entry: io.WalkEntry, recall: Recall, criteria: Criteria) -> RevisedFile {
   claim if succeeds {
-    any storage.read_listed(listed) returned file {
+    any listings.read_listed(listed) returned file {
       listed.path == entry.path and result == revise_bytes(entry.name, file, recall, criteria)
     }
   }
 
-  file = storage.read_listed(entry)
+  file = listings.read_listed(entry)
   revise_bytes(entry.name, file, recall, criteria) catch failure {
     reason = match failure {
       sweeps.Damage(damage) => "{damage.message}"

@@ -6,7 +6,8 @@
 import io
 import system { Stat }
 import unix { FileInfo }
-import ./storage { Listing, changed_during_run }
+import ./listings { Listing, changed_during_run }
+import ./roles
 
 const max_looks = 20
 
@@ -39,7 +40,7 @@ fn compare(folder: Path, listing: Listing, stats: Map<Text, Stat>) {
   for name, stat in stats {
     if stat.kind is :folder or listing.stats.get(name) == stat { continue }
     path = path_in(folder, name)
-    role = storage.role_of(io.WalkEntry { name, path, stat })
+    role = roles.role_of(io.WalkEntry { name, path, stat })
     if role == :sweep or (role == :unjudged and not listing.unjudged.has(name)) {
       fail changed_during_run(path)
     }
@@ -82,11 +83,11 @@ fn Look.add_entries(edit self, folder: Path, below: Str) -> List<Text> {
   var subfolders = List<Text>()
   for entry in entries {
     name = if below.is_empty() { entry.text() } else { "{below}/{entry.text()}" }
-    if entry.kind is not :link and storage.is_unfinished(name) { continue }
+    if entry.kind is not :link and roles.is_unfinished(name) { continue }
     if here.stat(entry.text()) is some(stat) {
       @stats[name] = stat
       if stat.kind is :folder { subfolders.push(name) }
-    } else if entry.kind is not :file or storage.is_sweep_name(name) {
+    } else if entry.kind is not :file or roles.is_sweep_name(name) {
       @escaped = name
     }
   }

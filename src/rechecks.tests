@@ -8,7 +8,7 @@ with Fs, Disk, FileInfo, FileControl = FakeDisk.new(), Process = FakeProcess.new
 // Returns the listing of lab/, which is then empty.
 fn empty_lab() -> Listing {
   io.make_folders("lab")
-  storage.list("lab")
+  listings.list("lab")
 }
 
 // Makes the next looks at an empty folder find just this name, which has gone when it's examined.

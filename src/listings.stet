@@ -1,0 +1,80 @@
+// Lists a folder of sweeps, and reads the ones that were listed.
+import io
+import system
+import ./roles
+import ./storage { Problem }
+
+// What a folder holds, at any depth. Of what isn't read as a sweep, `unjudged` names all that may
+// hold one, and `others` names the rest, with what an interrupted run left behind. `stats` has
+// every entry by name, and the folder itself as "".
+pub data Listing {
+  sweeps: List<io.WalkEntry> = [],
+  unjudged: List<Text> = [],
+  others: List<Text> = [],
+  stats: Map<Text, system.Stat> = Map(),
+}
+
+pub fn list(folder: Path) -> Listing {
+  // No link is overlooked, and no file unless it was seen not to begin like a sweep, had gone, or
+  // was left by an interrupted run.
+  claim if succeeds {
+    last io.walk(from, _, _) returned entries and from == folder and every entry in entries {
+      is_harmless = match entry.stat.kind {
+        :link | :unknown => false
+        :file => roles.is_unfinished(entry.name)
+          or roles.may_be_sweep(entry.path) returned false
+          or roles.may_be_sweep(entry.path) returned none
+        else => true
+      }
+
+      is_harmless
+        or result.unjudged.has(entry.name)
+        or any sweep in result.sweeps { sweep.path == entry.path }
+    }
+  }
+
+  var listing = Listing {}
+  if io.stat(folder) is some(stat) { listing.stats[""] = stat }
+  for entry in io.walk(folder, below => not roles.is_unfinished(below)) {
+    role = roles.role_of(entry) else continue
+    listing.stats[entry.name] = entry.stat
+    match role {
+      :sweep => listing.sweeps.push(entry)
+      :unjudged => listing.unjudged.push(entry.name)
+      :other => listing.others.push(entry.name)
+      :folder => {}
+    }
+  }
+
+  listing
+}
+
+// Reads one of a listing's sweeps. A file has to be the very one that was listed, or another could
+// be judged in its place. What a link leads to is listed in its own right.
+pub fn read_listed(entry: io.WalkEntry) -> List<u8> {
+  claim if succeeds {
+    if entry.stat.kind is :file {
+      (last io.open(path) returned _ and path == entry.path)
+        and (last io.File.stat returned stat and stat == entry.stat)
+        and last io.File.read_all returned contents
+        and result == contents
+    } else {
+      any io.read(path, _) returned contents { path == entry.path and result == contents }
+    }
+  }
+
+  if entry.stat.kind is not :file { return io.read(entry.path) }
+
+  file = io.open(entry.path) catch io.Error { reason: :missing | :not_folder, .. } {
+    fail changed_during_run(entry.path)
+  }
+
+  if file.stat() != entry.stat { fail changed_during_run(entry.path) }
+  file.read_all()
+}
+
+pub fn changed_during_run(path: Path) -> Problem {
+  Problem {
+    message: "{path}: it was added, moved or changed during the run, so nothing was written",
+  }
+}
