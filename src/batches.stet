@@ -64,7 +64,7 @@ pub fn revise_folder(folder: Path, recall: Recall, criteria: Criteria, out: Path
   claim before reports.report(_, _, _, unjudged, unread) {
     last listings.list(folder) returned listing
       and unjudged == listing.unjudged
-      and unread == listing.others
+      and unread == listing.unread
   }
 
   // The report that's saved is the one that's returned, and was made from those findings.
@@ -100,7 +100,7 @@ pub fn revise_folder(folder: Path, recall: Recall, criteria: Criteria, out: Path
     // A mistyped name would otherwise look like good news.
     if all.all(finding => finding.replaced_bands() == 0) { fail nothing_to_replace(recall) }
 
-    report = reports.report(recall, criteria, all, listing.unjudged, listing.others)
+    report = reports.report(recall, criteria, all, listing.unjudged, listing.unread)
     storage.add_file(edit tree, "report.txt", report)
   })
 

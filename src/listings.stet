@@ -5,12 +5,12 @@ import ./roles
 import ./storage { Problem }
 
 // What a folder holds, at any depth. Of what isn't read as a sweep, `unjudged` names all that may
-// hold one, and `others` names the rest, with what an interrupted run left behind. `stats` has
+// hold one, and `unread` names the rest, with what an interrupted run left behind. `stats` has
 // every entry by name, and the folder itself as "".
 pub data Listing {
   sweeps: List<io.WalkEntry> = [],
   unjudged: List<Text> = [],
-  others: List<Text> = [],
+  unread: List<Text> = [],
   stats: Map<Text, system.Stat> = Map(),
 }
 
@@ -22,8 +22,8 @@ pub fn list(folder: Path) -> Listing {
       is_harmless = match entry.stat.kind {
         :link | :unknown => false
         :file => roles.is_unfinished(entry.name)
-          or roles.may_be_sweep(entry.path) returned false
-          or roles.may_be_sweep(entry.path) returned none
+          or roles.peek(entry.path) returned :unlike_a_sweep
+          or roles.peek(entry.path) returned :gone
         else => true
       }
 
@@ -36,14 +36,15 @@ pub fn list(folder: Path) -> Listing {
   var listing = Listing {}
   if io.stat(folder) is some(stat) { listing.stats[""] = stat }
   for entry in io.walk(folder, below => not roles.is_unfinished(below)) {
-    role = roles.role_of(entry) else continue
-    listing.stats[entry.name] = entry.stat
-    match role {
+    match roles.role_of(entry) {
       :sweep => listing.sweeps.push(entry)
       :unjudged => listing.unjudged.push(entry.name)
-      :other => listing.others.push(entry.name)
+      :unread => listing.unread.push(entry.name)
       :folder => {}
+      :gone => continue
     }
+
+    listing.stats[entry.name] = entry.stat
   }
 
   listing

@@ -13,7 +13,7 @@ test "a folder's sweeps are listed at any depth, but not those of an unfinished 
 
   listing = list("lab")
   expect listing.sweeps.map(entry => entry.name[..]) == [".hidden/a.sweep", "b.sweep/c.SWEEP"]
-  expect listing.others == ["e.raw", "week/.partial-tree-of-new"]
+  expect listing.unread == ["e.raw", "week/.partial-tree-of-new"]
   expect listing.unjudged.is_empty()
 }
 
@@ -29,7 +29,7 @@ test "a file may hold a sweep if it begins with the whole signature, whatever fo
   listing = list("lab")
   expect listing.sweeps.is_empty()
   expect listing.unjudged == ["bare", "week/damaged.sweep.bak"]
-  expect listing.others == ["cut", "late", "near"]
+  expect listing.unread == ["cut", "late", "near"]
 }
 
 test "a file that can't be opened or read may hold a sweep" {
@@ -41,7 +41,7 @@ test "a file that can't be opened or read may hold a sweep" {
   }
 
   listing = list("lab")
-  expect listing.unjudged == ["notes.txt"] and listing.others.is_empty()
+  expect listing.unjudged == ["notes.txt"] and listing.unread.is_empty()
 }
 
 test "a file that has gone when it's opened isn't listed" {
@@ -49,7 +49,7 @@ test "a file that has gone when it's opened isn't listed" {
   Disk.open.answer_next(:failed(:missing))
 
   listing = list("lab")
-  expect listing.unjudged.is_empty() and listing.others.is_empty()
+  expect listing.unjudged.is_empty() and listing.unread.is_empty()
 }
 
 test "a link may hold sweeps wherever it leads, and isn't followed" {
@@ -61,7 +61,7 @@ test "a link may hold sweeps wherever it leads, and isn't followed" {
 
   listing = list("lab")
   expect listing.sweeps.is_empty()
-  expect listing.unjudged == [name] and listing.others == ["notes.txt"]
+  expect listing.unjudged == [name] and listing.unread == ["notes.txt"]
 }
 
 test "what an interrupted run left is never opened, though it begins like a sweep" {
@@ -70,7 +70,7 @@ test "what an interrupted run left is never opened, though it begins like a swee
 
   listing = list("lab")
   expect listing.unjudged.is_empty()
-  expect listing.others == [".a.sweep.ddbe8b80ee0879a2.saving~", ".partial-tree-of-new"]
+  expect listing.unread == [".a.sweep.ddbe8b80ee0879a2.saving~", ".partial-tree-of-new"]
   expect Disk.open never called
 }
 
