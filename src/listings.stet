@@ -1,17 +1,15 @@
 // Lists a folder of sweeps, and reads the ones that were listed.
 import io
-import system
 import ./roles
+import ./snapshots { Snapshot }
 import ./storage { Problem }
 
-// What a folder holds, at any depth. Of what isn't read as a sweep, `unjudged` names all that may
-// hold one, and `unread` names the rest, with what an interrupted run left behind. `stats` has
-// every entry by name, and the folder itself as "".
+// What a folder holds, at any depth. The first three have the entries with those roles.
 pub data Listing {
   sweeps: List<io.WalkEntry> = [],
   unjudged: List<Text> = [],
   unread: List<Text> = [],
-  stats: Map<Text, system.Stat> = Map(),
+  snapshot: Snapshot,
 }
 
 pub fn list(folder: Path) -> Listing {
@@ -33,8 +31,7 @@ pub fn list(folder: Path) -> Listing {
     }
   }
 
-  var listing = Listing {}
-  if io.stat(folder) is some(stat) { listing.stats[""] = stat }
+  var listing = Listing { snapshot: Snapshot { folder: io.stat(folder) } }
   for entry in io.walk(folder, below => not roles.is_unfinished(below)) {
     match roles.role_of(entry) {
       :sweep => listing.sweeps.push(entry)
@@ -44,7 +41,7 @@ pub fn list(folder: Path) -> Listing {
       :gone => continue
     }
 
-    listing.stats[entry.name] = entry.stat
+    listing.snapshot.entries[entry.name] = entry.stat
   }
 
   listing

@@ -2,6 +2,7 @@ import file_details
 import system { FakeDisk }
 import unix { FakeProcess }
 import ./storage { Problem }
+import ./sweeps
 
 with Fs, Disk, FileInfo, FileControl = FakeDisk.new(), Process = FakeProcess.new()
 
@@ -31,6 +32,16 @@ test "a sweep that dodges a look at a changed folder is found by the next" {
   later = system.FileTime.of(Clock.now() + 1s)
   file_details.set_times("lab", later, later)
   FileInfo.read_folder.answer_next(:ok([]))
+  expect confirm("lab", listing) fails Problem { .. }
+}
+
+test "what's already listed as unjudged may change, but no more may come" {
+  Fs.files["lab/a.swp"] = concat([sweeps.signature])
+  listing = listings.list("lab")
+  io.save("lab/a.swp", concat([sweeps.signature, "more"]))
+  expect confirm("lab", listing) succeeds
+
+  io.save("lab/b.swp", sweeps.signature)
   expect confirm("lab", listing) fails Problem { .. }
 }
 
