@@ -31,5 +31,5 @@ test "the earlier margin is taken wherever it fell" {
 test "a limit's ranges join its own bands, and another's frequencies don't divide them" {
   bands = [lossless([(10, 41)], "b"), lossless([(20, 0)], "a"), lossless([(30, 45)], "c")]
   expect assess(bands, bands).limits.map(found => found.stretches)
-    == [[], [Stretch { reason: :over(5), low: 10, high: 30, points: 2 }]]
+    == [[], [Stretch { reason: :over, low: 10, high: 30, points: 2, excess: 5 }]]
 }

@@ -116,10 +116,10 @@ fn describe(stretch: Stretch) -> Text {
   }
 
   match stretch.reason {
-    :over(most) if stretch.points == 1 => "{range}: {decibels(most)} dB over"
-    :over(most) => "{range}: up to {decibels(most)} dB over"
+    :over if stretch.points == 1 => "{range}: {decibels(stretch.excess)} dB over"
+    :over => "{range}: up to {decibels(stretch.excess)} dB over"
     :uncalibrated => "{range}: unknown, not calibrated"
-    :no_limit => "{range}: unknown, outside the limit line"
+    :outside_line => "{range}: unknown, outside the limit line"
     :all_ambient => "{range}: unknown, all ambient"
   }
 }

@@ -10,15 +10,17 @@ test "the report lists every product, and new failures first" {
     Finding {
       ..finding("drill.sweep", "Drill", :over, :over),
       bands: [("low", :other_calibration("SEP")), ("mid", :outside_dates), ("high", :not_in_chain)],
-      grounds: :line([Stretch { reason: :over(5), low: 150_000, high: 150_000, points: 1 }]),
+      grounds: :line([
+        Stretch { reason: :over, low: 150_000, high: 150_000, points: 1, excess: 5 },
+      ]),
     },
     Finding {
       ..finding("kettle\n.sweep", "Kettle", :pass, :over),
       bands: [("low", :replaced), ("mid", :replaced), ("high", :already_replaced)],
       miscased: [revisions.Miscased { band: "mid", equipment: "cable:c17", calibration: "Oct" }],
       grounds: :line([
-        Stretch { reason: :over(120), low: 1_000_000, high: 2_000_000, points: 3 },
-        Stretch { reason: :no_limit, low: 9_000_000, high: 9_000_000, points: 1 },
+        Stretch { reason: :over, low: 1_000_000, high: 2_000_000, points: 3, excess: 120 },
+        Stretch { reason: :outside_line, low: 9_000_000, high: 9_000_000, points: 1, excess: 0 },
       ]),
     },
     Finding { ..finding("lamp.sweep", "Lamp", :over, :unknown), bands: [("low", :uncorrected)] },

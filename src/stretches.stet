@@ -5,36 +5,29 @@ import ./traces { Spot }
 import ./units { Hertz }
 
 // Neighboring frequencies of a trace that can't pass, all for the same reason.
-pub data Stretch { reason: Reason, low: Hertz, high: Hertz, points: Size }
+pub data Stretch {
+  reason: Reason,
+  low: Hertz,
+  high: Hertz,
+  points: Size,
+  excess: Int,  // The most that it's over, in hundredths of a decibel, or 0 for any other reason.
+}
 
-// `over` holds the largest excess, in hundredths of a decibel.
-pub type Reason = over(Int) | uncalibrated | no_limit | all_ambient
+pub type Reason = over | uncalibrated | outside_line | all_ambient
 
-// A reason without its amount.
-pub type Cause = over | uncalibrated | no_limit | all_ambient
-
-pub fn Cause.applies_to(self, spot: Spot, line: LimitLine, ambient: Ambient) -> Bool {
+pub fn Reason.applies_to(self, spot: Spot, line: LimitLine, ambient: Ambient) -> Bool {
   match self {
     :over => spot.verdict(line, ambient) is some(:over)
     :uncalibrated => spot.is_unknown and (spot.is_out_of_range or not ambient.has(spot.frequency))
-    :no_limit => line.at(spot.frequency) is none and not ambient.has(spot.frequency)
+    :outside_line => line.at(spot.frequency) is none and not ambient.has(spot.frequency)
     :all_ambient => ambient.has(spot.frequency)
-  }
-}
-
-pub spec fn Reason.cause(self) -> Cause {
-  match self {
-    :over(_) => :over
-    :uncalibrated => :uncalibrated
-    :no_limit => :no_limit
-    :all_ambient => :all_ambient
   }
 }
 
 pub spec fn Stretch.spans(self, frequency: Int) -> Bool { @low <= frequency <= @high }
 
-pub spec fn is_reported(frequency: Int, cause: Cause, stretches: [Stretch]) -> Bool {
-  any stretch in stretches { stretch.reason.cause() == cause and stretch.spans(frequency) }
+pub spec fn is_reported(frequency: Int, reason: Reason, stretches: [Stretch]) -> Bool {
+  any stretch in stretches { stretch.reason == reason and stretch.spans(frequency) }
 }
 
 // Whether the stretch has the run's ends, its size and its largest excess, and a reason that
@@ -44,10 +37,12 @@ pub spec fn Stretch.describes(self, run: [Spot], line: LimitLine, ambient: Ambie
     and @points == run.size
     and @low == run[0].frequency
     and @high == run[run.size - 1].frequency
-    and (every spot in run { @reason.cause().applies_to(spot, line, ambient) })
-    and if @reason is :over(most) {
-      (every spot in run { overshoot(spot, line) <= most })
-        and any spot in run { overshoot(spot, line) == most }
+    and (every spot in run { @reason.applies_to(spot, line, ambient) })
+    and if @reason is :over {
+      (every spot in run { overshoot(spot, line) <= @excess })
+        and any spot in run { overshoot(spot, line) == @excess }
+    } else {
+      @excess == 0
     }
 }
 
@@ -65,9 +60,9 @@ pub spec fn rises(trace: [Spot]) -> Bool {
   }
 }
 
-// Whether the stretches cover each frequency for just the causes that apply to it, and each has the
-// right ends, size and excess. Being ambient is the only cause in a trace that's all ambient, and
-// isn't one in any other.
+// Whether the stretches cover each frequency for just the reasons that apply to it, and each has
+// the right ends, size and excess. Being ambient is the only reason in a trace that's all ambient,
+// and isn't one in any other.
 pub spec fn are_exact(
   stretches: [Stretch],
   trace: [Spot],
@@ -75,10 +70,10 @@ pub spec fn are_exact(
   ambient: Ambient,
 ) -> Bool {
   (every spot in trace {
-    every cause: Cause {
-      is_reported(spot.frequency, cause, stretches)
-        == (cause.applies_to(spot, line, ambient)
-          and (cause is :all_ambient) == traces.is_all_ambient(trace, ambient))
+    every reason: Reason {
+      is_reported(spot.frequency, reason, stretches)
+        == (reason.applies_to(spot, line, ambient)
+          and (reason is :all_ambient) == traces.is_all_ambient(trace, ambient))
     }
   })
     and every stretch in stretches {
@@ -97,38 +92,48 @@ pub fn stretches_of(trace: [Spot], line: LimitLine, ambient: Ambient) -> List<St
 
   stretches_for(:over, trace, line, ambient)
     + stretches_for(:uncalibrated, trace, line, ambient)
-    + stretches_for(:no_limit, trace, line, ambient)
+    + stretches_for(:outside_line, trace, line, ambient)
 }
 
-fn stretches_for(cause: Cause, trace: [Spot], line: LimitLine, ambient: Ambient) -> List<Stretch> {
+fn stretches_for(
+  reason: Reason,
+  trace: [Spot],
+  line: LimitLine,
+  ambient: Ambient,
+) -> List<Stretch> {
   proved require rises(trace)
   claim every spot in trace {
-    if cause.applies_to(spot, line, ambient) { is_reported(spot.frequency, cause, result) }
+    if reason.applies_to(spot, line, ambient) { is_reported(spot.frequency, reason, result) }
   }
 
   claim every stretch in result {
-    stretch.reason.cause() == cause
+    stretch.reason == reason
       and stretch.describes(between(trace, stretch.low, stretch.high), line, ambient)
   }
 
-  // A run ends at a spot that the cause doesn't apply to, or at the end of the trace.
+  // A run ends at a spot that the reason doesn't apply to, or at the end of the trace.
   var found = List<Stretch>(), start = 0
   for end in 0..trace.size + 1 {
     invariant 0 <= start <= end
     invariant every stretch in found {
-      stretch.reason.cause() == cause
+      stretch.reason == reason
         and stretch.describes(between(trace, stretch.low, stretch.high), line, ambient)
     }
 
-    invariant every i in start..end { i < trace.size and cause.applies_to(trace[i], line, ambient) }
-    invariant every i in 0..min(start, trace.size) {
-      if cause.applies_to(trace[i], line, ambient) { is_reported(trace[i].frequency, cause, found) }
+    invariant every i in start..end {
+      i < trace.size and reason.applies_to(trace[i], line, ambient)
     }
 
-    if end < trace.size and cause.applies_to(trace[end], line, ambient) { continue }
+    invariant every i in 0..min(start, trace.size) {
+      if reason.applies_to(trace[i], line, ambient) {
+        is_reported(trace[i].frequency, reason, found)
+      }
+    }
+
+    if end < trace.size and reason.applies_to(trace[end], line, ambient) { continue }
     if start < end {
       proof run_is_between_its_ends(trace, start, end)
-      found.push(summarize(cause, trace[start..end], line, ambient))
+      found.push(summarize(reason, trace[start..end], line, ambient))
     }
 
     start = end + 1
@@ -137,24 +142,22 @@ fn stretches_for(cause: Cause, trace: [Spot], line: LimitLine, ambient: Ambient)
   found
 }
 
-fn summarize(cause: Cause, run: [Spot], line: LimitLine, ambient: Ambient) -> Stretch {
-  proved require run.size > 0, every spot in run { cause.applies_to(spot, line, ambient) }
-  claim result.describes(run, line, ambient) and result.reason.cause() == cause
+fn summarize(reason: Reason, run: [Spot], line: LimitLine, ambient: Ambient) -> Stretch {
+  proved require run.size > 0, every spot in run { reason.applies_to(spot, line, ambient) }
+  claim result.describes(run, line, ambient) and result.reason == reason
 
-  reason: Reason = match cause {
-    :over => :over(
-      run.filter_map(spot => excess(spot, line)).max()
-        else panic("a spot that's over has an excess")
-    )
-    :uncalibrated => :uncalibrated
-    :no_limit => :no_limit
-    :all_ambient => :all_ambient
+  excess = if reason is :over {
+    run.filter_map(spot => excess_at(spot, line)).max()
+      else panic("a spot that's over has an excess")
+  } else {
+    0
   }
 
-  Stretch { reason, low: run[0].frequency, high: run[run.size - 1].frequency, points: run.size }
+  high = run[run.size - 1].frequency
+  Stretch { reason, low: run[0].frequency, high, points: run.size, excess }
 }
 
-fn excess(spot: Spot, line: LimitLine) -> Int? {
+fn excess_at(spot: Spot, line: LimitLine) -> Int? {
   Int(try spot.highest) - try line.at(spot.frequency)
 }
 

@@ -16,12 +16,12 @@ test "each reason has its own stretches, which end where a frequency doesn't sha
     spot(8, none, true),
   ]
   expect stretches_of(trace, limit_line([(1, 40), (6, 40)]), Ambient([])) == [
-    Stretch { reason: :over(7), low: 2, high: 3, points: 2 },
-    Stretch { reason: :over(2), low: 6, high: 6, points: 1 },
-    Stretch { reason: :uncalibrated, low: 1, high: 1, points: 1 },
-    Stretch { reason: :uncalibrated, low: 3, high: 4, points: 2 },
-    Stretch { reason: :uncalibrated, low: 8, high: 8, points: 1 },
-    Stretch { reason: :no_limit, low: 7, high: 8, points: 2 },
+    Stretch { reason: :over, low: 2, high: 3, points: 2, excess: 7 },
+    Stretch { reason: :over, low: 6, high: 6, points: 1, excess: 2 },
+    Stretch { reason: :uncalibrated, low: 1, high: 1, points: 1, excess: 0 },
+    Stretch { reason: :uncalibrated, low: 3, high: 4, points: 2, excess: 0 },
+    Stretch { reason: :uncalibrated, low: 8, high: 8, points: 1, excess: 0 },
+    Stretch { reason: :outside_line, low: 7, high: 8, points: 2, excess: 0 },
   ]
 }
 
@@ -30,7 +30,7 @@ test "the largest excess is measured from the limit, and needn't be at the highe
     [spot(0, 45), spot(5, 47), spot(10, 50)],
     limit_line([(0, 40), (10, 50)]),
     Ambient([]),
-  ) == [Stretch { reason: :over(5), low: 0, high: 5, points: 2 }]
+  ) == [Stretch { reason: :over, low: 0, high: 5, points: 2, excess: 5 }]
 }
 
 test "an ambient frequency is in no stretch, and ends those on either side" {
@@ -43,7 +43,7 @@ test "an ambient frequency is in no stretch, and ends those on either side" {
 
 test "an ambient range that holds no measured frequency ends no stretch" {
   expect stretches_of([spot(1, 41), spot(3, 42)], limit_line([(1, 40), (3, 40)]), ambient([(2, 2)]))
-    == [Stretch { reason: :over(2), low: 1, high: 3, points: 2 }]
+    == [Stretch { reason: :over, low: 1, high: 3, points: 2, excess: 2 }]
 }
 
 fn out_of_range(frequency: Hertz) -> Spot {
@@ -53,11 +53,11 @@ fn out_of_range(frequency: Hertz) -> Spot {
 test "an ambient frequency that a calibration doesn't reach is listed for that alone" {
   trace = [spot(1, 0), out_of_range(2), out_of_range(3)]
   expect stretches_of(trace, limit_line([(1, 40), (2, 40)]), ambient([(2, 3)]))
-    == [Stretch { reason: :uncalibrated, low: 2, high: 3, points: 2 }]
+    == [Stretch { reason: :uncalibrated, low: 2, high: 3, points: 2, excess: 0 }]
 }
 
 test "a trace that's all ambient is one stretch" {
   trace = [spot(1, 99), spot(5, 0), out_of_range(9)]
   expect stretches_of(trace, limit_line([(1, 40)]), ambient([(5, 9), (0, 1)]))
-    == [Stretch { reason: :all_ambient, low: 1, high: 9, points: 3 }]
+    == [Stretch { reason: :all_ambient, low: 1, high: 9, points: 3, excess: 0 }]
 }
