@@ -102,10 +102,10 @@ fn names_without_limit(sweep: Sweep, limits: [Limit]) -> List<Name> {
     any band in sweep.bands { band.name == name and not plans.is_named(band, limits) }
   }
 
-  unjudged = plans.bands_without_limit(sweep, limits)
+  without_limit = plans.bands_without_limit(sweep, limits)
   var found = Set<Name>()
-  for done, band in unjudged {
-    invariant every earlier in unjudged[..done] { found.has(earlier.name) }
+  for done, band in without_limit {
+    invariant every earlier in without_limit[..done] { found.has(earlier.name) }
 
     _ = found.add(band.name)
   }

@@ -153,7 +153,7 @@ pub fn Band.is_known(self, i: Int) -> Bool {
 }
 
 // Whether the level at `i` is outside the calibrated range of a correction that the band includes.
-pub fn Band.is_out_of_range(self, i: Int) -> Bool {
+pub fn Band.is_outside_calibration(self, i: Int) -> Bool {
   require 0 <= i < @levels.size
   claim result
     == any stage in @chain { stage.correction is not none and stage.is_uncalibrated_at(i) }

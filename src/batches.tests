@@ -11,7 +11,7 @@ test "a file is rewritten whichever of its bands is recalled, and copied if none
   })))
 
   recall = Recall { faulty: "OCT", replacement: calibration("NOV", "cable:C17", [(100, 7)]) }
-  criteria = Criteria { limits: :line(limit_line([(100, 6)])), ambient: ambient([]) }
+  criteria = Criteria { line_or_plan: :line(limit_line([(100, 6)])), ambient: ambient([]) }
   revised = revise_bytes("a.sweep", file, recall, criteria)
   expect (revised.bytes == file) == (recalled == 3)
   expect revised.finding.after == if recalled == 3 { :pass } else { :over }

@@ -53,14 +53,14 @@ pub fn Finding.new(file: Str, original: Sweep, revision: Revision, criteria: Cri
 }
 
 pub fn Grounds.new(original: Sweep, revised: Sweep, criteria: Criteria) -> Grounds {
-  claim if criteria.limits is :line(line) {
+  claim if criteria.line_or_plan is :line(line) {
     result is :line(found)
       and stretches.are_exact(found, traces.join(revised.bands), line, criteria.ambient)
   }
 
   // No band's unknown or excessive level goes unreported, whatever the other bands measured,
   // unless it's ambient.
-  claim if criteria.limits is :line(line) and result is :line(found) {
+  claim if criteria.line_or_plan is :line(line) and result is :line(found) {
     every band in revised.bands {
       every i, frequency in band.frequencies {
         (band.is_known(i)
@@ -77,14 +77,14 @@ pub fn Grounds.new(original: Sweep, revised: Sweep, criteria: Criteria) -> Groun
   claim if result is :line(found) {
     every band in revised.bands {
       every i, frequency in band.frequencies {
-        not band.is_out_of_range(i)
+        not band.is_outside_calibration(i)
           or stretches.is_reported(frequency, :uncalibrated, found)
           or stretches.is_reported(frequency, :all_ambient, found)
       }
     }
   }
 
-  claim if criteria.limits is :plan(plan) {
+  claim if criteria.line_or_plan is :plan(plan) {
     if plan.standards.get(revised.product) is some(standard) {
       result is :standard(assessment)
         and assessment == Assessment(standard, original, revised, criteria.ambient)
@@ -93,7 +93,7 @@ pub fn Grounds.new(original: Sweep, revised: Sweep, criteria: Criteria) -> Groun
     }
   }
 
-  match criteria.limits {
+  match criteria.line_or_plan {
     :line(line) => :line(stretches_of(traces.join(revised.bands), line, criteria.ambient))
     :plan(plan) => {
       standard = plan.standards.get(revised.product) else return :not_in_plan

@@ -6,7 +6,7 @@ import time
 import ./ambients { Ambient, Range }
 import ./batches
 import ./names { Equipment, Name }
-import ./plans { Criteria, Limits }
+import ./plans { Criteria, LineOrPlan }
 import ./revisions { Recall }
 import ./storage { Problem }
 import ./sweeps
@@ -89,7 +89,7 @@ fn run(command: Command) -> u8 {
     :undo(file, equipment, options) => undo(file.path(), equipment, options.out.path())
     :trace(file, options) => {
       limits = read_limits(options.limit?.path(), options.plan?.path())
-      criteria = Criteria { limits, ambient: Ambient(options.ambient) }
+      criteria = Criteria { line_or_plan: limits, ambient: Ambient(options.ambient) }
       print(views.trace_table(storage.read_sweep(file.path()), criteria))
     }
     :replace(folder, options) => return replace_calibration(folder.path(), options)
@@ -182,7 +182,7 @@ fn replace_calibration(folder: Path, options: Replace) -> u8 {
       and (any storage.read_calibration(path) returned calibration {
         path == options.replacement.path() and calibration == its_recall.replacement
       })
-      and match its_criteria.limits {
+      and match its_criteria.line_or_plan {
         :line(its_line) => any storage.read_limit_line(path) returned line {
           options.limit is some(file) and path == file.path() and line == its_line
         }
@@ -194,7 +194,7 @@ fn replace_calibration(folder: Path, options: Replace) -> u8 {
 
   recall = read_recall(options)
   limits = read_limits(options.limit?.path(), options.plan?.path())
-  criteria = Criteria { limits, ambient: Ambient(options.ambient) }
+  criteria = Criteria { line_or_plan: limits, ambient: Ambient(options.ambient) }
   batch = batches.revise_folder(folder, recall, criteria, options.out.path())
   print(batch.report)
   if batch.is_all_clear { success } else { not_all_clear }
@@ -215,7 +215,7 @@ fn read_recall(options: Replace) -> Recall {
   Recall { faulty: options.faulty, replacement, from: options.from, through: options.through }
 }
 
-fn read_limits(limit: Path?, plan: Path?) -> Limits {
+fn read_limits(limit: Path?, plan: Path?) -> LineOrPlan {
   claim if succeeds { (limit is none) != (plan is none) }
 
   match (limit, plan) {

@@ -15,10 +15,10 @@ pub data Standard { name: Name, limits: List<Limit> }
 pub data Plan { standards: Map<Name, Frozen<Standard>> }
 
 // One limit line for every band, or a plan.
-pub type Limits = line(LimitLine) | plan(Plan)
+pub type LineOrPlan = line(LimitLine) | plan(Plan)
 
 // What sweeps are judged by, and what's left out of the judging.
-pub data Criteria { limits: Limits, ambient: Ambient }
+pub data Criteria { line_or_plan: LineOrPlan, ambient: Ambient }
 
 // A product that isn't in the plan has no limits.
 pub fn Plan.limits_for(self, product: Name) -> [Limit] {
@@ -119,17 +119,17 @@ pub fn Plan.verdict(self, sweep: Sweep, ambient: Ambient) -> Verdict {
 }
 
 pub fn Criteria.verdict(self, sweep: Sweep) -> Verdict {
-  claim if @limits is :line(line) { result == traces.verdict_of(sweep.bands, line, @ambient) }
-  claim if @limits is :plan(plan) { result == plan.verdict(sweep, @ambient) }
+  claim if @line_or_plan is :line(line) { result == traces.verdict_of(sweep.bands, line, @ambient) }
+  claim if @line_or_plan is :plan(plan) { result == plan.verdict(sweep, @ambient) }
 
   // No choice of limits or ambient ranges passes a level that a calibration doesn't reach.
   claim if result is :pass {
     every band in sweep.bands {
-      every i in 0..band.levels.size { not band.is_out_of_range(i) }
+      every i in 0..band.levels.size { not band.is_outside_calibration(i) }
     }
   }
 
-  match @limits {
+  match @line_or_plan {
     :line(line) => traces.verdict_of(sweep.bands, line, @ambient)
     :plan(plan) => plan.verdict(sweep, @ambient)
   }
@@ -137,7 +137,7 @@ pub fn Criteria.verdict(self, sweep: Sweep) -> Verdict {
 
 // Whether every limit line that could judge the product is on a linear scale.
 pub fn Criteria.are_linear_for(self, product: Name) -> Bool {
-  match @limits {
+  match @line_or_plan {
     :line(line) => line.scale is :linear
     :plan(plan) => plan.limits_for(product).all(limit => limit.line.scale is :linear)
   }

@@ -4,7 +4,7 @@ import ./ambients { Ambient }
 import ./assessments { Assessment }
 import ./findings { Finding, Standing }
 import ./margins { Margin }
-import ./plans { Criteria, Limits }
+import ./plans { Criteria }
 import ./revisions { Outcome, Recall }
 import ./stretches { Stretch }
 import ./traces { Verdict }
@@ -25,7 +25,7 @@ pub fn report(
     summary(recall, all) + ambient_line(criteria.ambient),
     file_listing("Not judged or copied, but may hold sweeps", unjudged),
     listing("Not replaced, but differs only in case", all.flat_map(miscased_lines)),
-    listing("Named in the plan, but not measured", unmeasured_lines(criteria.limits, all)),
+    listing("Named in the plan, but not measured", unmeasured_lines(criteria, all)),
     products("Over the limit", :over, standings),
     products("Unknown, and so can't pass", :unknown, standings),
     products("Pass", :pass, standings),
@@ -54,8 +54,8 @@ fn miscased_lines(finding: Finding) -> List<Text> {
   })
 }
 
-fn unmeasured_lines(limits: Limits, all: [Finding]) -> List<Text> {
-  :plan(plan) = limits else return []
+fn unmeasured_lines(criteria: Criteria, all: [Finding]) -> List<Text> {
+  :plan(plan) = criteria.line_or_plan else return []
   findings.unmeasured(plan, all)
     .map(found => { "{found.standard} {found.limit}: {found.bands.join(" ")}" })
 }

@@ -1,7 +1,7 @@
 import ./samples { ambient, calibration, finding, limit_line }
 
 fn by_line(site: Ambient) -> Criteria {
-  Criteria { limits: :line(limit_line([(0, 0)])), ambient: site }
+  Criteria { line_or_plan: :line(limit_line([(0, 0)])), ambient: site }
 }
 
 test "the report lists every product, and new failures first" {

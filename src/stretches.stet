@@ -18,7 +18,8 @@ pub type Reason = over | uncalibrated | outside_line | all_ambient
 pub fn Reason.applies_to(self, spot: Spot, line: LimitLine, ambient: Ambient) -> Bool {
   match self {
     :over => spot.verdict(line, ambient) is some(:over)
-    :uncalibrated => spot.is_unknown and (spot.is_out_of_range or not ambient.has(spot.frequency))
+    :uncalibrated =>
+      spot.is_unknown and (spot.is_outside_calibration or not ambient.has(spot.frequency))
     :outside_line => line.at(spot.frequency) is none and not ambient.has(spot.frequency)
     :all_ambient => ambient.has(spot.frequency)
   }

@@ -46,18 +46,18 @@ test "an ambient range that holds no measured frequency ends no stretch" {
     == [Stretch { reason: :over, low: 1, high: 3, points: 2, excess: 2 }]
 }
 
-fn out_of_range(frequency: Hertz) -> Spot {
-  Spot { ..spot(frequency, 99, true), is_out_of_range: true }
+fn outside_calibration(frequency: Hertz) -> Spot {
+  Spot { ..spot(frequency, 99, true), is_outside_calibration: true }
 }
 
 test "an ambient frequency that a calibration doesn't reach is listed for that alone" {
-  trace = [spot(1, 0), out_of_range(2), out_of_range(3)]
+  trace = [spot(1, 0), outside_calibration(2), outside_calibration(3)]
   expect stretches_of(trace, limit_line([(1, 40), (2, 40)]), ambient([(2, 3)]))
     == [Stretch { reason: :uncalibrated, low: 2, high: 3, points: 2, excess: 0 }]
 }
 
 test "a trace that's all ambient is one stretch" {
-  trace = [spot(1, 99), spot(5, 0), out_of_range(9)]
+  trace = [spot(1, 99), spot(5, 0), outside_calibration(9)]
   expect stretches_of(trace, limit_line([(1, 40)]), ambient([(5, 9), (0, 1)]))
     == [Stretch { reason: :all_ambient, low: 1, high: 9, points: 3, excess: 0 }]
 }

@@ -85,9 +85,10 @@ test "a damaged file with a good checksum is refused, or can be shown and judged
   expect views.ledger(sweep, true).starts_with(sweep.product)
   frequencies = Set.of(sweep.bands.flat_map(band => copy band.frequencies))
   line = samples.limit_line([(0, 0), (500, 4000)])
-  expect views.trace_table(sweep, Criteria { limits: :line(line), ambient: samples.ambient([]) })
-      .lines().size
-    == 1 + frequencies.size
+  expect views.trace_table(sweep, Criteria {
+    line_or_plan: :line(line),
+    ambient: samples.ambient([]),
+  }).lines().size == 1 + frequencies.size
 }
 
 fn cable() -> Calibration { calibration("OCT", "cable:C17", [(100, 10), (300, 30)]) }

@@ -8,16 +8,16 @@ import ./units { Hertz, Level }
 // All that the bands say about one frequency.
 pub data Spot {
   frequency: Hertz,
-  highest: Level?,                // The highest of the known levels.
-  is_unknown: Bool,               // Whether any band's level is unknown.
-  is_out_of_range: Bool = false,  // Whether any is unknown because a calibration doesn't reach it.
+  highest: Level?,                       // The highest of the known levels.
+  is_unknown: Bool,                      // Whether any band's level is unknown.
+  is_outside_calibration: Bool = false,  // Whether that's so because a calibration stops short.
 }
 
 // Whether the spot takes in the band's level at `i`.
 pub spec fn Spot.covers(self, band: Band, i: Int) -> Bool {
   0 <= i < band.levels.size
     and @frequency == band.frequencies[i]
-    and (@is_out_of_range or not band.is_out_of_range(i))
+    and (@is_outside_calibration or not band.is_outside_calibration(i))
     and if band.is_known(i) {
       @highest is some(level) and level >= band.levels[i]
     } else {
@@ -38,9 +38,11 @@ pub spec fn was_measured(bands: [Band], frequency: Int, level: Level?) -> Bool {
 pub spec fn Spot.comes_from(self, bands: [Band]) -> Bool {
   was_measured(bands, @frequency, @highest)
     and (if @is_unknown { was_measured(bands, @frequency, none) })
-    and if @is_out_of_range {
+    and if @is_outside_calibration {
       any band in bands {
-        any i, frequency in band.frequencies { frequency == @frequency and band.is_out_of_range(i) }
+        any i, frequency in band.frequencies {
+          frequency == @frequency and band.is_outside_calibration(i)
+        }
       }
     }
 }
@@ -87,14 +89,14 @@ fn spot_at(band: Band, i: Int) -> Spot {
     frequency: band.frequencies[i],
     highest: if is_known { band.levels[i] } else { none },
     is_unknown: not is_known,
-    is_out_of_range: not is_known and band.is_out_of_range(i),
+    is_outside_calibration: not is_known and band.is_outside_calibration(i),
   }
 }
 
 spec fn absorbs(whole: Spot, part: Spot) -> Bool {
   whole.frequency == part.frequency
     and (whole.is_unknown or not part.is_unknown)
-    and (whole.is_out_of_range or not part.is_out_of_range)
+    and (whole.is_outside_calibration or not part.is_outside_calibration)
     and if part.highest is some(level) { whole.highest is some(highest) and highest >= level }
 }
 
@@ -105,8 +107,10 @@ spec fn is_made_of(whole: Spot, parts: [Spot]) -> Bool {
     and (if whole.is_unknown {
       any part in parts { part.frequency == whole.frequency and part.is_unknown }
     })
-    and if whole.is_out_of_range {
-      any part in parts { part.frequency == whole.frequency and part.is_out_of_range }
+    and if whole.is_outside_calibration {
+      any part in parts {
+        part.frequency == whole.frequency and part.is_outside_calibration
+      }
     }
 }
 
@@ -145,7 +149,7 @@ fn combined(a: Spot, b: Spot) -> Spot {
       a.highest else b.highest
     },
     is_unknown: a.is_unknown or b.is_unknown,
-    is_out_of_range: a.is_out_of_range or b.is_out_of_range,
+    is_outside_calibration: a.is_outside_calibration or b.is_outside_calibration,
   }
 }
 
@@ -161,7 +165,7 @@ pub fn worst(verdicts: [Verdict]) -> Verdict {
 
 // Returns none if the spot is left out of the judging.
 pub fn Spot.verdict(self, line: LimitLine, ambient: Ambient) -> Verdict? {
-  claim (result is none) == (ambient.has(@frequency) and not @is_out_of_range)
+  claim (result is none) == (ambient.has(@frequency) and not @is_outside_calibration)
   claim (result is some(:over))
     == (not ambient.has(@frequency)
       and @highest is some(level)
@@ -176,7 +180,7 @@ pub fn Spot.verdict(self, line: LimitLine, ambient: Ambient) -> Verdict? {
 
   // A frequency outside a calibration's range can never pass, so being ambient doesn't excuse it.
   if ambient.has(@frequency) {
-    return if @is_out_of_range { :unknown } else { none }
+    return if @is_outside_calibration { :unknown } else { none }
   }
 
   limit = line.at(@frequency) else return :unknown
@@ -201,7 +205,9 @@ pub spec fn is_within(band: Band, i: Int, line: LimitLine, ambient: Ambient) -> 
 }
 
 pub spec fn is_left_out(band: Band, i: Int, ambient: Ambient) -> Bool {
-  0 <= i < band.levels.size and ambient.has(band.frequencies[i]) and not band.is_out_of_range(i)
+  0 <= i < band.levels.size
+    and ambient.has(band.frequencies[i])
+    and not band.is_outside_calibration(i)
 }
 
 // Whether the level at `i` doesn't count against its product.

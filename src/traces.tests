@@ -13,10 +13,10 @@ test "bands are joined in order of frequency, and the higher level counts where 
   expect trace.filter_map(spot => spot.highest) == [1, 7, 2, 9, 5]
 }
 
-test "a spot is out of range if any band's calibration stops short, but not if one is missing" {
+test "a spot is outside calibration if any band's calibration stops short, but not if one is missing" {
   wide = corrected("c", [(50, 0), (51, 0)], [calibration("DEC", "cable:C1", [(10, 0), (60, 0)])])
   bands: List<Band> = [lossless([(50, 0), (51, 0)]), wide, uncorrected([(50, 0), (52, 0)])]
-  expect join(each(bands, bands.reversed())).map(spot => spot.is_out_of_range)
+  expect join(each(bands, bands.reversed())).map(spot => spot.is_outside_calibration)
     == [false, true, false]
 }
 

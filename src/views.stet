@@ -72,7 +72,7 @@ pub fn band_count(count: Int) -> Text { count.with_noun("band", "bands") }
 // Returns the joined trace as CSV, or with a plan, one for each limit. No cell needs quotes.
 pub fn trace_table(sweep: Sweep, criteria: Criteria) -> Text {
   var text = "mhz,level_db,limit_db,result\n"
-  match criteria.limits {
+  match criteria.line_or_plan {
     :line(line) => add_rows(edit text, "", sweep.bands, line, criteria.ambient)
     :plan(plan) => {
       text.insert(0, "limit,")
