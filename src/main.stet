@@ -88,8 +88,7 @@ fn run(command: Command) -> u8 {
     :apply(file, calibrations, options) => apply(file.path(), calibrations, options.out.path())
     :undo(file, equipment, options) => undo(file.path(), equipment, options.out.path())
     :trace(file, options) => {
-      limits = read_limits(options.limit?.path(), options.plan?.path())
-      criteria = Criteria { line_or_plan: limits, ambient: Ambient(options.ambient) }
+      criteria = read_criteria(options.limit?.path(), options.plan?.path(), options.ambient)
       print(views.trace_table(storage.read_sweep(file.path()), criteria))
     }
     :replace(folder, options) => return replace_calibration(folder.path(), options)
@@ -193,8 +192,7 @@ fn replace_calibration(folder: Path, options: Replace) -> u8 {
   }
 
   recall = read_recall(options)
-  limits = read_limits(options.limit?.path(), options.plan?.path())
-  criteria = Criteria { line_or_plan: limits, ambient: Ambient(options.ambient) }
+  criteria = read_criteria(options.limit?.path(), options.plan?.path(), options.ambient)
   batch = batches.revise_folder(folder, recall, criteria, options.out.path())
   print(batch.report)
   if batch.is_all_clear { success } else { not_all_clear }
@@ -215,14 +213,16 @@ fn read_recall(options: Replace) -> Recall {
   Recall { faulty: options.faulty, replacement, from: options.from, through: options.through }
 }
 
-fn read_limits(limit: Path?, plan: Path?) -> LineOrPlan {
+fn read_criteria(limit: Path?, plan: Path?, ambient: [Range]) -> Criteria {
   claim if succeeds { (limit is none) != (plan is none) }
 
-  match (limit, plan) {
+  line_or_plan: LineOrPlan = match (limit, plan) {
     (some(path), none) => :line(storage.read_limit_line(path))
     (none, some(path)) => :plan(storage.read_plan(path))
     else => fail Problem { message: "give either --limit or --plan, and not both" }
   }
+
+  Criteria { line_or_plan, ambient: Ambient(ambient) }
 }
 
 fn print(text: Str) { io.with_stdout(add => add(text)) }
