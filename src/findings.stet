@@ -85,7 +85,7 @@ pub fn Grounds.new(original: Sweep, revised: Sweep, criteria: Criteria) -> Groun
   }
 
   claim if criteria.line_or_plan is :plan(plan) {
-    if plan.standards.get(revised.product) is some(standard) {
+    if plan.standard_by_product.get(revised.product) is some(standard) {
       result is :standard(assessment)
         and assessment == Assessment(standard, original, revised, criteria.ambient)
     } else {
@@ -96,7 +96,7 @@ pub fn Grounds.new(original: Sweep, revised: Sweep, criteria: Criteria) -> Groun
   match criteria.line_or_plan {
     :line(line) => :line(stretches_of(traces.join(revised.bands), line, criteria.ambient))
     :plan(plan) => {
-      standard = plan.standards.get(revised.product) else return :not_in_plan
+      standard = plan.standard_by_product.get(revised.product) else return :not_in_plan
       :standard(Assessment(standard, original, revised, criteria.ambient))
     }
   }
@@ -126,15 +126,14 @@ pub data Unmeasured { standard: Name, limit: LimitName, bands: List<Name> }
 pub fn unmeasured(plan: Plan, findings: [Finding]) -> List<Unmeasured> {
   var measured_by_standard = Map<Name, Set<Name>>()
   for finding in findings {
-    standard = plan.standards.get(finding.product) else continue
+    standard = plan.standard_by_product.get(finding.product) else continue
     edit measured = measured_by_standard.get_or_insert(standard.name, Set())
     for (band, _) in finding.bands { measured.add(band) }
   }
 
   var found = List<Unmeasured>()
-  for _, standard in plan.standards {
-    // A standard comes up for each of its products, and is listed only the first time.
-    measured = measured_by_standard.swap_remove(standard.name) else continue
+  for standard in plan.standards {
+    measured = measured_by_standard.get(standard.name) else continue
     for limit in standard.limits {
       bands = limit.bands.keys().filter(band => not measured.has(band))
       if bands.is_empty() { continue }

@@ -117,7 +117,8 @@ pub fn read_plan(text: Str) -> Plan {
   lines = lines_of(text)
   if lines.is_empty() { fail mistake("expected a standard line") }
 
-  var plan = Plan { standards: Map() }, standard_names = Set<Name>(), products = Set<Name>()
+  var plan = Plan { standards: [], standard_by_product: Map() }
+  var standard_names = Set<Name>(), products = Set<Name>()
   for section in sections(lines, "standard") {
     heading = section[0]
     name = heading.name(heading.after("standard").join(" "))
@@ -136,7 +137,8 @@ pub fn read_plan(text: Str) -> Plan {
     if limits.is_empty() { fail heading.mistake("standard {name} has no limit") }
 
     standard = Frozen.of(Standard { name, limits })
-    for product in own_products { plan.standards[product] = standard }
+    for product in own_products { plan.standard_by_product[product] = standard }
+    plan.standards.push(standard)
   }
 
   plan

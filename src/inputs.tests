@@ -209,7 +209,9 @@ test "a plan gives each product its own standard, whose limits each have their o
     limits: [limit("average", ["avg"], limit_line([(3_000_000, 6000)]))],
   })
 
-  expect read_plan(two_standards.replace("\n", each(Ending.all).written)).standards
+  plan = read_plan(two_standards.replace("\n", each(Ending.all).written))
+  expect plan.standards.map(standard => standard.name[..]) == ["Class B", "Unused", "Class A"]
+  expect plan.standard_by_product
     == Map.of_pairs([("Fan F1", class_b), ("Lamp", class_b), ("Drill", class_a)])
 }
 
@@ -278,7 +280,7 @@ test "a limit line is refused if any word is just #, and otherwise names the ban
   if words.has("#") {
     expect read_plan(text) fails Mistake { line_number: 3, .. }
   } else {
-    found = read_plan(text).standards["P"].limits[0]
+    found = read_plan(text).standard_by_product["P"].limits[0]
     expect found.name == words[0] and found.bands.size == Set.of(words[1..]).size
     expect words[1..].all(word => found.bands.has(word))
   }
@@ -299,7 +301,7 @@ test "a limit in a plan is read or refused just as a limit file is" {
     return
   }
 
-  expect read_plan(in_plan).standards["P"].limits == [limit("a", ["b"], line)]
+  expect read_plan(in_plan).standard_by_product["P"].limits == [limit("a", ["b"], line)]
 }
 
 test "no change to one byte makes the reader of plans panic" (position: u16, byte: u8) {

@@ -11,8 +11,10 @@ pub data Limit { name: LimitName, bands: Set<Name>, line: LimitLine }
 
 pub data Standard { name: Name, limits: List<Limit> }
 
-// Each product's standard, so no product can have two. They're in the plan's order.
-pub data Plan { standards: Map<Name, Frozen<Standard>> }
+pub data Plan {
+  standards: List<Frozen<Standard>>,                 // In the plan's order.
+  standard_by_product: Map<Name, Frozen<Standard>>,  // No product can have two.
+}
 
 // One limit line for every band, or a plan.
 pub type LineOrPlan = line(LimitLine) | plan(Plan)
@@ -22,13 +24,13 @@ pub data Criteria { line_or_plan: LineOrPlan, ambient: Ambient }
 
 // A product that isn't in the plan has no limits.
 pub fn Plan.limits_for(self, product: Name) -> [Limit] {
-  claim if @standards.get(product) is some(standard) {
+  claim if @standard_by_product.get(product) is some(standard) {
     result == standard.limits
   } else {
     result.is_empty()
   }
 
-  standard = @standards.get(product) else return []
+  standard = @standard_by_product.get(product) else return []
   standard.limits
 }
 
@@ -102,7 +104,7 @@ pub fn Plan.verdict(self, sweep: Sweep, ambient: Ambient) -> Verdict {
   // Whatever the plan says, nothing passes unless each level is left out as ambient, or is known
   // and was held to a limit.
   claim if result is :pass {
-    @standards.get(sweep.product) is some(standard) and every band in sweep.bands {
+    @standard_by_product.get(sweep.product) is some(standard) and every band in sweep.bands {
       any limit in standard.limits {
         every i in 0..band.levels.size { traces.is_clear(band, i, limit.line, ambient) }
       }

@@ -32,7 +32,8 @@ pub fn ambient(ranges: [(Hertz, Hertz)]) -> Ambient {
 
 // Returns a plan whose one standard is Class B.
 pub fn plan_of(product: Name, limits: [Limit]) -> Plan {
-  Plan { standards: Map.of_pairs([(product, Frozen.of(Standard { name: "Class B", limits }))]) }
+  standard = Frozen.of(Standard { name: "Class B", limits })
+  Plan { standards: [standard], standard_by_product: Map.of_pairs([(product, standard)]) }
 }
 
 pub fn calibration(name: Name, equipment: Equipment, rows: [(Hertz, Level)]) -> Calibration {
