@@ -16,7 +16,7 @@ pub data Finding {
   after: Verdict,
   bands: List<(Name, Outcome)>,
   grounds: Grounds,
-  miscased: List<Miscased> = [],
+  miscased: List<Miscased>,
 }
 
 // Why the revised sweep has its verdict, by one limit line or by a plan.

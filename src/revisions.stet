@@ -36,7 +36,7 @@ pub type Outcome =
 pub data Miscased { band: Name, equipment: Equipment, calibration: Name }
 
 // Has an outcome for each of the sweep's bands.
-pub data Revision { sweep: Sweep, outcomes: List<Outcome>, miscased: List<Miscased> = [] }
+pub data Revision { sweep: Sweep, outcomes: List<Outcome>, miscased: List<Miscased> }
 
 pub spec fn has_calibration(band: Band, equipment: Str, name: Str) -> Bool {
   any stage in band.chain {

@@ -42,7 +42,8 @@ test "the replacement hasn't escaped, though its name is the faulty one in anoth
 
 test "a second run changes nothing" {
   once = revise(sweep_of([band([faulty()])]), recall()).sweep
-  expect revise(once, recall()) == Revision { sweep: once, outcomes: [:already_replaced] }
+  expect revise(once, recall())
+    == Revision { sweep: once, outcomes: [:already_replaced], miscased: [] }
 }
 
 test "a different table under the replacement's name is refused" {

@@ -58,5 +58,5 @@ pub fn sweep_of(bands: [Band]) -> Sweep { Sweep { product: "Kettle", date: octob
 
 // Returns a finding that has nothing but its verdicts.
 pub fn finding(file: Str, product: Name, before: Verdict, after: Verdict) -> Finding {
-  Finding { file, product, before, after, bands: [], grounds: :line([]) }
+  Finding { file, product, before, after, bands: [], grounds: :line([]), miscased: [] }
 }
