@@ -1,7 +1,7 @@
 // Revises a folder of sweeps into a new folder, one sweep at a time.
 import io
 import ./findings { Finding }
-import ./listings
+import ./listings { PassedOver }
 import ./plans { Criteria }
 import ./rechecks
 import ./reports
@@ -9,8 +9,6 @@ import ./revisions { Recall }
 import ./storage { Problem }
 import ./sweeps
 
-// It's all clear if every product passes, nothing that may hold a sweep went unjudged, and no
-// correction escaped the recall by its case.
 pub data Batch { report: Text, is_all_clear: Bool }
 
 // `out` gets every sweep, so that it can stand in for `folder`, and the report. If anything fails,
@@ -34,7 +32,7 @@ pub fn revise_folder(folder: Path, recall: Recall, criteria: Criteria, out: Path
     its_recall == recall and identical(its_criteria, criteria)
   }
 
-  claim before reports.report(_, its_criteria, _, _, _) { identical(its_criteria, criteria) }
+  claim before reports.report(_, its_criteria, _, _) { identical(its_criteria, criteria) }
 
   // No sweep that was found is left out of the report or the overall result.
   claim if succeeds {
@@ -43,7 +41,7 @@ pub fn revise_folder(folder: Path, recall: Recall, criteria: Criteria, out: Path
     }
   }
 
-  claim before reports.report(_, _, reported, _, _) {
+  claim before reports.report(_, _, reported, _) {
     (every revise_file(_, _, _) returned revised { reported.has(revised.finding) })
       and every finding in reported {
         any revise_file(_, _, _) returned revised { revised.finding == finding }
@@ -51,7 +49,7 @@ pub fn revise_folder(folder: Path, recall: Recall, criteria: Criteria, out: Path
   }
 
   // The folder is checked for changes after the last sweep is read, and before the report is made.
-  claim before reports.report(_, _, _, _, _) {
+  claim before reports.report(_, _, _, _) {
     last listings.list(folder) returned listing
       and any rechecks.confirm(checked, its_listing) returned _ {
         checked == folder and identical(its_listing, listing)
@@ -61,10 +59,8 @@ pub fn revise_folder(folder: Path, recall: Recall, criteria: Criteria, out: Path
   claim before revise_file(_, _, _) { rechecks.confirm never called }
 
   // Nor is anything that was passed over left out of the report, or put in its other list.
-  claim before reports.report(_, _, _, unjudged, unread) {
-    last listings.list(folder) returned listing
-      and unjudged == listing.unjudged
-      and unread == listing.unread
+  claim before reports.report(_, _, _, passed_over) {
+    last listings.list(folder) returned listing and passed_over == listing.passed_over
   }
 
   // The report that's saved is the one that's returned, and was made from those findings.
@@ -77,9 +73,10 @@ pub fn revise_folder(folder: Path, recall: Recall, criteria: Criteria, out: Path
   claim if succeeds {
     last listings.list(folder) returned listing
       and result.is_all_clear
-        == (listing.unjudged.is_empty() and every revise_file(_, _, _) returned revised {
-          revised.finding.after is :pass and revised.finding.miscased.is_empty()
-        })
+        == (listing.passed_over.unjudged.is_empty()
+          and every revise_file(_, _, _) returned revised {
+            revised.finding.after is :pass and revised.finding.miscased.is_empty()
+          })
   }
 
   if io.is_within(out, folder) {
@@ -100,12 +97,18 @@ pub fn revise_folder(folder: Path, recall: Recall, criteria: Criteria, out: Path
     // A mistyped name would otherwise look like good news.
     if all.all(finding => finding.replaced_bands() == 0) { fail nothing_to_replace(recall) }
 
-    report = reports.report(recall, criteria, all, listing.unjudged, listing.unread)
+    report = reports.report(recall, criteria, all, listing.passed_over)
     storage.add_file(edit tree, "report.txt", report)
   })
 
-  are_clear = all.all(finding => finding.after is :pass and finding.miscased.is_empty())
-  Batch { report, is_all_clear: are_clear and listing.unjudged.is_empty() }
+  Batch { report, is_all_clear: is_all_clear(all, listing.passed_over) }
+}
+
+// It's all clear if every product passes, no correction escaped the recall by its case, and nothing
+// that may hold a sweep went unjudged.
+fn is_all_clear(all: [Finding], passed_over: PassedOver) -> Bool {
+  all.all(finding => finding.after is :pass and finding.miscased.is_empty())
+    and passed_over.unjudged.is_empty()
 }
 
 // The bytes to write for one sweep, and what the report says about them.

@@ -4,12 +4,13 @@ import ./roles
 import ./snapshots { Snapshot }
 import ./storage { Problem }
 
-// What a folder holds, at any depth. The first three have the entries with those roles.
-pub data Listing {
-  sweeps: List<io.WalkEntry> = [],
-  unjudged: List<Text> = [],
-  unread: List<Text> = [],
-  snapshot: Snapshot,
+// What a folder holds, at any depth.
+pub data Listing { sweeps: List<io.WalkEntry>, passed_over: PassedOver, snapshot: Snapshot }
+
+// The names of what's neither judged nor copied.
+pub data PassedOver {
+  unjudged: List<Text>,  // All that may hold sweeps.
+  unread: List<Text>,    // The rest, with what an interrupted run left behind.
 }
 
 pub fn list(folder: Path) -> Listing {
@@ -26,17 +27,22 @@ pub fn list(folder: Path) -> Listing {
       }
 
       is_harmless
-        or result.unjudged.has(entry.name)
+        or result.passed_over.unjudged.has(entry.name)
         or any sweep in result.sweeps { sweep.path == entry.path }
     }
   }
 
-  var listing = Listing { snapshot: Snapshot { folder: io.stat(folder) } }
+  var listing = Listing {
+    sweeps: [],
+    passed_over: PassedOver { unjudged: [], unread: [] },
+    snapshot: Snapshot { folder: io.stat(folder) },
+  }
+
   for entry in io.walk(folder, below => not roles.is_unfinished(below)) {
     match roles.role_of(entry) {
       :sweep => listing.sweeps.push(entry)
-      :unjudged => listing.unjudged.push(entry.name)
-      :unread => listing.unread.push(entry.name)
+      :unjudged => listing.passed_over.unjudged.push(entry.name)
+      :unread => listing.passed_over.unread.push(entry.name)
       :folder => {}
       :gone => continue
     }

@@ -13,8 +13,8 @@ test "a folder's sweeps are listed at any depth, but not those of an unfinished 
 
   listing = list("lab")
   expect listing.sweeps.map(entry => entry.name[..]) == [".hidden/a.sweep", "b.sweep/c.SWEEP"]
-  expect listing.unread == ["e.raw", "week/.partial-tree-of-new"]
-  expect listing.unjudged.is_empty()
+  expect listing.passed_over.unread == ["e.raw", "week/.partial-tree-of-new"]
+  expect listing.passed_over.unjudged.is_empty()
 }
 
 const sweep_start: [u8; 8] = [0x89, 'S', 'W', 'E', 'E', 'P', '\r', '\n']
@@ -28,8 +28,8 @@ test "a file may hold a sweep if it begins with the whole signature, whatever fo
 
   listing = list("lab")
   expect listing.sweeps.is_empty()
-  expect listing.unjudged == ["bare", "week/damaged.sweep.bak"]
-  expect listing.unread == ["cut", "late", "near"]
+  expect listing.passed_over
+    == PassedOver { unjudged: ["bare", "week/damaged.sweep.bak"], unread: ["cut", "late", "near"] }
 }
 
 test "a file that can't be opened or read may hold a sweep" {
@@ -41,7 +41,7 @@ test "a file that can't be opened or read may hold a sweep" {
   }
 
   listing = list("lab")
-  expect listing.unjudged == ["notes.txt"] and listing.unread.is_empty()
+  expect listing.passed_over == PassedOver { unjudged: ["notes.txt"], unread: [] }
 }
 
 test "a file that has gone when it's opened isn't listed" {
@@ -49,7 +49,7 @@ test "a file that has gone when it's opened isn't listed" {
   Disk.open.answer_next(:failed(:missing))
 
   listing = list("lab")
-  expect listing.unjudged.is_empty() and listing.unread.is_empty()
+  expect listing.passed_over == PassedOver { unjudged: [], unread: [] }
 }
 
 test "a link may hold sweeps wherever it leads, and isn't followed" {
@@ -61,7 +61,7 @@ test "a link may hold sweeps wherever it leads, and isn't followed" {
 
   listing = list("lab")
   expect listing.sweeps.is_empty()
-  expect listing.unjudged == [name] and listing.unread == ["notes.txt"]
+  expect listing.passed_over == PassedOver { unjudged: [name], unread: ["notes.txt"] }
 }
 
 test "what an interrupted run left is never opened, though it begins like a sweep" {
@@ -69,8 +69,11 @@ test "what an interrupted run left is never opened, though it begins like a swee
   Fs.files["lab/.partial-tree-of-new/1/a.swp"] = concat([sweep_start])
 
   listing = list("lab")
-  expect listing.unjudged.is_empty()
-  expect listing.unread == [".a.sweep.ddbe8b80ee0879a2.saving~", ".partial-tree-of-new"]
+  expect listing.passed_over == PassedOver {
+    unjudged: [],
+    unread: [".a.sweep.ddbe8b80ee0879a2.saving~", ".partial-tree-of-new"],
+  }
+
   expect Disk.open never called
 }
 

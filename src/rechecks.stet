@@ -46,7 +46,7 @@ fn compare(folder: Path, listing: Listing, now: Snapshot) {
     is_harmless = match roles.role_of(io.WalkEntry { name, path, stat }) {
       :sweep => false
       // One that the report already names denies the all-clear, whatever it holds now.
-      :unjudged => listing.unjudged.has(name)
+      :unjudged => listing.passed_over.unjudged.has(name)
       // A folder changes whenever a photograph comes or goes, and its entries are compared anyway.
       :folder => true
       :unread | :gone => true

@@ -3,6 +3,7 @@ import printf
 import ./ambients { Ambient }
 import ./assessments { Assessment }
 import ./findings { Finding, Standing }
+import ./listings { PassedOver }
 import ./margins { Margin }
 import ./plans { Criteria }
 import ./revisions { Outcome, Recall }
@@ -11,26 +12,18 @@ import ./traces { Verdict }
 import ./units { decibels, megahertz }
 import ./views { band_count }
 
-// Of what was passed over in the folder, `unjudged` names all that may hold sweeps, and `unread`
-// the rest.
-pub fn report(
-  recall: Recall,
-  criteria: Criteria,
-  all: [Finding],
-  unjudged: [Text],
-  unread: [Text],
-) -> Text {
+pub fn report(recall: Recall, criteria: Criteria, all: [Finding], passed_over: PassedOver) -> Text {
   standings = findings.standings(all)
   sections = [
     summary(recall, all) + ambient_line(criteria.ambient),
-    file_listing("Not judged or copied, but may hold sweeps", unjudged),
+    file_listing("Not judged or copied, but may hold sweeps", passed_over.unjudged),
     listing("Not replaced, but differs only in case", all.flat_map(miscased_lines)),
     listing("Named in the plan, but not measured", unmeasured_lines(criteria, all)),
     products("Over the limit", :over, standings),
     products("Unknown, and so can't pass", :unknown, standings),
     products("Pass", :pass, standings),
     listing("Bands through {recall.replacement.equipment}", all.flat_map(band_lines)),
-    file_listing("Not read or copied", unread),
+    file_listing("Not read or copied", passed_over.unread),
   ]
   sections.filter(section => not section.is_empty()).join("\n")
 }

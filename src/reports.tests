@@ -58,14 +58,15 @@ test "the report lists every product, and new failures first" {
     Not read or copied:
       notes.txt
     """
-  expect report(recall, by_line(Ambient([])), all, ["kettle\n.swp", "week3"], ["notes.txt"])
-    == "{expected}\n"
+  passed_over = PassedOver { unjudged: ["kettle\n.swp", "week3"], unread: ["notes.txt"] }
+  expect report(recall, by_line(Ambient([])), all, passed_over) == "{expected}\n"
 }
 
 test "the ambient ranges come straight under the first line, as they were typed" {
   recall = Recall { faulty: "OCT", replacement: calibration("NOV", "cable:C17", [(0, 0)]) }
   site = ambient([(2_000_000, 3_500_000), (0, 0), (2_000_000, 3_500_000)])
-  expect report(recall, by_line(site), [], ["a.swp"], []).lines()[1..4] == [
+  passed_over = PassedOver { unjudged: ["a.swp"], unread: [] }
+  expect report(recall, by_line(site), [], passed_over).lines()[1..4] == [
     "Left out as ambient: 2 to 3.5 MHz, 0 to 0 MHz, 2 to 3.5 MHz",
     "",
     "Not judged or copied, but may hold sweeps:",
