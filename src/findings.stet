@@ -7,7 +7,8 @@ import ./plans { Criteria, Plan }
 import ./revisions { Miscased, Outcome, Revision }
 import ./stretches { Stretch, stretches_of }
 import ./sweeps { Sweep }
-import ./traces { Verdict }
+import ./traces
+import ./verdicts { Verdict }
 
 pub data Finding {
   file: Text,
@@ -66,7 +67,7 @@ pub fn Grounds.new(original: Sweep, revised: Sweep, criteria: Criteria) -> Groun
         (band.is_known(i)
             or criteria.ambient.has(frequency)
             or stretches.is_reported(frequency, :uncalibrated, found))
-          and if traces.is_over(band, i, line, criteria.ambient) {
+          and if verdicts.is_over(band, i, line, criteria.ambient) {
             stretches.is_reported(frequency, :over, found)
           }
       }
@@ -176,8 +177,8 @@ pub fn standings(findings: [Finding]) -> List<Standing> {
 
     found.push(Standing {
       product,
-      before: traces.worst(own.map(finding => finding.before)),
-      after: traces.worst(own.map(finding => finding.after)),
+      before: verdicts.worst(own.map(finding => finding.before)),
+      after: verdicts.worst(own.map(finding => finding.after)),
       findings: own,
     })
   }

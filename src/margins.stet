@@ -2,8 +2,8 @@
 import ./ambients { Ambient }
 import ./bands { Band }
 import ./curves { LimitLine }
-import ./traces
 import ./units { Hertz }
+import ./verdicts
 
 pub data Margin {
   amount: Int,  // The limit less the level, in hundredths of a decibel.
@@ -13,7 +13,7 @@ pub data Margin {
 
 // Whether the band's level at `i` is known, has a limit and isn't ambient.
 pub spec fn is_comparable(band: Band, i: Int, line: LimitLine, ambient: Ambient) -> Bool {
-  traces.is_over(band, i, line, ambient) or traces.is_within(band, i, line, ambient)
+  verdicts.is_over(band, i, line, ambient) or verdicts.is_within(band, i, line, ambient)
 }
 
 // Whether the level at `i` is just this far below the limit, and at this frequency.
@@ -75,7 +75,7 @@ pub spec fn is_negative(found: Margin?) -> Bool { found is some(margin) and marg
 pub fn margin_of(bands: [Band], line: LimitLine, ambient: Ambient) -> Margin? {
   claim is_margin_of(result, bands, line, ambient)
   claim is_negative(result) == any band in bands {
-    any i in 0..band.levels.size { traces.is_over(band, i, line, ambient) }
+    any i in 0..band.levels.size { verdicts.is_over(band, i, line, ambient) }
   }
 
   all = all_rooms(bands, line, ambient)

@@ -4,7 +4,7 @@ import ./bands { Band }
 import ./curves { LimitLine }
 import ./names { LimitName, Name }
 import ./sweeps { Sweep }
-import ./traces { Verdict }
+import ./verdicts { Verdict }
 
 // A limit line, and the names of the bands that it judges.
 pub data Limit { name: LimitName, bands: Set<Name>, line: LimitLine }
@@ -65,7 +65,7 @@ pub spec fn is_named(band: Band, limits: [Limit]) -> Bool {
 pub spec fn Limit.is_exceeded_by(self, sweep: Sweep, ambient: Ambient) -> Bool {
   any band in sweep.bands {
     @bands.has(band.name)
-      and any i in 0..band.levels.size { traces.is_over(band, i, @line, ambient) }
+      and any i in 0..band.levels.size { verdicts.is_over(band, i, @line, ambient) }
   }
 }
 
@@ -73,7 +73,7 @@ pub spec fn Limit.is_exceeded_by(self, sweep: Sweep, ambient: Ambient) -> Bool {
 pub spec fn Limit.is_met_by(self, sweep: Sweep, ambient: Ambient) -> Bool {
   not @finds_only_ambient(sweep, ambient) and every band in sweep.bands {
     not @bands.has(band.name)
-      or every i in 0..band.levels.size { traces.is_clear(band, i, @line, ambient) }
+      or every i in 0..band.levels.size { verdicts.is_clear(band, i, @line, ambient) }
   }
 }
 
@@ -89,8 +89,8 @@ pub fn Limit.verdict(self, sweep: Sweep, ambient: Ambient) -> Verdict {
   claim (result is :over) == @is_exceeded_by(sweep, ambient)
   claim (result is :pass) == @is_met_by(sweep, ambient)
 
-  prove traces.are_all_ambient(@bands_in(sweep), ambient) == @finds_only_ambient(sweep, ambient)
-  traces.verdict_of(@bands_in(sweep), @line, ambient)
+  prove verdicts.are_all_ambient(@bands_in(sweep), ambient) == @finds_only_ambient(sweep, ambient)
+  verdicts.verdict_of(@bands_in(sweep), @line, ambient)
 }
 
 pub fn Plan.verdict(self, sweep: Sweep, ambient: Ambient) -> Verdict {
@@ -106,13 +106,13 @@ pub fn Plan.verdict(self, sweep: Sweep, ambient: Ambient) -> Verdict {
   claim if result is :pass {
     @standard_by_product.get(sweep.product) is some(standard) and every band in sweep.bands {
       any limit in standard.limits {
-        every i in 0..band.levels.size { traces.is_clear(band, i, limit.line, ambient) }
+        every i in 0..band.levels.size { verdicts.is_clear(band, i, limit.line, ambient) }
       }
     }
   }
 
   limits = @limits_for(sweep.product)
-  judged = traces.worst(limits.map(limit => limit.verdict(sweep, ambient)))
+  judged = verdicts.worst(limits.map(limit => limit.verdict(sweep, ambient)))
   if judged is :pass and not bands_without_limit(sweep, limits).is_empty() {
     :unknown
   } else {
@@ -121,7 +121,10 @@ pub fn Plan.verdict(self, sweep: Sweep, ambient: Ambient) -> Verdict {
 }
 
 pub fn Criteria.verdict(self, sweep: Sweep) -> Verdict {
-  claim if @line_or_plan is :line(line) { result == traces.verdict_of(sweep.bands, line, @ambient) }
+  claim if @line_or_plan is :line(line) {
+    result == verdicts.verdict_of(sweep.bands, line, @ambient)
+  }
+
   claim if @line_or_plan is :plan(plan) { result == plan.verdict(sweep, @ambient) }
 
   // No choice of limits or ambient ranges passes a level that a calibration doesn't reach.
@@ -132,7 +135,7 @@ pub fn Criteria.verdict(self, sweep: Sweep) -> Verdict {
   }
 
   match @line_or_plan {
-    :line(line) => traces.verdict_of(sweep.bands, line, @ambient)
+    :line(line) => verdicts.verdict_of(sweep.bands, line, @ambient)
     :plan(plan) => plan.verdict(sweep, @ambient)
   }
 }

@@ -8,9 +8,9 @@ import ./margins { Margin }
 import ./plans { Criteria }
 import ./revisions { Outcome, Recall }
 import ./stretches { Stretch }
-import ./traces { Verdict }
 import ./units { decibels, megahertz }
 import ./views { band_count }
+import ./verdicts { Verdict }
 
 pub fn report(recall: Recall, criteria: Criteria, all: [Finding], passed_over: PassedOver) -> Text {
   standings = findings.standings(all)

@@ -6,6 +6,7 @@ import ./curves { LimitLine }
 import ./names { Equipment, Name }
 import ./sweeps { BandRefused, Sweep }
 import ./traces
+import ./verdicts
 
 // Which calibration is wrong, and for which days. The replacement names the equipment.
 pub data Recall {
@@ -220,11 +221,13 @@ pub proof fn uncalibrated_never_passes(
   claim any spot in traces.join(all_bands) {
     spot.frequency == all_bands[at].frequencies[i]
       and spot.is_unknown
-      and if spot.verdict(line, ambient) returns verdict { verdict is some(:unknown | :over) }
+      and if verdicts.verdict_at(spot, line, ambient) returns verdict {
+        verdict is some(:unknown | :over)
+      }
   }
 
-  claim if traces.verdict_of(all_bands, line, ambient) returns verdict { verdict is not :pass }
+  claim if verdicts.verdict_of(all_bands, line, ambient) returns verdict { verdict is not :pass }
   claim if line.scale is :linear {
-    traces.linear_verdict_of(all_bands, line, ambient) is not :pass
+    verdicts.linear_verdict_of(all_bands, line, ambient) is not :pass
   }
 }

@@ -62,13 +62,13 @@ test "the first and the last day are both recalled" {
 test "an unknown frequency is known again after a wider calibration" {
   line = limit_line([(0, 9000), (400, 9000)])
   first = revise(sweep_of([band([faulty()])]), recall()).sweep
-  expect traces.verdict_of(first.bands, line, Ambient([])) == :unknown
+  expect verdicts.verdict_of(first.bands, line, Ambient([])) == :unknown
 
   wide = calibration("DEC", "cable:C17", [(0, 7), (400, 7)])
   second = revise(first, Recall { faulty: "NOV", replacement: wide }).sweep
   expect second.bands[0].levels == [8, 9, 10]
   expect second.bands[0].chain[0].undone == ["OCT", "NOV"]
-  expect traces.verdict_of(second.bands, line, Ambient([])) == :pass
+  expect verdicts.verdict_of(second.bands, line, Ambient([])) == :pass
 }
 
 test "a replacement that would make a level too large is refused" {

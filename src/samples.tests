@@ -7,8 +7,8 @@ import ./findings { Finding }
 import ./names { Equipment, LimitName, Name }
 import ./plans { Limit, Plan, Standard }
 import ./sweeps { Sweep }
-import ./traces { Verdict }
 import ./units { Hertz, Level }
+import ./verdicts { Verdict }
 
 pub fn points(rows: [(Hertz, Level)]) -> List<Point> {
   rows.map(((frequency, level)) => Point { frequency, level })
@@ -51,6 +51,8 @@ pub fn corrected(name: Name, rows: [(Hertz, Level)], calibrations: [Calibration]
 pub fn lossless(rows: [(Hertz, Level)], name: Name = "a") -> Band {
   corrected(name, rows, [calibration("NOV", "cable:C17", [(10, 0), (50, 0)])])
 }
+
+pub fn uncorrected(rows: [(Hertz, Level)]) -> Band { Band("b", ["cable:C9"], points(rows)) }
 
 pub fn october(day: Int) -> time.Date { time.Date.of(2026, 10, day) else panic("no such day") }
 

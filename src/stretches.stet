@@ -3,6 +3,7 @@ import ./ambients { Ambient }
 import ./curves { LimitLine }
 import ./traces { Spot }
 import ./units { Hertz }
+import ./verdicts
 
 // Neighboring frequencies of a trace that can't pass, all for the same reason.
 pub data Stretch {
@@ -17,7 +18,7 @@ pub type Reason = over | uncalibrated | outside_line | all_ambient
 
 pub fn Reason.applies_to(self, spot: Spot, line: LimitLine, ambient: Ambient) -> Bool {
   match self {
-    :over => spot.verdict(line, ambient) is some(:over)
+    :over => verdicts.verdict_at(spot, line, ambient) is some(:over)
     :uncalibrated =>
       spot.is_unknown and (spot.is_outside_calibration or not ambient.has(spot.frequency))
     :outside_line => line.at(spot.frequency) is none and not ambient.has(spot.frequency)
@@ -74,7 +75,7 @@ pub spec fn are_exact(
     every reason: Reason {
       is_reported(spot.frequency, reason, stretches)
         == (reason.applies_to(spot, line, ambient)
-          and (reason is :all_ambient) == traces.is_all_ambient(trace, ambient))
+          and (reason is :all_ambient) == verdicts.is_all_ambient(trace, ambient))
     }
   })
     and every stretch in stretches {
@@ -87,7 +88,7 @@ pub fn stretches_of(trace: [Spot], line: LimitLine, ambient: Ambient) -> List<St
   proved require rises(trace)
   claim are_exact(result, trace, line, ambient)
 
-  if traces.is_all_ambient(trace, ambient) {
+  if verdicts.is_all_ambient(trace, ambient) {
     return stretches_for(:all_ambient, trace, line, ambient)
   }
 

@@ -7,6 +7,7 @@ import ./plans { Criteria }
 import ./sweeps { Sweep }
 import ./traces { Spot }
 import ./units { decibels, megahertz }
+import ./verdicts
 
 // Lists each band's chain, and the corrections that its levels include.
 pub fn ledger(sweep: Sweep, with_levels: Bool) -> Text {
@@ -93,7 +94,7 @@ pub fn trace_table(sweep: Sweep, criteria: Criteria) -> Text {
 fn add_rows(edit text: Text, prefix: Str, joined: [Band], line: LimitLine, ambient: Ambient) {
   for spot in traces.join(joined) {
     limit = line.at(spot.frequency).map(level => decibels(level)) else "none"
-    verdict = spot.verdict(line, ambient)?.name else "ambient"
+    verdict = verdicts.verdict_at(spot, line, ambient)?.name else "ambient"
     text.add("{prefix}{megahertz(spot.frequency)},{level_cell(spot)},{limit},{verdict}\n")
   }
 }
