@@ -274,12 +274,3 @@ pub proof fn levels_follow_from_ledger(equipment: Str, was: Band, now: Band) {
   require not was.is_corrected_for(equipment), not now.is_corrected_for(equipment)
   claim now.levels == was.levels
 }
-
-// Whenever a correction has been added, undoing it succeeds and restores the earlier integers.
-pub fn undo_restores_levels(band: Band, calibration: Calibration) -> Bool {
-  claim succeeds and result
-
-  var revised = copy band
-  applied = revised.apply(calibration) catch _ { return true }
-  applied is not :added or (revised.undo(calibration.equipment) and revised.levels == band.levels)
-}

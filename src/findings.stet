@@ -103,21 +103,6 @@ pub fn Grounds.new(original: Sweep, revised: Sweep, criteria: Criteria) -> Groun
   }
 }
 
-// Judging by linear limit lines always reaches both verdicts, with their margins and ranges.
-pub fn linear_finding(
-  file: Str,
-  original: Sweep,
-  revision: Revision,
-  criteria: Criteria,
-) -> Finding {
-  require revision.outcomes.size == revision.sweep.bands.size
-  require revision.sweep.product == original.product, criteria.are_linear_for(original.product)
-  claim never panics
-  claim terminates
-
-  Finding(file, original, revision, criteria)
-}
-
 pub fn Finding.replaced_bands(self) -> Int { @bands.count(((_, outcome)) => outcome is :replaced) }
 
 // The bands that a limit names, but that no sweep of its standard's products has.

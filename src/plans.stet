@@ -139,11 +139,3 @@ pub fn Criteria.verdict(self, sweep: Sweep) -> Verdict {
     :plan(plan) => plan.verdict(sweep, @ambient)
   }
 }
-
-// Whether every limit line that could judge the product is on a linear scale.
-pub fn Criteria.are_linear_for(self, product: Name) -> Bool {
-  match @line_or_plan {
-    :line(line) => line.scale is :linear
-    :plan(plan) => plan.limits_for(product).all(limit => limit.line.scale is :linear)
-  }
-}

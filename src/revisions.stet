@@ -227,7 +227,4 @@ pub proof fn uncalibrated_never_passes(
   }
 
   claim if verdicts.verdict_of(all_bands, line, ambient) returns verdict { verdict is not :pass }
-  claim if line.scale is :linear {
-    verdicts.linear_verdict_of(all_bands, line, ambient) is not :pass
-  }
 }

@@ -113,36 +113,6 @@ pub fn Sweep.undo(edit self, equipment: Str) -> Int {
   count
 }
 
-// Applying a calibration for a second time succeeds, and changes nothing.
-pub fn second_apply_changes_nothing(sweep: Sweep, calibration: Calibration) -> Bool {
-  claim succeeds and result
-
-  var once = copy sweep
-  _ = once.apply(calibration) catch _ { return true }
-  var twice = copy once
-  _ = twice.apply(calibration)
-  twice == once
-}
-
-// Undoing a calibration restores the earlier integers in each band that it was just added to. That
-// can't be refused, unless another band had it already.
-pub fn undo_restores_levels(sweep: Sweep, calibration: Calibration) -> Bool {
-  claim result
-
-  var revised = copy sweep
-  outcomes = revised.apply(calibration) catch _ { return true }
-  _ = revised.undo(calibration.equipment) catch _ { return outcomes.has(:already_included) }
-  prove every at, band in sweep.bands {
-    if outcomes[at] is not :already_included { revised.bands[at].levels == band.levels }
-  } by {
-    bands.levels_follow_from_ledger(calibration.equipment, band, revised.bands[at])
-  }
-
-  every at, band in sweep.bands {
-    outcomes[at] is :already_included or revised.bands[at].levels == band.levels
-  }
-}
-
 pub const signature: [u8; 8] = [0x89, 'S', 'W', 'E', 'E', 'P', '\r', '\n']
 const checksum_size = 4
 

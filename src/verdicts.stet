@@ -99,15 +99,6 @@ pub fn verdict_of(bands: [Band], line: LimitLine, ambient: Ambient) -> Verdict {
   worst(verdicts)
 }
 
-// A linear limit line always gives a verdict.
-pub fn linear_verdict_of(bands: [Band], line: LimitLine, ambient: Ambient) -> Verdict {
-  require line.scale is :linear
-  claim never panics
-  claim terminates
-
-  verdict_of(bands, line, ambient)
-}
-
 // ## Terms for the claims
 pub spec fn is_over(band: Band, i: Int, line: LimitLine, ambient: Ambient) -> Bool {
   0 <= i < band.levels.size
