@@ -1,6 +1,5 @@
 // Draws laboratories that look like real ones, where most equipment is corrected and most tables
 // cover every frequency. In arbitrary ones nearly every product is unknown, which hides mistakes.
-import arrays
 import random { Rng }
 import ./model {
   Band, BandName, Clause, Day, Ends, Gear, Issue, Laboratory, Limit, Mhz, Plan, Product, Rows, Run,
@@ -111,13 +110,23 @@ fn draw_rows(edit rng: Rng, lowest: Small, highest: Small) -> Rows {
 // what a seed draws next. Some cases that the tests below look for are rare.
 fn draw_tables(edit rng: Rng, seed: Int) -> Tables {
   var spare = random.new(4 * seeds + seed)
-  rows = arrays.map(Gear.all, gear => arrays.map(Issue.all, issue => {
-    is_usual = usual_gear.has(gear) and usual_issues.has(issue)
-    if is_usual { draw_rows(edit rng, -4, 4) } else { draw_rows(edit spare, -4, 4) }
-  }))
-
-  Tables { rows }
+  cable = draw_issues(edit rng, edit spare)
+  patch_cable = draw_issues(edit rng, edit spare)
+  antenna = draw_issues(edit rng, edit spare)
+  small_cable = [
+    draw_table(edit spare),
+    draw_table(edit spare),
+    draw_table(edit spare),
+    draw_table(edit spare),
+  ]
+  Tables { rows: [cable, patch_cable, antenna, small_cable] }
 }
+
+fn draw_issues(edit rng: Rng, edit spare: Rng) -> [Rows; 4] {
+  [draw_table(edit rng), draw_table(edit rng), draw_table(edit rng), draw_table(edit spare)]
+}
+
+fn draw_table(edit rng: Rng) -> Rows { draw_rows(edit rng, -4, 4) }
 
 fn draw_band(edit rng: Rng, name: BandName) -> Band {
   chain = List.filled_by(1 + rng.below(4), _ => pick(edit rng, usual_gear))
