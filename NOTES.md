@@ -87,7 +87,8 @@ These are the ones that neither SPEC.md nor README.md gives.
 - It refuses a folder whose sweeps are over 128 levels deep, or in a subfolder named report.txt.
 - It copies the sweeps that it doesn't revise byte for byte.
 - To tell whether a file may hold a sweep, it reads only the start. It never opens a pipe or a device to tell.
-- The report names the other files that were there when the folder was first read.
+- Other files that come or go don't affect the exit code. The report names those that were there when the
+  folder was first read.
 - An interrupted `replace` leaves a hidden folder, .partial-tree-of-NAME, beside its output, until the next run
   with that output. What a run left is told by its name, and is never read. No run leaves a link, so a link
   with such a name may still hold sweeps.
